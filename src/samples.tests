@@ -1,0 +1,29 @@
+// Values that several modules' tests share.
+import addr { Endpoint }
+import ./candidates { NodeId, Offer, Offers, Pair, Path }
+
+pub fn at(text: Str) -> Endpoint { addr.parse_endpoint(text) else panic("not an endpoint") }
+
+pub const ann = NodeId(0)
+pub const bob = NodeId(1)
+pub const sam = NodeId(2)
+pub const tom = NodeId(3)
+
+pub const ann_local = "192.168.1.10:5000"
+pub const ann_public = "203.0.113.1:40000"
+pub const bob_local = "10.0.0.7:5000"
+pub const bob_public = "198.51.100.1:40000"
+
+// Ann calls Bob. Each is behind a router, and both know Sam and Tom.
+pub fn home_offers() -> Offers {
+  Offers {
+    caller: Offer { local: at(ann_local), observed: [at(ann_public)], neighbors: [sam, tom] },
+    callee: Offer { local: at(bob_local), observed: [at(bob_public)], neighbors: [tom, sam] },
+  }
+}
+
+pub fn between(anns: Str, bobs: Str) -> Path {
+  offers = home_offers()
+  caller = offers.caller.classify(at(anns))
+  :direct(Pair { caller, callee: offers.callee.classify(at(bobs)) })
+}
