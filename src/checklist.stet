@@ -1,0 +1,152 @@
+// One peer's view of one round's paths: which have been checked, which have failed, and which one
+// to use. Times are measured from the start of the call.
+import ./candidates { Offers, Pair, Path, Role, is_better }
+
+pub data Timing {
+  pace: Duration,       // the least time between two checks from one peer
+  retry: Duration,      // how long to wait for an answer
+  tries: Int,           // how many checks in a row may go unanswered
+  keepalive: Duration,  // the time between checks of the path in use
+}
+
+// How far a peer has got with a path. Every check and every answer carries its sender's.
+pub type Standing =
+  | checking
+  | answered   // Its own check has been answered.
+  | chosen     // That too, and it has settled on this path.
+  | abandoned  // It won't use this path in this round.
+
+pub type Failure =
+  | timed_out
+  | diverted(Pair)  // A router changed an address, so the check or its answer took this other pair.
+  | abandoned_by_peer
+
+pub data Failed { at: Duration, reason: Failure }
+
+pub data Trial {
+  path: Path,
+  is_answered: Bool = false,
+  is_peer_answered: Bool = false,
+  is_peer_choice: Bool = false,
+  unanswered: Int = 0,  // checks sent since the last answer
+  due: Duration = 0s,
+  failed: Failed? = none,  // A failure is final for the round.
+}
+
+pub fn Trial.is_live(self) -> Bool { @failed is none }
+
+fn Trial.works(self) -> Bool { @is_live() and @is_answered and @is_peer_answered }
+
+fn Trial.give_up(edit self, now: Duration, reason: Failure) {
+  if @is_live() { @failed = Failed { at: now, reason } }
+}
+
+fn Trial.hear(edit self, now: Duration, peer: Standing) {
+  match peer {
+    :checking => {}
+    :answered => @is_peer_answered = true
+    :chosen => {
+      @is_peer_answered = true
+      @is_peer_choice = true
+    }
+    :abandoned => @give_up(now, :abandoned_by_peer)
+  }
+}
+
+pub type Checklist {
+  pub readonly role: Role,
+  pub readonly trials: List<Trial> = [],  // best first
+  pub readonly chosen: Size? = none,      // No trial is added once this is set.
+}
+
+pub fn Checklist.new(role: Role, offers: Offers) -> Checklist {
+  var checklist = Checklist { role }
+  for path in offers.paths() { checklist.learn(path) }
+  checklist
+}
+
+// Adds a path at its rank, unless it's known already or the choice has been made.
+pub fn Checklist.learn(edit self, path: Path) {
+  if @chosen is not none or @find(path) is not none { return }
+  @trials.insert(@rank(path), Trial { path })
+}
+
+fn Checklist.rank(self, path: Path) -> Size {
+  @trials.partition_point(trial => is_better(trial.path, path))
+}
+
+pub fn Checklist.find(self, path: Path) -> Size? {
+  at = @rank(path)
+  if at < @trials.size and @trials[at].path == path { at } else { none }
+}
+
+pub fn Checklist.standing(self, path: Path) -> Standing {
+  at = @find(path) else return :abandoned
+  if not @trials[at].is_live() { return :abandoned }
+  if @chosen is some(chosen) {
+    return if chosen == at { :chosen } else { :abandoned }
+  }
+
+  if @trials[at].is_answered { :answered } else { :checking }
+}
+
+// The path that data may take: both peers have checked it and chosen it, and it hasn't failed
+// since.
+pub fn Checklist.path_in_use(self) -> Path? {
+  trial = @trials[try @chosen]
+  if trial.is_live() and trial.is_peer_choice { trial.path } else { none }
+}
+
+// Whether this round has nothing more to offer.
+pub fn Checklist.is_exhausted(self) -> Bool {
+  if @chosen is some(at) { return not @trials[at].is_live() }
+  @trials.all(trial => not trial.is_live())
+}
+
+// The peer's check has arrived over `path`.
+pub fn Checklist.on_check(edit self, now: Duration, path: Path, peer: Standing) {
+  at = @find_open(path) else return
+  @trials[at].hear(now, peer)
+  @choose(now)
+}
+
+// Our check went out over `path`, and its answer has come back over the same path.
+pub fn Checklist.on_answer(edit self, now: Duration, path: Path, peer: Standing, timing: Timing) {
+  at = @find_open(path) else return
+  @trials[at].is_answered = true
+  @trials[at].unanswered = 0
+  @trials[at].hear(now, peer)
+  @choose(now)
+
+  // Until both peers have settled, a path that works is checked at the quicker rate, which keeps
+  // its openings alive while better paths are tried.
+  if peer == :chosen and @path_in_use() == path { @trials[at].due = now + timing.keepalive }
+}
+
+pub fn Checklist.give_up(edit self, now: Duration, path: Path, reason: Failure) {
+  at = @find_open(path) else return
+  @trials[at].give_up(now, reason)
+  @choose(now)
+}
+
+// Finds a trial that can still affect the round.
+fn Checklist.find_open(self, path: Path) -> Size? {
+  at = try @find(path)
+  if @trials[at].is_live() and (@chosen is none or @chosen == at) { at } else { none }
+}
+
+// The caller takes the best path that's left, once it works. The callee follows, but it too holds
+// off a relay while it has a direct pair left.
+fn Checklist.choose(edit self, now: Duration) {
+  if @chosen is not none { return }
+  best = @trials.find_where(trial => trial.is_live()) else return
+  at = match @role {
+    :caller => best
+    :callee => @trials.find_where(trial => trial.is_peer_choice) else return
+  }
+
+  if not @trials[at].works() { return }
+  if @trials[at].path is :relay(_) and @trials[best].path is :direct(_) { return }
+  @chosen = at
+  @trials[at].due = now  // The next check tells the peer.
+}

@@ -1,0 +1,71 @@
+import ./samples { ann_local, ann_public, between, bob_local, bob_public, home_offers, sam }
+
+const timing = Timing { pace: 50ms, retry: 250ms, tries: 2, keepalive: 15s }
+
+fn best() -> Path { between(ann_local, bob_local) }
+fn punched() -> Path { between(ann_public, bob_public) }
+
+fn Checklist.fail_direct_pairs(edit self, except: Path? = none) {
+  for path in home_offers().paths() {
+    if path is :direct(_) and path != except { @give_up(1s, path, :timed_out) }
+  }
+}
+
+test "one direction isn't enough" {
+  var only_ours = Checklist(:caller, home_offers()), only_theirs = Checklist(:caller, home_offers())
+  only_ours.on_answer(1s, best(), :checking, timing)
+  only_theirs.on_check(1s, best(), :chosen)
+  expect only_ours.standing(best()) == :answered and only_ours.path_in_use() is none
+  expect only_theirs.standing(best()) == :checking and only_theirs.path_in_use() is none
+}
+
+test "the caller uses its choice once the callee has followed" {
+  var checklist = Checklist(:caller, home_offers())
+  checklist.on_answer(1s, best(), :answered, timing)
+  expect checklist.standing(best()) == :chosen and checklist.path_in_use() is none
+  expect checklist.standing(punched()) == :abandoned
+  checklist.on_answer(2s, best(), :chosen, timing)
+  expect checklist.path_in_use() == best()
+}
+
+test "the caller waits for better pairs to fail" {
+  var checklist = Checklist(:caller, home_offers())
+  checklist.on_answer(1s, punched(), :answered, timing)
+  expect checklist.standing(punched()) == :answered
+  checklist.fail_direct_pairs(except: punched())
+  expect checklist.standing(punched()) == :chosen
+}
+
+test "the callee never chooses first" {
+  var checklist = Checklist(:callee, home_offers())
+  checklist.on_answer(1s, best(), :answered, timing)
+  expect checklist.standing(best()) == :answered
+  checklist.on_check(2s, best(), :chosen)
+  expect checklist.path_in_use() == best()
+}
+
+test "a discovered pair holds off the relay, at either peer" {
+  discovered = between("203.0.113.1:40001", bob_public)
+  var checklist = Checklist(each(Role.all), home_offers())
+  checklist.learn(discovered)
+  checklist.on_answer(1s, :relay(sam), :chosen, timing)
+  checklist.fail_direct_pairs()
+  expect checklist.chosen is none
+  checklist.on_answer(2s, discovered, :abandoned, timing)
+  expect checklist.path_in_use() == :relay(sam)
+}
+
+test "a late answer doesn't revive a failed pair" {
+  var checklist = Checklist(:caller, home_offers())
+  checklist.give_up(1s, best(), :timed_out)
+  checklist.on_answer(2s, best(), :answered, timing)
+  expect checklist.standing(best()) == :abandoned and checklist.chosen is none
+}
+
+test "the round is over when the chosen path fails" {
+  var checklist = Checklist(:caller, home_offers())
+  checklist.on_answer(1s, best(), :chosen, timing)
+  expect not checklist.is_exhausted()
+  checklist.give_up(2s, best(), :timed_out)
+  expect checklist.is_exhausted() and checklist.path_in_use() is none
+}
