@@ -150,3 +150,56 @@ fn Checklist.choose(edit self, now: Duration) {
   @chosen = at
   @trials[at].due = now  // The next check tells the peer.
 }
+
+// The trials that are being checked, of which some may have failed. Before the choice, those are
+// the direct pairs and the best relay that's left, so that spare relays don't use up the pace.
+fn Checklist.active(self) -> (Size, Size) {
+  if @chosen is some(at) { return (at, at + 1) }
+  relay = @trials.find_where(trial => trial.is_live() and trial.path is :relay(_))
+    else return (0, @trials.size)
+  (0, relay + 1)
+}
+
+// Gives up on each path whose last try has gone unanswered.
+pub fn Checklist.time_out(edit self, now: Duration, timing: Timing) {
+  (from, to) = @active()
+  for at in from..to {
+    if @trials[at].unanswered >= timing.tries and @trials[at].due <= now {
+      @trials[at].give_up(now, :timed_out)
+    }
+  }
+
+  @choose(now)
+}
+
+// Picks the path to check now, if one is due, and counts that check as sent. The one that has
+// waited longest goes first, so both peers keep trying every pair over the same period, as two
+// routers that each wait for the other's packets require.
+pub fn Checklist.start_check(edit self, now: Duration, timing: Timing) -> Path? {
+  (from, to) = @active()
+  var next: Size? = none
+  for at in from..to {
+    trial = @trials[at]
+    if not trial.is_live() or trial.unanswered >= timing.tries or trial.due > now { continue }
+    if next is some(earlier) and @trials[earlier].due <= trial.due { continue }
+    next = at
+  }
+
+  edit picked = @trials[try next]
+  picked.unanswered += 1
+  picked.due = now + timing.retry
+  picked.path
+}
+
+// When the next check or timeout is due, given that no check may be sent before `next_slot`.
+pub fn Checklist.next_deadline(self, next_slot: Duration, timing: Timing) -> Duration? {
+  (from, to) = @active()
+  var earliest: Duration? = none
+  for trial in @trials[from..to] {
+    if not trial.is_live() { continue }
+    due = if trial.unanswered >= timing.tries { trial.due } else { max(trial.due, next_slot) }
+    earliest = min(due, earliest else due)
+  }
+
+  earliest
+}

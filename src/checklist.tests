@@ -69,3 +69,34 @@ test "the round is over when the chosen path fails" {
   checklist.give_up(2s, best(), :timed_out)
   expect checklist.is_exhausted() and checklist.path_in_use() is none
 }
+
+fn Checklist.checks_due(edit self, now: Duration) -> List<Path> {
+  @time_out(now, timing)
+  var paths = List<Path>()
+  while @start_check(now, timing) is some(path) { paths.push(path) }
+  paths
+}
+
+test "checks go out in order of rank, and only the best relay gets one" {
+  var checklist = Checklist(:caller, home_offers())
+  expect checklist.checks_due(0s) == checklist.trials[..5].map(trial => trial.path)
+  expect checklist.checks_due(249ms).is_empty()
+  checklist.give_up(249ms, :relay(sam), :abandoned_by_peer)
+  expect checklist.checks_due(249ms) == [Path.relay(samples.tom)]
+}
+
+test "a path times out one retry after its last try" {
+  var checklist = Checklist(:caller, home_offers())
+  expect checklist.checks_due(0s).has(best()) and checklist.checks_due(250ms).has(best())
+  expect checklist.next_deadline(9s, timing) == 500ms
+  expect checklist.checks_due(499ms).is_empty() and checklist.trials[0].is_live()
+  _ = checklist.checks_due(500ms)
+  expect checklist.trials[0].failed == Failed { at: 500ms, reason: :timed_out }
+}
+
+test "the path in use is checked once in each keepalive, and no other is" {
+  var checklist = Checklist(:caller, home_offers())
+  checklist.on_answer(1s, best(), :chosen, timing)
+  expect checklist.next_deadline(0s, timing) == 16s
+  expect checklist.checks_due(15s).is_empty() and checklist.checks_due(16s) == [best()]
+}
