@@ -58,8 +58,71 @@ pub type Checklist {
   pub readonly trials: List<Trial> = [],  // best first
   pub readonly chosen: Size? = none,      // No trial is added once this is set.
 }
+  claim every i in 0..@trials.size {
+    every j in i + 1..@trials.size { is_better(@trials[i].path, @trials[j].path) }
+  }
+
+  // The chosen path has been checked in both directions.
+  claim if @chosen is some(at) {
+    at < @trials.size and @trials[at].is_answered and @trials[at].is_peer_answered
+  }
+
+  // A relay is chosen only when every known direct pair has failed.
+  claim if @chosen is some(at) and @trials[at].path is :relay(_) {
+    every trial in @trials {
+      if trial.path is :direct(_) { trial.failed is not none }
+    }
+  }
+
+  // The caller passes over a path only if it has failed.
+  claim if @role == :caller and @chosen is some(at) {
+    every i in 0..at { @trials[i].failed is not none }
+  }
+
+  // The callee only chooses what the caller has chosen.
+  claim if @role == :callee and @chosen is some(at) { @trials[at].is_peer_choice }
+
+  // Only a packet from the peer can make a check succeed.
+  claim every method except [on_answer] {
+    every trial in @trials {
+      if trial.is_answered { (old self).is_answered(trial.path) }
+    }
+  }
+  claim every method except [on_answer, on_check] {
+    every trial in @trials {
+      if trial.is_peer_answered { (old self).is_peer_answered(trial.path) }
+    }
+  }
+
+  // No path is forgotten.
+  claim every method {
+    every known in old @trials { @trials.any(trial => trial.path == known.path) }
+  }
+
+  // A choice is final.
+  claim every method {
+    if (old @chosen) is some(at) { @chosen == at and @trials[at].path == (old @trials)[at].path }
+  }
+
+// Any two paths that two peers both know are in the same order in their lists.
+pub proof fn peers_rank_alike(
+  ours: Checklist,
+  theirs: Checklist,
+  a: Size,
+  b: Size,
+  c: Size,
+  d: Size,
+) {
+  require a < b < ours.trials.size, c < theirs.trials.size, d < theirs.trials.size
+  require ours.trials[a].path == theirs.trials[c].path, ours.trials[b].path == theirs.trials[d].path
+  claim c < d
+}
 
 pub fn Checklist.new(role: Role, offers: Offers) -> Checklist {
+  claim result.role == role and result.chosen is none
+  claim every path in offers.paths() { result.trials.any(trial => trial.path == path) }
+  claim every trial in result.trials { trial == Trial { path: trial.path } }
+
   var checklist = Checklist { role }
   for path in offers.paths() { checklist.learn(path) }
   checklist
@@ -67,6 +130,10 @@ pub fn Checklist.new(role: Role, offers: Offers) -> Checklist {
 
 // Adds a path at its rank, unless it's known already or the choice has been made.
 pub fn Checklist.learn(edit self, path: Path) {
+  claim if @chosen is none { @trials.any(trial => trial.path == path) }
+  claim every trial in old @trials { @trials.has(trial) }
+  claim every trial in @trials { (old @trials).has(trial) or trial == Trial { path } }
+
   if @chosen is not none or @find(path) is not none { return }
   @trials.insert(@rank(path), Trial { path })
 }
@@ -81,6 +148,11 @@ pub fn Checklist.find(self, path: Path) -> Size? {
 }
 
 pub fn Checklist.standing(self, path: Path) -> Standing {
+  // A peer is never told of a success that didn't happen.
+  claim if result is :answered | :chosen { @is_answered(path) }
+
+  claim if result == :chosen { @chosen is some(at) and @trials[at].path == path }
+
   at = @find(path) else return :abandoned
   if not @trials[at].is_live() { return :abandoned }
   if @chosen is some(chosen) {
@@ -90,9 +162,23 @@ pub fn Checklist.standing(self, path: Path) -> Standing {
   if @trials[at].is_answered { :answered } else { :checking }
 }
 
+// What the spec asks of a path that carries data.
+pub spec fn Checklist.allows_data(self, path: Path) -> Bool {
+  is_checked = @trials.any(
+    trial => trial.path == path
+      and trial.is_answered
+      and trial.is_peer_answered
+      and trial.failed is none
+  )
+  is_direct_left = @trials.any(trial => trial.path is :direct(_) and trial.failed is none)
+  is_checked and not (path is :relay(_) and is_direct_left)
+}
+
 // The path that data may take: both peers have checked it and chosen it, and it hasn't failed
 // since.
 pub fn Checklist.path_in_use(self) -> Path? {
+  claim if result is some(path) { @allows_data(path) }
+
   trial = @trials[try @chosen]
   if trial.is_live() and trial.is_peer_choice { trial.path } else { none }
 }
@@ -103,8 +189,27 @@ pub fn Checklist.is_exhausted(self) -> Bool {
   @trials.all(trial => not trial.is_live())
 }
 
+spec fn Checklist.is_answered(self, path: Path) -> Bool {
+  @trials.any(trial => trial.path == path and trial.is_answered)
+}
+
+spec fn Checklist.is_peer_answered(self, path: Path) -> Bool {
+  @trials.any(trial => trial.path == path and trial.is_peer_answered)
+}
+
+// The peer's word counts only for the path that it came by, and only if it reports a success.
+spec fn Checklist.believes_only(self, before: Checklist, path: Path, peer: Standing) -> Bool {
+  every trial in @trials {
+    if trial.is_peer_answered and not before.is_peer_answered(trial.path) {
+      trial.path == path and peer is :answered | :chosen
+    }
+  }
+}
+
 // The peer's check has arrived over `path`.
 pub fn Checklist.on_check(edit self, now: Duration, path: Path, peer: Standing) {
+  claim @believes_only(old self, path, peer)
+
   at = @find_open(path) else return
   @trials[at].hear(now, peer)
   @choose(now)
@@ -112,6 +217,11 @@ pub fn Checklist.on_check(edit self, now: Duration, path: Path, peer: Standing) 
 
 // Our check went out over `path`, and its answer has come back over the same path.
 pub fn Checklist.on_answer(edit self, now: Duration, path: Path, peer: Standing, timing: Timing) {
+  claim @believes_only(old self, path, peer)
+  claim every trial in @trials {
+    if trial.is_answered { trial.path == path or (old self).is_answered(trial.path) }
+  }
+
   at = @find_open(path) else return
   @trials[at].is_answered = true
   @trials[at].unanswered = 0
@@ -162,6 +272,11 @@ fn Checklist.active(self) -> (Size, Size) {
 
 // Gives up on each path whose last try has gone unanswered.
 pub fn Checklist.time_out(edit self, now: Duration, timing: Timing) {
+  // No path is given up early.
+  claim every at, was in old @trials {
+    if was.unanswered < timing.tries or now < was.due { @trials[at].failed == was.failed }
+  }
+
   (from, to) = @active()
   for at in from..to {
     if @trials[at].unanswered >= timing.tries and @trials[at].due <= now {
