@@ -1,0 +1,116 @@
+// A simulated router that translates addresses, in the terms of RFC 4787.
+import addr { Addr, Endpoint }
+
+const first_port = 40000
+const lowest_port = 1024
+const port_count = 65536 - lowest_port
+
+// Which destinations share an opening, and so see the same outside port.
+pub type Mapping = shared | per_address | per_endpoint
+
+// Who may send in through an opening.
+pub type Filtering = anyone | known_address | known_endpoint
+
+pub data Behavior {
+  mapping: Mapping,
+  filtering: Filtering,
+  opening_lasts: Duration,  // from the last packet that went out through it
+  has_hairpin: Bool,        // Whether a packet from inside can reach the router's outside address.
+}
+
+pub data Expiry { opening: Endpoint, at: Duration }
+
+pub type Refusal =
+  | no_opening
+  | expired(Expiry)
+  | unexpected(source: Endpoint)
+  | no_hairpin
+  | no_free_port
+
+// `replaced` is the opening that the packet would have used, had it not expired.
+pub data Translated { source: Endpoint, replaced: Expiry? = none }
+
+// An inside endpoint, with as much of a destination as the mapping tells apart.
+data Flow { inside: Endpoint, address: Addr? = none, port: u16? = none }
+
+data Opening { flow: Flow, expires: Duration, contacted: Set<Endpoint> }
+
+pub type Router {
+  pub readonly address: Addr,
+  pub readonly behavior: Behavior,
+
+  // An expired opening stays until its port is needed again, to explain the packets that miss it.
+  openings: Map<u16, Opening> = Map(),
+  ports: Map<Flow, u16> = Map(),
+  next_port: Int = first_port,
+}
+
+pub fn Router.new(address: Addr, behavior: Behavior) -> Router { Router { address, behavior } }
+
+// Translates a packet on its way out, and makes or renews its opening.
+pub fn Router.send_out(
+  edit self,
+  now: Duration,
+  inside: Endpoint,
+  destination: Endpoint,
+) -> Translated {
+  if destination.address == @address and not @behavior.has_hairpin { fail Refusal.no_hairpin }
+  flow = match @behavior.mapping {
+    :shared => Flow { inside }
+    :per_address => Flow { inside, address: destination.address }
+    :per_endpoint => Flow { inside, address: destination.address, port: destination.port }
+  }
+
+  var replaced: Expiry? = none
+  if @ports.get(flow) is some(port) {
+    replaced = @expiry(now, port)
+    if replaced is none { return Translated { source: @renew(now, port, destination) } }
+  }
+
+  port = @free_port(now)
+  if @openings.get(port) is some(stale) and @ports.get(stale.flow) == port {
+    _ = @ports.swap_remove(stale.flow)
+  }
+
+  @ports[flow] = port
+  @openings[port] = Opening { flow, expires: now, contacted: Set() }
+  Translated { source: @renew(now, port, destination), replaced }
+}
+
+// Returns the inside endpoint that a packet for this outside port goes on to.
+pub fn Router.let_in(self, now: Duration, source: Endpoint, port: u16) -> Endpoint {
+  opening = @openings.get(port) else fail Refusal.no_opening
+  if @expiry(now, port) is some(expiry) { fail Refusal.expired(expiry) }
+  is_expected = match @behavior.filtering {
+    :anyone => true
+    :known_address => opening.contacted.any(known => known.address == source.address)
+    :known_endpoint => opening.contacted.has(source)
+  }
+
+  if not is_expected { fail Refusal.unexpected(source) }
+  opening.flow.inside
+}
+
+fn Router.expiry(self, now: Duration, port: u16) -> Expiry? {
+  opening = try @openings.get(port)
+  if now < opening.expires { return none }
+  Expiry { opening: Endpoint { address: @address, port }, at: opening.expires }
+}
+
+fn Router.renew(edit self, now: Duration, port: u16, destination: Endpoint) -> Endpoint {
+  edit opening = @openings.get(port) else panic("every mapped port has an opening")
+  opening.expires = now + @behavior.opening_lasts
+  opening.contacted.add(destination)
+  Endpoint { address: @address, port }
+}
+
+// Ports are handed out in turn, so an opening that's made again gets a different one.
+fn Router.free_port(edit self, now: Duration) -> u16 {
+  for _ in 0..port_count {
+    port = u16(@next_port)
+    @next_port = if port == 65535 { lowest_port } else { @next_port + 1 }
+    if not @openings.has(port) or @expiry(now, port) is not none { return port }
+  }
+
+  fail Refusal.no_free_port
+}
