@@ -1,0 +1,110 @@
+// The simulated network: nodes and routers, each on the internet or behind a router. It moves
+// packets by their addresses, and never looks inside them.
+import addr { Addr, Endpoint }
+import random
+import ./candidates { NodeId }
+import ./router { Behavior, Expiry, Router }
+
+pub type RouterId = distinct Int
+
+// `behind` is none for something that's on the internet.
+pub data NodeSite { name: Text, endpoint: Endpoint, behind: RouterId? }
+pub data RouterSite { name: Text, address: Addr, behind: RouterId?, behavior: Behavior }
+
+// An id is a position in one of these lists. A router is only ever behind an earlier one.
+pub data Layout { routers: List<RouterSite>, nodes: List<NodeSite> }
+
+pub fn Layout.node(self, id: NodeId) -> read NodeSite { @nodes[Int(id)] }
+pub fn Layout.router(self, id: RouterId) -> read RouterSite { @routers[Int(id)] }
+
+pub type Percent = Int where 0 <= it <= 100
+
+// Every packet takes `latency` and up to `jitter` more, however far it goes.
+pub data Link { latency: Duration, jitter: Duration, loss_percent: Percent }
+
+pub type Drop = nobody_at(Endpoint) | refused(RouterId, router.Refusal) | lost
+
+pub data ExpiredOpening { router: RouterId, expiry: Expiry }
+
+type Device = node(NodeId) | router(RouterId)
+
+// A packet that has passed the routers on its way out, and is heading for `target`.
+pub type Flight {
+  pub readonly source: Endpoint,
+  pub readonly arrives: Duration,
+  destination: Endpoint,
+  target: Device,
+}
+
+pub type Network {
+  layout: Layout,
+  link: Link,
+  rng: random.Rng,
+  routers: List<Router>,
+
+  // Different homes may use the same private address.
+  devices: Map<(RouterId?, Addr), Device>,
+}
+
+pub fn Network.new(take layout: Layout, link: Link, seed: Int) -> Network {
+  var devices = Map<(RouterId?, Addr), Device>()
+  for at, site in layout.routers { devices[(site.behind, site.address)] = :router(RouterId(at)) }
+  for at, site in layout.nodes {
+    devices[(site.behind, site.endpoint.address)] = :node(NodeId(at))
+  }
+
+  routers = layout.routers.map(site => Router(site.address, site.behavior))
+  Network { layout, link, rng: random.new(seed), routers, devices }
+}
+
+// Takes a packet out through routers until it's on a network that has its destination. Any expired
+// openings that it would have used are added to `expired`, even if it's then dropped.
+pub fn Network.depart(
+  edit self,
+  now: Duration,
+  sender: NodeId,
+  destination: Endpoint,
+  edit expired: List<ExpiredOpening>,
+) -> Flight {
+  var source = @layout.node(sender).endpoint, behind = @layout.node(sender).behind
+  loop {
+    if @devices.get((behind, destination.address)) is some(target) {
+      if @rng.below(100) < @link.loss_percent { fail Drop.lost }
+      delay = @link.latency + @rng.between(0, @link.jitter.micros()) * 1us
+      return Flight { source, arrives: now + delay, destination, target }
+    }
+
+    id = behind else fail Drop.nobody_at(destination)
+    translated = @routers[Int(id)].send_out(now, source, destination) catch refusal {
+      fail Drop.refused(id, refusal)
+    }
+
+    if translated.replaced is some(expiry) { expired.push(ExpiredOpening { router: id, expiry }) }
+    source = translated.source
+    behind = @layout.router(id).behind
+  }
+}
+
+// Takes a packet in through routers, as they are when it arrives, and returns the node that gets
+// it.
+pub fn Network.arrive(self, flight: Flight) -> NodeId {
+  var destination = flight.destination, target = flight.target
+  loop {
+    match target {
+      :node(id) => {
+        if @layout.node(id).endpoint != destination { fail Drop.nobody_at(destination) }
+        return id
+      }
+      :router(id) => {
+        destination = @routers[Int(id)].let_in(
+          flight.arrives, flight.source, destination.port,
+        ) catch refusal {
+          fail Drop.refused(id, refusal)
+        }
+
+        target = @devices.get((id, destination.address))
+          else panic("an opening leads to the device that made it")
+      }
+    }
+  }
+}
