@@ -2,9 +2,9 @@
 // swaps offers with its partner, and checks the paths that those make. It has no clock or socket of
 // its own: it's given the time and each packet, and returns what to send.
 import addr { Endpoint }
-import ./candidates { NodeId, Offer, Offers, Role }
+import ./candidates { NodeId, Offer, Offers, Path, Role }
 import ./checklist { Checklist, Timing }
-import ./messages { Body, Datagram, Packet, Reaction }
+import ./messages { Answer, Body, Check, Datagram, Packet, Reaction }
 
 pub data Setup {
   id: NodeId,
@@ -33,6 +33,7 @@ pub data Round { number: Int, began: Duration, stage: Stage = :asking(Asking {})
 pub type Peer {
   pub readonly setup: Setup,
   pub readonly round: Round = Round { number: 1, began: 0s },
+  pub readonly next_slot: Duration = 0s,  // No check may be sent before this, in any round.
 }
 
 pub fn Peer.new(take setup: Setup) -> Peer { Peer { setup } }
@@ -42,18 +43,25 @@ pub fn Peer.next_deadline(self) -> Duration? {
   match @round.stage {
     :asking(asking) => asking.due
     :swapping(swapping) => swapping.due
-    :checking(_) => none
+    :checking(checking) => checking.checklist.next_deadline(@next_slot, @setup.timing)
   }
 }
 
 // Returns the packets that are due.
 pub fn Peer.tick(edit self, now: Duration) -> List<Datagram> {
+  if edit @round.stage is :checking(checking) { checking.checklist.time_out(now, @setup.timing) }
   @advance(now)
   number = @round.number
   match edit @round.stage {
     :asking(asking) => asking.ask(now, @setup, number)
     :swapping(swapping) => swapping.offer(now, @setup, number)
-    :checking(_) => []
+    :checking(checking) => {
+      if now < @next_slot { return [] }
+      path = checking.checklist.start_check(now, @setup.timing) else return []
+      @next_slot = now + @setup.timing.pace
+      check = Check { path, standing: checking.checklist.standing(path) }
+      [@setup.send_on(path, number, :check(check))]
+    }
   }
 }
 
@@ -63,15 +71,22 @@ pub fn Peer.receive(edit self, now: Duration, source: Endpoint, packet: Packet) 
   reaction: Reaction = match edit @round.stage {
     :asking(asking) => asking.receive(packet)
     :swapping(swapping) => swapping.receive(source, packet)
-    :checking(_) => if packet.body is :offer(_) {
-      reply(source, packet, :got_offer)
-    } else {
-      :accepted
-    }
+    :checking(checking) => checking.receive(now, @setup, source, packet)
   }
 
   @advance(now)
   reaction
+}
+
+pub fn Peer.path_in_use(self) -> Path? {
+  :checking(checking) = @round.stage else return none
+  checking.checklist.path_in_use()
+}
+
+// Returns a packet of application data, or none if there's no path for it yet.
+pub fn Peer.send_data(self) -> Datagram? {
+  path = try @path_in_use()
+  @setup.send_on(path, @round.number, :application_data(path))
 }
 
 // Moves to the next stage if this one is finished.
@@ -100,6 +115,17 @@ fn Setup.is_addressed(self, source: Endpoint, packet: Packet) -> Bool {
   }
 
   packet.recipient == @id and is_expected
+}
+
+fn Setup.send_on(self, path: Path, round: Int, take body: Body) -> Datagram {
+  packet = Packet { sender: @id, recipient: @partner, round, body }
+  match path {
+    :direct(pair) => Datagram { destination: pair.end(@role.other()).endpoint, packet }
+    :relay(relay) => {
+      destination = @neighbors.get(relay) else panic("a relay is a neighbor of both peers")
+      Datagram { destination, packet: Packet { ..packet, relay } }
+    }
+  }
 }
 
 // A reply goes back the way that its packet came.
@@ -173,4 +199,60 @@ fn Swapping.receive(edit self, source: Endpoint, packet: Packet) -> Reaction {
     :where_am_i | :you_are_at(_) => :accepted
     :check(_) | :answer(_) | :application_data(_) => :ignored(:too_early)
   }
+}
+
+fn Checking.receive(
+  edit self,
+  now: Duration,
+  setup: Setup,
+  source: Endpoint,
+  packet: Packet,
+) -> Reaction {
+  match packet.body {
+    :offer(_) => reply(source, packet, :got_offer)
+    :where_am_i | :you_are_at(_) | :got_offer => :accepted
+    :check(check) => {
+      arrived_by = @path_taken(check.path, source, packet.relay) else return :ignored(:wrong_node)
+      if is_worth_trying(arrived_by, check.path) { @checklist.learn(arrived_by) }
+      if arrived_by == check.path { @checklist.on_check(now, check.path, check.standing) }
+      standing = @checklist.standing(check.path)
+      reply(source, packet, :answer(Answer { path: check.path, arrived_by, standing }))
+    }
+    :answer(answer) => {
+      taken = @path_taken(answer.arrived_by, source, packet.relay) else return :ignored(:wrong_node)
+      if answer.arrived_by == answer.path and taken == answer.path {
+        @checklist.on_answer(now, answer.path, answer.standing, setup.timing)
+      } else if taken is :direct(pair) {
+        // The new pair is listed first, or the failure might let a relay be chosen ahead of it.
+        if is_worth_trying(taken, answer.path) { @checklist.learn(taken) }
+        @checklist.give_up(now, answer.path, :diverted(pair))
+      }
+
+      :accepted
+    }
+    :application_data(path) => {
+      is_checked =
+        @path_taken(path, source, packet.relay) == path and @checklist.standing(path) == :chosen
+      if is_checked { :accepted } else { :ignored(:unchecked_path) }
+    }
+  }
+}
+
+// The path that a packet really came by, given the one that its sender meant. A sender knows where
+// it sent the packet, but only the receiver sees where it came from.
+fn Checking.path_taken(self, meant: Path, source: Endpoint, relay: NodeId?) -> Path? {
+  if relay is some(neighbor) { return :relay(neighbor) }
+  :direct(pair) = meant else return none
+  :direct(@offers.replace_end(pair, @checklist.role.other(), source))
+}
+
+// A check may correct each end of a pair once. Without that limit, two routers that give every
+// destination a new port would reveal new pairs for ever, and the relay would never be reached.
+fn is_worth_trying(taken: Path, meant: Path) -> Bool {
+  taken == meant or discovered_ends(taken) > discovered_ends(meant)
+}
+
+fn discovered_ends(path: Path) -> Int {
+  :direct(pair) = path else return 0
+  [pair.caller, pair.callee].count(end => end.kind == :discovered)
 }

@@ -1,4 +1,6 @@
-import ./samples { ann, ann_local, ann_public, at, bob, home_offers, sam, tom }
+import ./samples {
+  ann, ann_local, ann_public, at, between, bob, bob_local, bob_public, home_offers, sam, tom,
+}
 
 const timing = Timing { pace: 50ms, retry: 250ms, tries: 2, keepalive: 15s }
 const sam_public = "192.0.2.1:3478"
@@ -65,4 +67,65 @@ test "a packet is ignored if it's for someone else, or skipped its relay" {
   expect peer.receive(0s, at(sam_public), Packet { ..packet, recipient: tom })
     == :ignored(:wrong_node)
   expect peer.receive(0s, at("192.168.1.11:5000"), packet) == :ignored(:wrong_node)
+}
+
+fn checking_ann() -> Peer {
+  var peer = swapping_ann()
+  _ = peer.receive(0s, at(sam_public), through_sam(:offer(home_offers().callee)))
+  _ = peer.receive(0s, at(sam_public), through_sam(:got_offer))
+  peer
+}
+
+fn from_bob(take body: Body) -> Packet { Packet { sender: bob, recipient: ann, round: 1, body } }
+
+fn best() -> Path { between(ann_local, bob_local) }
+
+fn connected_ann() -> Peer {
+  var peer = checking_ann()
+  answer = Answer { path: best(), arrived_by: best(), standing: :chosen }
+  _ = peer.receive(0s, at(bob_local), from_bob(:answer(answer)))
+  peer
+}
+
+fn Peer.standing(self, path: Path) -> checklist.Standing {
+  :checking(checking) = @round.stage else panic("it isn't checking")
+  checking.checklist.standing(path)
+}
+
+test "checks go out one at a time, a pace apart" {
+  var peer = checking_ann()
+  expect peer.tick(0s).map(sent => sent.destination) == [at(bob_local)]
+  expect peer.next_deadline() == 50ms and peer.tick(49ms).is_empty()
+  expect peer.tick(50ms).map(sent => sent.destination) == [at(bob_public)]
+}
+
+test "a check from a new address reveals a pair, and its answer says so" {
+  var peer = checking_ann()
+  meant = between(ann_public, bob_public)
+  taken = between(ann_public, "198.51.100.1:40001")
+  expect peer.standing(taken) == :abandoned
+  check = from_bob(:check(Check { path: meant, standing: :checking }))
+  :send(sent) = peer.receive(0s, at("198.51.100.1:40001"), check) else panic("there's no answer")
+  expect sent.destination == at("198.51.100.1:40001")
+  expect sent.packet.body == :answer(Answer { path: meant, arrived_by: taken, standing: :checking })
+  expect peer.standing(taken) == :checking
+}
+
+test "a check fails if it or its answer took another pair" {
+  var peer = checking_ann()
+  meant = between(ann_public, bob_public)
+  (anns, bobs) = each(("203.0.113.1:40001", bob_public), (ann_public, "198.51.100.1:40001"))
+  answer = Answer { path: meant, arrived_by: between(anns, bob_public), standing: :answered }
+  _ = peer.receive(0s, at(bobs), from_bob(:answer(answer)))
+  expect peer.standing(meant) == :abandoned and peer.standing(between(anns, bobs)) == :checking
+}
+
+test "data is sent and accepted only on the chosen path" {
+  packet = from_bob(:application_data(best()))
+  var waiting = checking_ann(), peer = connected_ann()
+  expect waiting.send_data() is none
+  expect waiting.receive(0s, at(bob_local), packet) == :ignored(:unchecked_path)
+  expect peer.send_data()?.destination == at(bob_local)
+  expect peer.receive(0s, at(bob_local), packet) == :accepted
+  expect peer.receive(0s, at(bob_public), packet) == :ignored(:unchecked_path)
 }
