@@ -33,7 +33,8 @@ pub data Round { number: Int, began: Duration, stage: Stage = :asking(Asking {})
 pub type Peer {
   pub readonly setup: Setup,
   pub readonly round: Round = Round { number: 1, began: 0s },
-  pub readonly next_slot: Duration = 0s,  // No check may be sent before this, in any round.
+  pub readonly past_rounds: List<Round> = [],  // each as it was when it ended
+  pub readonly next_slot: Duration = 0s,       // No check may be sent before this, in any round.
 }
 
 pub fn Peer.new(take setup: Setup) -> Peer { Peer { setup } }
@@ -67,6 +68,10 @@ pub fn Peer.tick(edit self, now: Duration) -> List<Datagram> {
 
 pub fn Peer.receive(edit self, now: Duration, source: Endpoint, packet: Packet) -> Reaction {
   if not @setup.is_addressed(source, packet) { return :ignored(:wrong_node) }
+
+  // The partner has lost the path, and started over.
+  if packet.round > @round.number and packet.body is :offer(_) { @begin_round(now, packet.round) }
+
   if packet.round != @round.number { return :ignored(:other_round) }
   reaction: Reaction = match edit @round.stage {
     :asking(asking) => asking.receive(packet)
@@ -101,8 +106,15 @@ fn Peer.advance(edit self, now: Duration) {
       offers = Offers.held_by(@setup.role, swapping.own, theirs)
       @round.stage = :checking(Checking { checklist: Checklist(@setup.role, offers), offers })
     }
-    :checking(_) => {}
+    :checking(checking) => if checking.checklist.is_exhausted() {
+      @begin_round(now, @round.number + 1)
+    }
   }
+}
+
+// Nothing is carried over, since any of the old openings may have expired.
+fn Peer.begin_round(edit self, now: Duration, number: Int) {
+  @past_rounds.push(replace(edit @round, Round { number, began: now }))
 }
 
 // A packet for a relay can land here if this peer has the same private address as that relay.

@@ -129,3 +129,20 @@ test "data is sent and accepted only on the chosen path" {
   expect peer.receive(0s, at(bob_local), packet) == :accepted
   expect peer.receive(0s, at(bob_public), packet) == :ignored(:unchecked_path)
 }
+
+test "a new round begins when the path in use stops answering" {
+  var peer = connected_ann()
+  expect peer.tick(15s).size == 1 and peer.tick(15.25s).size == 1 and peer.path_in_use() == best()
+  expect peer.tick(15.5s).map(sent => sent.packet.body) == [Body.where_am_i, :where_am_i]
+  expect peer.round.number == 2 and peer.send_data() is none
+  expect peer.past_rounds.map(round => round.number) == [1]
+}
+
+test "a peer follows its partner into a new round, and never back" {
+  var peer = connected_ann()
+  _ = peer.receive(1s, at(sam_public), through_sam(:offer(home_offers().callee), round: 2))
+  expect peer.round == Round { number: 2, began: 1s }
+  expect peer.receive(1s, at(sam_public), through_sam(:offer(home_offers().callee)))
+    == :ignored(:other_round)
+  expect peer.round.number == 2
+}
