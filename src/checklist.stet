@@ -151,7 +151,9 @@ pub fn Checklist.standing(self, path: Path) -> Standing {
   // A peer is never told of a success that didn't happen.
   claim if result is :answered | :chosen { @is_answered(path) }
 
-  claim if result == :chosen { @chosen is some(at) and @trials[at].path == path }
+  claim if result == :chosen {
+    @allows_data(path) and @chosen is some(at) and @trials[at].path == path
+  }
 
   at = @find(path) else return :abandoned
   if not @trials[at].is_live() { return :abandoned }
@@ -189,11 +191,11 @@ pub fn Checklist.is_exhausted(self) -> Bool {
   @trials.all(trial => not trial.is_live())
 }
 
-spec fn Checklist.is_answered(self, path: Path) -> Bool {
+pub spec fn Checklist.is_answered(self, path: Path) -> Bool {
   @trials.any(trial => trial.path == path and trial.is_answered)
 }
 
-spec fn Checklist.is_peer_answered(self, path: Path) -> Bool {
+pub spec fn Checklist.is_peer_answered(self, path: Path) -> Bool {
   @trials.any(trial => trial.path == path and trial.is_peer_answered)
 }
 

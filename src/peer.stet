@@ -36,6 +36,13 @@ pub type Peer {
   pub readonly past_rounds: List<Round> = [],  // each as it was when it ended
   pub readonly next_slot: Duration = 0s,       // No check may be sent before this, in any round.
 }
+  claim if @round.stage is :checking(checking) { checking.checklist.role == @setup.role }
+  claim every method except [tick] { @next_slot == old @next_slot }
+
+// What the spec asks of a path that carries data, applied to this round's checks.
+pub spec fn Peer.allows_data(self, path: Path) -> Bool {
+  @round.stage is :checking(checking) and checking.checklist.allows_data(path)
+}
 
 pub fn Peer.new(take setup: Setup) -> Peer { Peer { setup } }
 
@@ -50,6 +57,15 @@ pub fn Peer.next_deadline(self) -> Duration? {
 
 // Returns the packets that are due.
 pub fn Peer.tick(edit self, now: Duration) -> List<Datagram> {
+  claim every sent in result { sent.packet.body is not :application_data(_) }
+
+  // A check goes out alone, in its slot, and puts off the next by a whole pace.
+  claim if result.any(sent => sent.packet.body is :check(_)) {
+    result.size == 1 and now >= old @next_slot and @next_slot == now + @setup.timing.pace
+  } else {
+    @next_slot == old @next_slot
+  }
+
   if edit @round.stage is :checking(checking) { checking.checklist.time_out(now, @setup.timing) }
   @advance(now)
   number = @round.number
@@ -67,6 +83,11 @@ pub fn Peer.tick(edit self, now: Duration) -> List<Datagram> {
 }
 
 pub fn Peer.receive(edit self, now: Duration, source: Endpoint, packet: Packet) -> Reaction {
+  claim if result is :send(sent) { sent.packet.body is :got_offer | :answer(_) }
+  claim if packet.body is :application_data(path) and result == :accepted {
+    (old self).allows_data(path) and @setup.far_end(path) == source
+  }
+
   if not @setup.is_addressed(source, packet) { return :ignored(:wrong_node) }
 
   // The partner has lost the path, and started over.
@@ -90,6 +111,12 @@ pub fn Peer.path_in_use(self) -> Path? {
 
 // Returns a packet of application data, or none if there's no path for it yet.
 pub fn Peer.send_data(self) -> Datagram? {
+  claim if result is some(sent) {
+    sent.packet.body is :application_data(path)
+      and @allows_data(path)
+      and @setup.far_end(path) == sent.destination
+  }
+
   path = try @path_in_use()
   @setup.send_on(path, @round.number, :application_data(path))
 }
@@ -127,6 +154,14 @@ fn Setup.is_addressed(self, source: Endpoint, packet: Packet) -> Bool {
   }
 
   packet.recipient == @id and is_expected
+}
+
+// Where this peer's packets on `path` go to, and its partner's come from.
+pub spec fn Setup.far_end(self, path: Path) -> Endpoint? {
+  match path {
+    :direct(pair) => if @role == :caller { pair.callee.endpoint } else { pair.caller.endpoint }
+    :relay(neighbor) => @neighbors.get(neighbor)
+  }
 }
 
 fn Setup.send_on(self, path: Path, round: Int, take body: Body) -> Datagram {
@@ -220,6 +255,16 @@ fn Checking.receive(
   source: Endpoint,
   packet: Packet,
 ) -> Reaction {
+  // Our check succeeds only by an answer that went there and back on the path that it tested.
+  claim every trial in @checklist.trials {
+    if trial.is_answered and not (old @checklist).is_answered(trial.path) {
+      packet.body is :answer(answer)
+        and answer.path == trial.path
+        and answer.arrived_by == trial.path
+        and (old self).path_taken(trial.path, source, packet.relay) == trial.path
+    }
+  }
+
   match packet.body {
     :offer(_) => reply(source, packet, :got_offer)
     :where_am_i | :you_are_at(_) | :got_offer => :accepted
