@@ -1,0 +1,200 @@
+// Reads and checks a scenario file, which README.md describes.
+import addr { Addr, Endpoint }
+import json { Json }
+import time
+import ./candidates { NodeId, Role }
+import ./checklist { Timing }
+import ./network { Layout, Link, NodeSite, Percent, RouterId, RouterSite }
+import ./peer { Setup }
+import ./router { Behavior, Filtering, Mapping }
+
+// Neither application sends data from `from` until just before `until`.
+pub data Silence { from: Duration, until: Duration }
+
+pub data Call { lasts: Duration, data_every: Duration, silences: List<Silence> }
+
+// The layout's nodes are the caller, the callee, and then the neighbors.
+pub data Scenario { layout: Layout, link: Link, seed: Int, peers: [Setup; 2], call: Call }
+
+pub fn Scenario.name(self, role: Role) -> Str { @layout.node(@peers[Int(role)].id).name }
+
+pub data Invalid { message: Text }
+
+data Span { value: Duration }
+
+Span is Shown {
+  fn text(self) -> Text { time.format_duration(@value) }
+}
+
+Span is FromText {
+  misfit = "must be a length of time, such as 250ms, 30s or 2m"
+
+  fn read(text: Str) -> Span? {
+    value = try time.parse_duration(text)
+    if value < 0s { none } else { Span { value } }
+  }
+}
+
+type Period = Span where it.value > 0s, "must be longer than 0s"
+type Tries = Int where it >= 1
+type Name = Text where is_name(it), "must be printable, and not blank"
+
+fn is_name(text: Str) -> Bool {
+  not text.is_blank() and text.char_list().all(c => c >= ' ' and not c.is_unsafe_to_print())
+}
+
+data RouterEntry {
+  name: Name,
+  address: Addr,
+  behind: Name?,
+  opening_lasts: Period,
+  mapping: Mapping = :shared,
+  filtering: Filtering = :known_endpoint,
+  hairpin: Bool = false,
+}
+
+data NeighborEntry { name: Name, address: Endpoint, behind: Name? }
+data PeerEntry { name: Name, address: Endpoint, behind: Name?, neighbors: List<Name> }
+
+data SilenceEntry { from: Span, until: Span }
+  where from.value < until.value, "must end after it begins"
+
+data CallEntry {
+  lasts: Period,
+  data_every: Period = Span { value: 100ms },
+  silences: List<SilenceEntry> = [],
+}
+
+data TimingEntry {
+  pace: Period = Span { value: 50ms },
+  retry: Period = Span { value: 250ms },
+  tries: Tries = 7,
+  keepalive: Period = Span { value: 15s },
+}
+
+data NetworkEntry {
+  latency: Span = Span { value: 20ms },
+  jitter: Span = Span { value: 0s },
+  loss_percent: Percent = 0,
+  seed: Int = 1,
+}
+
+data File {
+  routers: List<RouterEntry> = [],
+  neighbors: List<NeighborEntry>,
+  caller: PeerEntry,
+  callee: PeerEntry,
+  call: CallEntry,
+  timing: TimingEntry = TimingEntry {},
+  network: NetworkEntry = NetworkEntry {},
+}
+
+File is Json
+
+pub fn parse(text: [u8]) -> Scenario {
+  file = json.decode_strict<File>(text) catch e { fail Invalid { message: "{e}" } }
+  var builder = Builder {}
+  for entry in file.routers { builder.add_router(entry) }
+  caller = builder.add_node(file.caller.name, file.caller.address, file.caller.behind)
+  callee = builder.add_node(file.callee.name, file.callee.address, file.callee.behind)
+  for entry in file.neighbors {
+    id = builder.add_node(entry.name, entry.address, entry.behind)
+    builder.neighbors[entry.name] = id
+  }
+
+  timing = Timing {
+    pace: file.timing.pace.value,
+    retry: file.timing.retry.value,
+    tries: file.timing.tries,
+    keepalive: file.timing.keepalive.value,
+  }
+
+  peers = [
+    Setup {
+      id: caller,
+      role: :caller,
+      local: file.caller.address,
+      partner: callee,
+      neighbors: builder.neighbors_of(file.caller),
+      timing,
+    },
+    Setup {
+      id: callee,
+      role: :callee,
+      local: file.callee.address,
+      partner: caller,
+      neighbors: builder.neighbors_of(file.callee),
+      timing,
+    },
+  ]
+  link = Link {
+    latency: file.network.latency.value,
+    jitter: file.network.jitter.value,
+    loss_percent: file.network.loss_percent,
+  }
+
+  silences =
+    file.call.silences.map(entry => Silence { from: entry.from.value, until: entry.until.value })
+  call = Call { lasts: file.call.lasts.value, data_every: file.call.data_every.value, silences }
+  Scenario { layout: builder.layout, link, seed: file.network.seed, peers, call }
+}
+
+// Turns names into ids.
+data Builder {
+  layout: Layout = Layout { routers: [], nodes: [] },
+  names: Set<Text> = Set(),
+  routers: Map<Text, RouterId> = Map(),
+  neighbors: Map<Text, NodeId> = Map(),
+  owners: Map<(RouterId?, Addr), Text> = Map(),
+}
+
+fn Builder.add_router(edit self, entry: RouterEntry) {
+  behind = @reserve(entry.name, entry.address, entry.behind)
+  behavior = Behavior {
+    mapping: entry.mapping,
+    filtering: entry.filtering,
+    opening_lasts: entry.opening_lasts.value,
+    has_hairpin: entry.hairpin,
+  }
+
+  @routers[entry.name] = RouterId(@layout.routers.size)
+  @layout.routers.push(RouterSite { name: entry.name, address: entry.address, behind, behavior })
+}
+
+fn Builder.add_node(edit self, name: Str, endpoint: Endpoint, router_name: Str?) -> NodeId {
+  behind = @reserve(name, endpoint.address, router_name)
+  @layout.nodes.push(NodeSite { name, endpoint, behind })
+  NodeId(@layout.nodes.size - 1)
+}
+
+// Takes a name, and an address on the network behind `router_name`. Returns that router.
+fn Builder.reserve(edit self, name: Str, address: Addr, router_name: Str?) -> RouterId? {
+  if @names.has(name) { fail Invalid { message: "the name {name} is used twice" } }
+  @names.add(name)
+
+  // Only earlier routers are known here, which rules out a loop.
+  var behind: RouterId? = none
+  if router_name is some(outer) {
+    behind = @routers.get(outer) else fail Invalid {
+      message: "{name} is behind {outer}, but no such router is listed before it",
+    }
+  }
+
+  if @owners.get((behind, address)) is some(owner) {
+    fail Invalid { message: "{owner} and {name} both have {address}, on the same network" }
+  }
+
+  @owners[(behind, address)] = name
+  behind
+}
+
+fn Builder.neighbors_of(self, entry: PeerEntry) -> Map<NodeId, Endpoint> {
+  var known = Map<NodeId, Endpoint>()
+  for name in entry.neighbors {
+    id = @neighbors.get(name)
+      else fail Invalid { message: "{entry.name} knows {name}, who isn't listed under neighbors" }
+    known[id] = @layout.node(id).endpoint
+  }
+
+  known
+}

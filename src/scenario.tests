@@ -1,0 +1,48 @@
+import ./samples { at, sam }
+
+const two_homes: Str = embed "../examples/two-homes.json"
+
+test "a scenario takes the defaults for what it leaves out" {
+  scenario = parse(two_homes)
+  expect scenario.name(:caller) == "ann" and scenario.name(:callee) == "bob"
+  expect scenario.layout.nodes.map(node => node.behind)
+    == [some(RouterId(0)), some(RouterId(1)), none]
+  expect scenario.layout.routers[0].behavior == Behavior {
+    mapping: :shared,
+    filtering: :known_endpoint,
+    opening_lasts: 30s,
+    has_hairpin: false,
+  }
+
+  expect scenario.peers[1].neighbors == Map.of_pairs([(sam, at("192.0.2.1:3478"))])
+  expect scenario.peers[1].timing == Timing { pace: 50ms, retry: 250ms, tries: 7, keepalive: 15s }
+  expect scenario.link == Link { latency: 20ms, jitter: 0s, loss_percent: 0 }
+  expect scenario.call == Call { lasts: 1m, data_every: 100ms, silences: [] }
+}
+
+fn complaint(before: Str, after: Str) -> Text {
+  _ = parse(two_homes.replace(before, after)) catch e { return e.message }
+  "accepted"
+}
+
+test complaint {
+  `"name": "bob"`, `"name": "sam"`          => "the name sam is used twice"
+  `"name": "bob"`, `"name": "b\nb"`         => `"callee.name": must be printable, and not blank`
+  `"behind": "bob-home"`, `"behind": "sam"` => "bob is behind sam, but no such router is listed before it"
+  `"name": "ann-home"`, `"name": "ann-home", "behind": "ann-home"` => "ann-home is behind ann-home, but no such router is listed before it"
+  "198.51.100.1", "192.0.2.1"               => "bob-home and sam both have 192.0.2.1, on the same network"
+  "10.0.0.7", "192.168.1.10"                => "accepted"
+  `["sam"]`, `["bob"]`                      => "ann knows bob, who isn't listed under neighbors"
+}
+
+test "a value that's out of range is refused, with its place in the file" {
+  expect complaint("30s", "0s") == `"routers[0].opening_lasts": must be longer than 0s`
+  expect complaint("30s", "-1s").contains("must be a length of time")
+  expect complaint(`"lasts"`, `"last"`).contains("Did you mean lasts?")
+  expect complaint(`"1m"`, `"1m", "silences": [{"from": "2s", "until": "2s"}]`)
+    == `"call.silences[0]": must end after it begins`
+  expect complaint(`"call"`, `"timing": {"tries": 0}, "call"`)
+    == `"timing.tries": must be at least 1`
+  expect complaint(`"call"`, `"network": {"loss_percent": 101}, "call"`)
+    == `"network.loss_percent": must be 0 to 100`
+}
