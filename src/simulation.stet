@@ -1,0 +1,159 @@
+// Runs a scenario's nodes on its network, in simulated time.
+import addr { Endpoint }
+import ./candidates { NodeId, Role }
+import ./messages { Datagram, Ignored, Packet, Reaction }
+import ./neighbor { Neighbor }
+import ./network { Drop, ExpiredOpening, Flight, Network }
+import ./peer { Peer }
+import ./scenario { Scenario, Silence }
+
+// A packet on its way from one node to the next. A relayed packet makes two hops.
+pub data Hop { from: NodeId, datagram: Datagram }
+
+pub type Fate = handled(by: NodeId, source: Endpoint) | ignored(by: NodeId, Ignored) | dropped(Drop)
+
+pub type Event =
+  | sent(Hop)
+  | ended(Hop, Fate)
+  | found_expired(ExpiredOpening, by: Packet)
+  | connected(Role, round: Int)  // That peer may now send data.
+  | held_back(Role)              // Its application had data, and no path for it.
+
+// `order` keeps packets that arrive together in the order that they were sent.
+data InFlight { flight: Flight, order: Int, hop: Hop }
+
+fn arrives_first(a: InFlight, b: InFlight) -> Bool {
+  (a.flight.arrives, a.order) < (b.flight.arrives, b.order)
+}
+
+data World {
+  network: Network,
+  peers: [Peer; 2],
+  neighbors: List<Neighbor>,
+  silences: List<Silence>,  // those that haven't ended, with the next to begin last
+  now: Duration = 0s,
+  next_data: Duration = 0s,
+  in_flight: Heap<InFlight> = Heap(),
+  sent_count: Int = 0,
+  connected_rounds: [Int; 2] = [0, 0],
+  events: List<Event> = [],
+}
+
+// Passes each event to `observe` with its time, and returns the peers as the call's end left them.
+pub fn run<E>(scenario: Scenario, observe: fn(Duration, Event) fails E) -> [Peer; 2] {
+  var world = World(scenario)
+  while world.now < scenario.call.lasts {
+    world.step(scenario.call.data_every)
+    for event in world.events { observe(world.now, event) }
+    world.events.clear()
+    world.now = world.next_moment()
+  }
+
+  world.peers
+}
+
+fn World.new(scenario: Scenario) -> World {
+  World {
+    network: Network(scenario.layout, scenario.link, scenario.seed),
+    peers: [Peer(scenario.peers[0]), Peer(scenario.peers[1])],
+    neighbors: List.filled_by(scenario.layout.nodes.size - 2, at => Neighbor(NodeId(at + 2))),
+    silences: scenario.call.silences.sorted_by(silence => -silence.from),
+  }
+}
+
+fn World.next_moment(self) -> Duration {
+  var next = @next_data
+  if @in_flight.peek() is some(first) { next = min(next, first.flight.arrives) }
+  for peer in @peers {
+    if peer.next_deadline() is some(deadline) { next = min(next, deadline) }
+  }
+
+  max(next, @now)
+}
+
+// Packets are delivered before timers run, so an answer that comes on its deadline is in time.
+fn World.step(edit self, data_every: Duration) {
+  while @in_flight.peek() is some(first) and first.flight.arrives <= @now {
+    @deliver(@in_flight.pop((a, b) => arrives_first(a, b)) else panic("it was just there"))
+  }
+
+  for role in Role.all {
+    for datagram in @peers[Int(role)].tick(@now) { @send(@peers[Int(role)].setup.id, datagram) }
+    @note_connection(role)
+  }
+
+  if @next_data <= @now {
+    @next_data = @now + data_every
+    if not @is_silent() { @send_data() }
+  }
+}
+
+fn World.send(edit self, from: NodeId, take datagram: Datagram) {
+  hop = Hop { from, datagram }
+  @events.push(:sent(hop))
+  var expired = List<ExpiredOpening>()
+  flight: Flight? = @network.depart(@now, from, hop.datagram.destination, edit expired) catch drop {
+    @events.push(:ended(hop, :dropped(drop)))
+    none
+  }
+
+  for opening in expired { @events.push(:found_expired(opening, hop.datagram.packet)) }
+  if flight is some(departed) {
+    @sent_count += 1
+    @in_flight.push(
+      InFlight { flight: departed, order: @sent_count, hop },
+      (a, b) => arrives_first(a, b),
+    )
+  }
+}
+
+fn World.deliver(edit self, take arrival: InFlight) {
+  InFlight { flight, hop, .. } = take arrival
+  node = @network.arrive(flight) catch drop {
+    if drop is :refused(router, :expired(expiry)) {
+      @events.push(:found_expired(ExpiredOpening { router, expiry }, hop.datagram.packet))
+    }
+
+    @events.push(:ended(hop, :dropped(drop)))
+    return
+  }
+
+  role = Role.all.get(Int(node))
+  reaction: Reaction = if role is not none {
+    @peers[Int(node)].receive(@now, flight.source, hop.datagram.packet)
+  } else {
+    @neighbors[Int(node) - 2].receive(flight.source, hop.datagram.packet)
+  }
+
+  fate: Fate = if reaction is :ignored(why) {
+    :ignored(node, why)
+  } else {
+    :handled(node, flight.source)
+  }
+
+  @events.push(:ended(hop, fate))
+  if role is some(receiver) { @note_connection(receiver) }
+  if reaction is :send(datagram) { @send(node, datagram) }
+}
+
+fn World.note_connection(edit self, role: Role) {
+  peer = @peers[Int(role)]
+  if peer.path_in_use() is none or @connected_rounds[Int(role)] == peer.round.number { return }
+  @connected_rounds[Int(role)] = peer.round.number
+  @events.push(:connected(role, peer.round.number))
+}
+
+fn World.is_silent(edit self) -> Bool {
+  while @silences.last() is some(silence) and silence.until <= @now { _ = @silences.pop() }
+  @silences.last() is some(silence) and silence.from <= @now
+}
+
+fn World.send_data(edit self) {
+  for role in Role.all {
+    if @peers[Int(role)].send_data() is some(datagram) {
+      @send(@peers[Int(role)].setup.id, datagram)
+    } else {
+      @events.push(:held_back(role))
+    }
+  }
+}
