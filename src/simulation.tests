@@ -1,6 +1,9 @@
+import random
+import ./audit { Audit }
 import ./candidates { Path }
-import ./router { Filtering, Mapping }
-import ./samples { ann_public, between, bob_public, sam }
+import ./network { Link, NodeSite, RouterId, RouterSite }
+import ./router { Behavior, Filtering, Mapping }
+import ./samples { ann_public, at, between, bob_public, sam }
 
 const two_homes_file: Str = embed "../examples/two-homes.json"
 
@@ -10,9 +13,24 @@ fn two_homes() -> Scenario {
   plan
 }
 
+fn audited(plan: Scenario) -> [Peer; 2] {
+  var audit = Audit(plan.peers[0].timing)
+  peers = run(plan, (now, event) => audit.observe(now, event))
+
+  // Wherever both peers got as far as checking, they were ranking the same offers' paths.
+  for ours in peers[0].past_rounds + [peers[0].round] {
+    for theirs in peers[1].past_rounds + [peers[1].round] {
+      if ours.number != theirs.number { continue }
+      if (ours.stage, theirs.stage) is (:checking(a), :checking(b)) { expect a.offers == b.offers }
+    }
+  }
+
+  peers
+}
+
 // The path that both peers are using when the call ends.
 fn final_path(plan: Scenario) -> Path? {
-  peers = run(plan, (_, _) => {})
+  peers = audited(plan)
   expect peers[0].path_in_use() == peers[1].path_in_use()
   peers[0].path_in_use()
 }
@@ -43,9 +61,9 @@ test "every two kinds of router get a direct path if there is one, and otherwise
   anns = Home { mapping: each(Mapping.all), filtering: each(Filtering.all) }
   bobs = Home { mapping: each(Mapping.all), filtering: each(Filtering.all) }
   var plan = two_homes()
-  for at, home in [anns, bobs] {
-    plan.layout.routers[at].behavior.mapping = home.mapping
-    plan.layout.routers[at].behavior.filtering = home.filtering
+  for index, home in [anns, bobs] {
+    plan.layout.routers[index].behavior.mapping = home.mapping
+    plan.layout.routers[index].behavior.filtering = home.filtering
   }
 
   path = final_path(plan)
@@ -83,4 +101,101 @@ test "silences may overlap, and come in any order" {
   })
 
   expect times == [6s, 7s, 9s]
+}
+
+fn pick<T: Copy>(edit rng: random.Rng, choices: [T]) -> T {
+  rng.choice(choices) else panic("there are no choices")
+}
+
+// Two homes, which may be behind a carrier's router, with each peer in any of those or in the open.
+// Sam is a mutual neighbor, and there are up to two more, which may be out of reach.
+fn random_town(edit rng: random.Rng, lifetimes: [Duration]) -> Scenario {
+  var plan = two_homes()
+  plan.seed = rng.below(1000)
+  plan.call.data_every = 500ms
+  plan.layout.routers = []
+  for index, address in ["203.0.113.1:0", "100.64.0.1:0", "100.64.0.2:0"] {
+    behavior = Behavior {
+      mapping: pick(edit rng, Mapping.all),
+      filtering: pick(edit rng, Filtering.all),
+      opening_lasts: pick(edit rng, lifetimes),
+      has_hairpin: rng.chance(0.5),
+    }
+
+    behind: RouterId? = if index > 0 and rng.chance(0.5) { RouterId(0) } else { none }
+    plan.layout.routers.push(RouterSite {
+      name: "router",
+      address: at(address).address,
+      behind,
+      behavior,
+    })
+  }
+
+  places: List<RouterId?> = [none, RouterId(0), RouterId(1), RouterId(2)]
+  for index in 0..2 { plan.layout.nodes[index].behind = pick(edit rng, places) }
+  if plan.layout.nodes[0].behind != plan.layout.nodes[1].behind
+      and plan.layout.nodes[..2].all(node => node.behind is not none)
+      and rng.chance(0.3) {
+    plan.layout.nodes[1].endpoint = plan.peers[0].local
+    plan.peers[1].local = plan.peers[0].local
+  }
+
+  for index in 3..3 + rng.below(3) {
+    endpoint = at("192.0.2.{index}:3478")
+    behind = if rng.chance(0.5) { none } else { pick(edit rng, places) }
+    plan.layout.nodes.push(NodeSite { name: "neighbor", endpoint, behind })
+    for edit setup in plan.peers {
+      if rng.chance(0.7) { setup.neighbors[NodeId(index)] = endpoint }
+    }
+  }
+
+  plan
+}
+
+test "the rules hold on any network, however slow, lossy or forgetful" (seed: Int) {
+  var rng = random.new(seed)
+  for _ in 0..5 {
+    var plan = random_town(edit rng, [100ms, 400ms, 2s, 30s])
+    plan.call.lasts = 30s
+    plan.call.silences = [Silence { from: 10s, until: 15s }]
+    plan.link = Link {
+      latency: pick(edit rng, [0s, 20ms, 200ms]),
+      jitter: pick(edit rng, [0s, 30ms, 600ms]),
+      loss_percent: rng.between(0, 4) * 10,
+    }
+
+    tries = rng.between(1, 7)
+    keepalive = pick(edit rng, [100ms, 3s])
+    for edit setup in plan.peers {
+      setup.timing.tries = tries
+      setup.timing.keepalive = keepalive
+    }
+
+    _ = audited(plan)
+  }
+}
+
+test "data flows again after any silence, on a network that loses nothing" (seed: Int) {
+  var rng = random.new(seed)
+  for _ in 0..5 {
+    var plan = random_town(edit rng, [3s, 10s, 1m])
+    plan.link.jitter = pick(edit rng, [0s, 30ms])
+    until = 20s + rng.below(40_000) * 1ms
+    plan.call.silences = [Silence { from: 15s, until }]
+    plan.call.lasts = until + 50s
+
+    // By 40s after the silence, a keepalive has come round and a new round has had time to finish.
+    var delivered = 0
+    _ = run(plan, (now, event) => {
+      if now < until + 40s { return }
+      expect event is not :held_back(_)
+      if event is :ended(hop, fate) and hop.datagram.packet.body is :application_data(_) {
+        expect fate is :handled(_, _)
+        delivered += 1
+      }
+    })
+
+    expect delivered >= 38
+    expect final_path(plan) is not none
+  }
 }
