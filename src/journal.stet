@@ -1,0 +1,69 @@
+// What the simulation saw that the peers couldn't. A peer only knows that a check timed out, and
+// the journal knows which router stopped it.
+import ./candidates { NodeId, Path, Role }
+import ./messages { Packet }
+import ./simulation { Event, Fate }
+
+pub type Topic = question(neighbor: NodeId) | offer | check(Path)
+
+// One peer's requests on one topic in one round, and the replies to them.
+pub data Exchange { asker: NodeId, round: Int, topic: Topic }
+
+pub data Setback { is_reply: Bool, fate: Fate }
+
+// Packets of application data. Any that are neither delivered nor lost are still on their way.
+pub data Tally { sent: Int = 0, delivered: Int = 0, lost: Int = 0, held_back: Int = 0 }
+
+pub data Journal {
+  // How often each setback has happened since the last reply got through.
+  setbacks: Map<Exchange, Map<Setback, Int>> = Map(),
+
+  connected: Map<(Role, Int), Duration> = Map(),  // by peer and round
+  tallies: [Tally; 2] = [Tally {}, Tally {}],     // by the sender's role
+}
+
+pub fn Journal.record(edit self, now: Duration, event: Event) {
+  match event {
+    :sent(hop) => {
+      packet = hop.datagram.packet
+      if packet.body is :application_data(_) and hop.from == packet.sender {
+        @tallies[Int(packet.sender)].sent += 1
+      }
+    }
+    :ended(hop, fate) => @record_fate(hop.datagram.packet, fate)
+    :found_expired(_, _) => {}
+    :connected(role, round) => @connected[(role, round)] = now
+    :held_back(role) => @tallies[Int(role)].held_back += 1
+  }
+}
+
+fn Journal.record_fate(edit self, packet: Packet, fate: Fate) {
+  if fate is :handled(by, _) and by != packet.recipient { return }  // A relay has passed it on.
+  is_delivered = fate is :handled(_, _)
+  (topic, is_reply) = match packet.body {
+    :where_am_i => (Topic.question(packet.recipient), false)
+    :you_are_at(_) => (Topic.question(packet.sender), true)
+    :offer(_) => (Topic.offer, false)
+    :got_offer => (Topic.offer, true)
+    :check(check) => (Topic.check(check.path), false)
+    :answer(answer) => (Topic.check(answer.path), true)
+    :application_data(_) => {
+      edit tally = @tallies[Int(packet.sender)]
+      if is_delivered { tally.delivered += 1 } else { tally.lost += 1 }
+      return
+    }
+  }
+
+  asker = if is_reply { packet.recipient } else { packet.sender }
+  exchange = Exchange { asker, round: packet.round, topic }
+  if not is_delivered {
+    @setbacks.get_or_insert(exchange, Map()).increment(Setback { is_reply, fate })
+  } else if is_reply {
+    _ = @setbacks.swap_remove(exchange)
+  }
+}
+
+// When both peers had begun to use that round's path.
+pub fn Journal.connected_at(self, round: Int) -> Duration? {
+  max(try @connected.get((:caller, round)), try @connected.get((:callee, round)))
+}
