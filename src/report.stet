@@ -1,0 +1,208 @@
+// Tells the story of a call, a round at a time.
+import ./candidates { Offer, Pair, Path, Role, is_better }
+import ./checklist { Checklist, Failed }
+import ./journal { Exchange, Journal, Topic }
+import ./peer { Peer, Round }
+import ./scenario { Scenario }
+import ./wording { candidate_text, fate_text, path_text }
+
+pub data Report { scenario: read Scenario, peers: [Peer], journal: read Journal }
+
+pub fn Report.text(self) -> Text {
+  var lines: List<Text> = ["{@name(:caller)} calls {@name(:callee)} for {@scenario.call.lasts}."]
+  for number in 1..=@last_round() {
+    lines.push("")
+    lines.append(@round_lines(number))
+  }
+
+  lines.push("")
+  lines.append(@summary_lines())
+  lines.join("\n") + "\n"
+}
+
+// The last round in which both peers used a path.
+pub fn Report.last_connection(self) -> Int? {
+  for number in reverse 1..=@last_round() {
+    if @journal.connected_at(number) is not none { return number }
+  }
+
+  none
+}
+
+fn Report.name(self, role: Role) -> Str { @scenario.name(role) }
+
+fn Report.last_round(self) -> Int { max(@peers[0].round.number, @peers[1].round.number) }
+
+// A peer never skips a round, because its partner can't finish one without it.
+fn Report.round(self, role: Role, number: Int) -> read Round? {
+  peer = @peers[Int(role)]
+  if number == peer.round.number { peer.round } else { peer.past_rounds.get(number - 1) }
+}
+
+fn Report.checklist(self, role: Role, number: Int) -> read Checklist? {
+  :checking(checking) = (try @round(role, number)).stage else return none
+  checking.checklist
+}
+
+fn Report.chosen_path(self, number: Int) -> Path? {
+  checklist = try @checklist(:caller, number)
+  checklist.trials[try checklist.chosen].path
+}
+
+fn Report.began(self, number: Int) -> Duration {
+  Role.all.filter_map(role => @round(role, number)?.began).min()
+    else panic("one of the peers began this round")
+}
+
+fn Report.round_lines(self, number: Int) -> List<Text> {
+  var lines: List<Text> = ["Round {number}, from {@began(number)}"]
+  for role in Role.all { lines.append(@offer_lines(role, number)) }
+
+  chosen = @chosen_path(number)
+  paths = @known_paths(number)
+  for at, path in paths {
+    lines.push(
+      "  {at + 1}. {if path == chosen { "Chosen" } else { "Not used" }}: {path_text(@scenario, path)}"
+    )
+    for role in Role.all {
+      lines.push("       {@name(role)} {@trial_text(role, number, path)}.")
+    }
+
+    if path == chosen { break }
+  }
+
+  lines
+}
+
+// Every path that either peer knew, best first.
+fn Report.known_paths(self, number: Int) -> List<Path> {
+  var paths = List<Path>()
+  for role in Role.all {
+    checklist = @checklist(role, number) else continue
+    for trial in checklist.trials { paths.push(trial.path) }
+  }
+
+  paths.sort_with((a, b) => is_better(a, b))
+  paths.dedup()
+  paths
+}
+
+fn Report.offer_lines(self, role: Role, number: Int) -> List<Text> {
+  name = @name(role)
+  round = @round(role, number) else return ["  {name} hadn't joined it when the call ended."]
+  offer: Offer = match round.stage {
+    :asking(_) => return ["  {name} was still asking its neighbors when the call ended."]
+    :swapping(swapping) => swapping.own
+    :checking(checking) => if role == :caller {
+      checking.offers.caller
+    } else {
+      checking.offers.callee
+    }
+  }
+
+  candidates = offer.candidates().map(candidate => candidate_text(candidate)).join(", ")
+  var lines: List<Text> = ["  {name} offered {candidates}."]
+  answered = Set.of(offer.neighbors)
+  neighbors = @peers[Int(role)].setup.neighbors
+  for neighbor, _ in neighbors {
+    if answered.has(neighbor) { continue }
+    why = @setbacks_text(role, number, :question(neighbor))
+    lines.push("    {@scenario.layout.node(neighbor).name} didn't answer: {why}.")
+  }
+
+  if round.stage is :swapping(swapping) and not swapping.is_acknowledged {
+    why = if neighbors.is_empty() {
+      "it has no neighbor to send it through"
+    } else {
+      @setbacks_text(role, number, :offer)
+    }
+
+    lines.push("    The offer wasn't acknowledged: {why}.")
+  }
+
+  lines
+}
+
+// What became of a path, as the rest of a sentence that begins with the peer's name.
+fn Report.trial_text(self, role: Role, number: Int, path: Path) -> Text {
+  checklist = @checklist(role, number) else return "never began its checks"
+  at = checklist.find(path) else return "never knew of it"
+  trial = checklist.trials[at]
+  failure = trial.failed.map(failed => @failure_text(role, number, path, failed))
+  if checklist.chosen == at and @journal.connected.get((role, number)) is some(since) {
+    used = "had it checked both ways, and used it from {since}"
+    return if failure is some(text) { "{used}. It {text}" } else { used }
+  }
+
+  if failure is some(text) { return text }
+  if checklist.chosen == at {
+    return "chose it, and hadn't heard that {@name(role.other())} agreed"
+  }
+
+  if checklist.chosen is not none { return "stopped checking it once a path was chosen" }
+  "hadn't settled it when the round ended"
+}
+
+fn Report.failure_text(self, role: Role, number: Int, path: Path, failed: Failed) -> Text {
+  match failed.reason {
+    :timed_out => "timed out at {failed.at}: {@setbacks_text(role, number, :check(path))}"
+    :abandoned_by_peer =>
+      "gave up at {failed.at}, on hearing that {@name(role.other())} wouldn't use it"
+    :diverted(taken) => {
+      :direct(meant) = path else panic("only a direct check can be diverted")
+      "gave up at {failed.at}: {diversion_text(role, meant, taken)}"
+    }
+  }
+}
+
+fn diversion_text(role: Role, meant: Pair, taken: Pair) -> Text {
+  var changes = List<Text>()
+  if taken.end(role) != meant.end(role) {
+    changes.push("its check arrived from {taken.end(role).endpoint}")
+  }
+
+  if taken.end(role.other()) != meant.end(role.other()) {
+    changes.push("the answer came from {taken.end(role.other()).endpoint}")
+  }
+
+  changes.join(" and ") + " instead"
+}
+
+fn Report.setbacks_text(self, role: Role, round: Int, topic: Topic) -> Text {
+  exchange = Exchange { asker: @peers[Int(role)].setup.id, round, topic }
+  setbacks = @journal.setbacks.get(exchange) else return "no answer came in time"
+  request = match topic {
+    :question(_) => "question"
+    :offer => "offer"
+    :check(_) => "check"
+  }
+
+  setbacks
+    .map((setback, count) => {
+      noun = if setback.is_reply { "answer" } else { request }
+      "{count.with_noun(noun, "{noun}s")} {fate_text(@scenario.layout, setback.fate)}"
+    })
+    .join("; ")
+}
+
+fn Report.summary_lines(self) -> List<Text> {
+  var lines = List<Text>()
+  if @last_connection() is some(number) {
+    path = @chosen_path(number) else panic("a path is chosen before it's used")
+    label = if number == @last_round() { "Path" } else { "Last path, lost before the call ended" }
+    lines.push("{label}: {path_text(@scenario, path)}")
+  } else {
+    lines.push("No path was found before the call ended.")
+  }
+
+  for role in Role.all {
+    tally = @journal.tallies[Int(role)]
+    in_flight = tally.sent - tally.delivered - tally.lost
+    var counts: List<Text> = ["{tally.delivered} delivered", "{tally.lost} lost"]
+    if in_flight > 0 { counts.push("{in_flight} still on the way") }
+    counts.push("{tally.held_back} held back for want of a path")
+    lines.push("Data from {@name(role)}: {counts.join(", ")}")
+  }
+
+  lines
+}
