@@ -2,6 +2,7 @@
 // the journal knows which router stopped it.
 import ./candidates { NodeId, Path, Role }
 import ./messages { Packet }
+import ./network { ExpiredOpening }
 import ./simulation { Event, Fate }
 
 pub type Topic = question(neighbor: NodeId) | offer | check(Path)
@@ -14,12 +15,17 @@ pub data Setback { is_reply: Bool, fate: Fate }
 // Packets of application data. Any that are neither delivered nor lost are still on their way.
 pub data Tally { sent: Int = 0, delivered: Int = 0, lost: Int = 0, held_back: Int = 0 }
 
+// An opening on the path in use expired. If the path then worked again, `healed` says when.
+pub data Lapse { opening: ExpiredOpening, healed: Duration? = none }
+
 pub data Journal {
   // How often each setback has happened since the last reply got through.
   setbacks: Map<Exchange, Map<Setback, Int>> = Map(),
 
   connected: Map<(Role, Int), Duration> = Map(),  // by peer and round
   tallies: [Tally; 2] = [Tally {}, Tally {}],     // by the sender's role
+  lapses: Map<(Int, Path), List<Lapse>> = Map(),  // by round and path
+  noticed: Set<ExpiredOpening> = Set(),           // Many packets may meet the same expired opening.
 }
 
 pub fn Journal.record(edit self, now: Duration, event: Event) {
@@ -30,14 +36,14 @@ pub fn Journal.record(edit self, now: Duration, event: Event) {
         @tallies[Int(packet.sender)].sent += 1
       }
     }
-    :ended(hop, fate) => @record_fate(hop.datagram.packet, fate)
-    :found_expired(_, _) => {}
+    :ended(hop, fate) => @record_fate(now, hop.datagram.packet, fate)
+    :found_expired(opening, packet) => @record_lapse(opening, packet)
     :connected(role, round) => @connected[(role, round)] = now
     :held_back(role) => @tallies[Int(role)].held_back += 1
   }
 }
 
-fn Journal.record_fate(edit self, packet: Packet, fate: Fate) {
+fn Journal.record_fate(edit self, now: Duration, packet: Packet, fate: Fate) {
   if fate is :handled(by, _) and by != packet.recipient { return }  // A relay has passed it on.
   is_delivered = fate is :handled(_, _)
   (topic, is_reply) = match packet.body {
@@ -60,6 +66,31 @@ fn Journal.record_fate(edit self, packet: Packet, fate: Fate) {
     @setbacks.get_or_insert(exchange, Map()).increment(Setback { is_reply, fate })
   } else if is_reply {
     _ = @setbacks.swap_remove(exchange)
+
+    // Only a relay can outlive an opening, since a direct pair has the old port in it.
+    if topic is :check(path) and path is :relay(_) { @heal(now, packet.round, path) }
+  }
+}
+
+fn Journal.record_lapse(edit self, opening: ExpiredOpening, packet: Packet) {
+  path = match packet.body {
+    :check(check) => check.path
+    :answer(answer) => answer.path
+    :application_data(used) => used
+    :where_am_i | :you_are_at(_) | :offer(_) | :got_offer => return
+  }
+
+  if not Role.all.any(role => @connected.has((role, packet.round))) { return }
+  if @noticed.has(opening) { return }
+  @noticed.add(opening)
+  @lapses.get_or_insert((packet.round, path), []).push(Lapse { opening })
+}
+
+fn Journal.heal(edit self, now: Duration, round: Int, path: Path) {
+  edit lapses = @lapses.get((round, path)) else return
+  for at in reverse 0..lapses.size {
+    if lapses[at].healed is not none { break }
+    lapses[at].healed = now
   }
 }
 

@@ -22,7 +22,7 @@ fn run_changed(before: Str, after: Str, options: Str = "-") -> CommandResult {
 }
 
 test "each example prints its report" with scenarios {
-  name = each("two-homes", "relay")
+  name = each("two-homes", "relay", "expiry", "relay-expiry")
   with_tool(() => {
     expect run_command("-", input: example("{name}.json"))
       == CommandResult { stdout: example("{name}.txt") }
@@ -52,6 +52,23 @@ test "a call may end at any stage" with scenarios {
     expect run_changed("1m", "2s").stdout
       .contains("ann chose it, and hadn't heard that bob agreed.")
     expect run_changed("1m", "3.01s").stdout.contains("9 delivered, 0 lost, 1 still on the way")
+  })
+}
+
+test "a keepalive that's shorter than the opening prevents the expiry" with scenarios {
+  input = example("expiry.json").replace(`"call"`, `"timing": {"keepalive": "9s"}, "call"`)
+  with_tool(() => {
+    report = run_command("-", input: input).stdout
+    expect not report.contains("expired") and not report.contains("Round 2")
+    expect report.count(" 0 lost") == 2
+  })
+}
+
+test "a call that ends before it has recovered says so" with scenarios {
+  with_tool(() => {
+    report = run_command("-", input: example("expiry.json").replace("1m", "33.81s")).stdout
+    expect report.contains("bob hadn't joined it when the call ended.")
+    expect report.contains("Last path, lost before the call ended: ann 203.0.113.1:40000")
   })
 }
 

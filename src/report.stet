@@ -1,7 +1,7 @@
 // Tells the story of a call, a round at a time.
 import ./candidates { Offer, Pair, Path, Role, is_better }
 import ./checklist { Checklist, Failed }
-import ./journal { Exchange, Journal, Topic }
+import ./journal { Exchange, Journal, Lapse, Topic }
 import ./peer { Peer, Round }
 import ./scenario { Scenario }
 import ./wording { candidate_text, fate_text, path_text }
@@ -10,9 +10,19 @@ pub data Report { scenario: read Scenario, peers: [Peer], journal: read Journal 
 
 pub fn Report.text(self) -> Text {
   var lines: List<Text> = ["{@name(:caller)} calls {@name(:callee)} for {@scenario.call.lasts}."]
+  var lost_at: Duration? = none
   for number in 1..=@last_round() {
     lines.push("")
     lines.append(@round_lines(number))
+    connected = @journal.connected_at(number) else continue
+    if lost_at is some(lost) {
+      lines.push(
+        "  Recovered at {moment(connected)}, {moment(connected) - moment(lost)} after the loss was noticed."
+      )
+    }
+
+    lines.append(@use_lines(number))
+    if number < @last_round() { lost_at = @began(number + 1) }
   }
 
   lines.push("")
@@ -28,6 +38,9 @@ pub fn Report.last_connection(self) -> Int? {
 
   none
 }
+
+// Jitter makes times of whole microseconds, which are hard to read.
+fn moment(time: Duration) -> Duration { time.round_down(1ms) }
 
 fn Report.name(self, role: Role) -> Str { @scenario.name(role) }
 
@@ -55,7 +68,7 @@ fn Report.began(self, number: Int) -> Duration {
 }
 
 fn Report.round_lines(self, number: Int) -> List<Text> {
-  var lines: List<Text> = ["Round {number}, from {@began(number)}"]
+  var lines: List<Text> = ["Round {number}, from {moment(@began(number))}"]
   for role in Role.all { lines.append(@offer_lines(role, number)) }
 
   chosen = @chosen_path(number)
@@ -72,6 +85,40 @@ fn Report.round_lines(self, number: Int) -> List<Text> {
   }
 
   lines
+}
+
+// What happened to a round's path once both peers were using it.
+fn Report.use_lines(self, number: Int) -> List<Text> {
+  path = @chosen_path(number) else panic("a path is chosen before it's used")
+  var lines = List<Text>()
+  if @journal.lapses.get((number, path)) is some(lapses) {
+    for lapse in lapses.sorted_by(lapse => lapse.opening.expiry.at) {
+      lines.push(@lapse_line(lapse))
+    }
+  }
+
+  for role in Role.all {
+    checklist = @checklist(role, number) else panic("a path is checked before it's used")
+    if checklist.trials.first_where(trial => trial.path == path)?.failed is some(failed) {
+      lines.push("  {@name(role)} lost the path, and {@failure_text(role, number, path, failed)}.")
+    } else if @round(role, number + 1) is some(next) {
+      lines.push(
+        "  {@name(role)} left the path at {moment(next.began)}, on a new offer from {@name(role.other())}."
+      )
+    }
+  }
+
+  lines
+}
+
+fn Report.lapse_line(self, lapse: Lapse) -> Text {
+  router = @scenario.layout.router(lapse.opening.router)
+  expiry = lapse.opening.expiry
+  opening = "{router.name}'s opening {expiry.opening}"
+  expired =
+    "  At {moment(expiry.at)}, {opening} expired after {router.behavior.opening_lasts} idle."
+  healed = lapse.healed else return expired
+  "{expired} The relay worked through a new one at {moment(healed)}."
 }
 
 // Every path that either peer knew, best first.
@@ -127,14 +174,14 @@ fn Report.offer_lines(self, role: Role, number: Int) -> List<Text> {
 fn Report.trial_text(self, role: Role, number: Int, path: Path) -> Text {
   checklist = @checklist(role, number) else return "never began its checks"
   at = checklist.find(path) else return "never knew of it"
-  trial = checklist.trials[at]
-  failure = trial.failed.map(failed => @failure_text(role, number, path, failed))
   if checklist.chosen == at and @journal.connected.get((role, number)) is some(since) {
-    used = "had it checked both ways, and used it from {since}"
-    return if failure is some(text) { "{used}. It {text}" } else { used }
+    return "had it checked both ways, and used it from {moment(since)}"
   }
 
-  if failure is some(text) { return text }
+  if checklist.trials[at].failed is some(failed) {
+    return @failure_text(role, number, path, failed)
+  }
+
   if checklist.chosen == at {
     return "chose it, and hadn't heard that {@name(role.other())} agreed"
   }
@@ -145,12 +192,12 @@ fn Report.trial_text(self, role: Role, number: Int, path: Path) -> Text {
 
 fn Report.failure_text(self, role: Role, number: Int, path: Path, failed: Failed) -> Text {
   match failed.reason {
-    :timed_out => "timed out at {failed.at}: {@setbacks_text(role, number, :check(path))}"
+    :timed_out => "timed out at {moment(failed.at)}: {@setbacks_text(role, number, :check(path))}"
     :abandoned_by_peer =>
-      "gave up at {failed.at}, on hearing that {@name(role.other())} wouldn't use it"
+      "gave up at {moment(failed.at)}, on hearing that {@name(role.other())} wouldn't use it"
     :diverted(taken) => {
       :direct(meant) = path else panic("only a direct check can be diverted")
-      "gave up at {failed.at}: {diversion_text(role, meant, taken)}"
+      "gave up at {moment(failed.at)}: {diversion_text(role, meant, taken)}"
     }
   }
 }
