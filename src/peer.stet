@@ -94,6 +94,13 @@ pub fn Peer.receive(edit self, now: Duration, source: Endpoint, packet: Packet) 
   if packet.round > @round.number and packet.body is :offer(_) { @begin_round(now, packet.round) }
 
   if packet.round != @round.number { return :ignored(:other_round) }
+
+  // The partner only checks once it has our offer, so a check stands in for a lost acknowledgment.
+  if packet.body is :check(_) and edit @round.stage is :swapping(swapping) {
+    swapping.is_acknowledged = true
+    @advance(now)
+  }
+
   reaction: Reaction = match edit @round.stage {
     :asking(asking) => asking.receive(packet)
     :swapping(swapping) => swapping.receive(source, packet)

@@ -146,3 +146,10 @@ test "a peer follows its partner into a new round, and never back" {
     == :ignored(:other_round)
   expect peer.round.number == 2
 }
+
+test "a check is answered even if the offer's acknowledgment was lost" {
+  var peer = swapping_ann()
+  _ = peer.receive(0s, at(sam_public), through_sam(:offer(home_offers().callee)))
+  check = through_sam(:check(Check { path: :relay(sam), standing: :checking }))
+  expect peer.receive(1s, at(sam_public), check) is :send(sent) and sent.packet.body is :answer(_)
+}
