@@ -1,4 +1,4 @@
-// way-through SCENARIO
+// way-through [--trace] [--seed N] SCENARIO
 //
 // Simulates the call that a scenario file describes, and prints how the peers found a path.
 import cli
@@ -8,12 +8,14 @@ import ./journal { Journal }
 import ./report { Report }
 import ./scenario { Scenario }
 import ./simulation
+import ./wording
 
 // Simulates a call between two peers behind address-translating routers. Prints the path that they
 // chose, why better ones failed, and how they recovered when an opening expired.
 data Options {
   scenario: cli.FileOrDash,  // a JSON file, or - for standard input
   seed: Int?,                // use this seed for loss and jitter, and not the file's
+  trace: Bool,               // first print what became of every packet
 }
 
 Options is cli.Cli { scenario as "SCENARIO" }
@@ -25,9 +27,14 @@ fn load(options: Options) -> Scenario {
 }
 
 // Returns whether the peers ever connected.
-fn run_call(plan: Scenario, print: fn([u8]) fails io.Error) -> Bool {
+fn run_call(plan: Scenario, is_tracing: Bool, print: fn([u8]) fails io.Error) -> Bool {
   var journal = Journal {}
-  peers = simulation.run(plan, (now, event) => journal.record(now, event))
+  peers = simulation.run(plan, (now, event) => {
+    journal.record(now, event)
+    if is_tracing and event is :ended(hop, fate) { print(wording.trace_line(plan, now, hop, fate)) }
+  })
+
+  if is_tracing { print("\n") }
   report = Report { scenario: plan, peers, journal }
   print(report.text())
   report.last_connection() is not none
@@ -47,7 +54,7 @@ fn main() -> u8 {
   }
 
   var has_connected = false
-  io.with_stdout(print => has_connected = run_call(plan, print)) catch e {
+  io.with_stdout(print => has_connected = run_call(plan, options.trace, print)) catch e {
     return complain(3, "the output is incomplete: {e}")
   }
 

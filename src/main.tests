@@ -81,6 +81,17 @@ test "a seed repeats a run, and another seed changes it" with scenarios {
   })
 }
 
+test "a trace lists the packets, and leaves the report as it was" with scenarios {
+  with_tool(() => {
+    output = run_command("call.json --trace").stdout
+    expect output.starts_with(
+      "    0.020  ann -> 192.0.2.1:3478 [round 1, where am I?] reached sam from 203.0.113.1:40000\n"
+    )
+    expect output.count("[round 1, data] reached bob") == 579
+    expect output.ends_with("\n\n" + example("two-homes.txt"))
+  })
+}
+
 test "a file that's missing or wrong exits with 2" with scenarios {
   with_tool(() => {
     expect run_command("x")

@@ -1,8 +1,9 @@
 // The phrases that describe paths, and what becomes of packets.
 import ./candidates { Candidate, Path }
+import ./messages { Body }
 import ./network { Layout }
 import ./scenario { Scenario }
-import ./simulation { Fate }
+import ./simulation { Fate, Hop }
 
 pub fn candidate_text(candidate: Candidate) -> Text {
   "{candidate.endpoint} ({candidate.kind.name})"
@@ -45,4 +46,30 @@ pub fn fate_text(layout: Layout, fate: Fate) -> Text {
       }
     }
   }
+}
+
+// A line for one hop of a packet, at the time that it arrived or was dropped.
+pub fn trace_line(scenario: Scenario, now: Duration, hop: Hop, fate: Fate) -> Text {
+  time = now.float_seconds().to_fixed(3).pad_start(9)
+  route = "{scenario.layout.node(hop.from).name} -> {hop.datagram.destination}"
+  packet = hop.datagram.packet
+  content = "round {packet.round}, {body_text(scenario, packet.body)}"
+  "{time}  {route} [{content}] {fate_text(scenario.layout, fate)}\n"
+}
+
+fn body_text(scenario: Scenario, body: Body) -> Text {
+  match body {
+    :where_am_i => "where am I?"
+    :you_are_at(endpoint) => "you are at {endpoint}"
+    :offer(_) => "offer"
+    :got_offer => "got your offer"
+    :check(check) => "check of {brief(scenario, check.path)}: {check.standing.name}"
+    :answer(answer) => "answer for {brief(scenario, answer.path)}: {answer.standing.name}"
+    :application_data(_) => "data"
+  }
+}
+
+fn brief(scenario: Scenario, path: Path) -> Text {
+  :direct(pair) = path else return path_text(scenario, path)
+  "{pair.caller.endpoint} <-> {pair.callee.endpoint}"
 }
