@@ -302,8 +302,13 @@ pub fn Checklist.start_check(edit self, now: Duration, timing: Timing) -> Path? 
     next = at
   }
 
-  edit picked = @trials[try next]
-  picked.unanswered += 1
+  at = try next
+
+  // A relay's tries count only once it's needed. Until then its checks wait their turn among the
+  // direct pairs', and may be too far apart to keep its openings.
+  is_spare = @trials[at].path is :relay(_) and @trials[..at].any(trial => trial.is_live())
+  edit picked = @trials[at]
+  if not is_spare { picked.unanswered += 1 }
   picked.due = now + timing.retry
   picked.path
 }

@@ -74,6 +74,18 @@ test "every two kinds of router get a direct path if there is one, and otherwise
   }
 }
 
+test "the relay is still there when slow checks have outlasted its openings" {
+  var plan = two_homes()
+  plan.call.lasts = 1m
+  for index in 0..2 {
+    plan.layout.routers[index].behavior.mapping = :per_endpoint
+    plan.layout.routers[index].behavior.opening_lasts = 3s
+    plan.peers[index].timing.pace = 1s
+  }
+
+  expect final_path(plan) == :relay(sam)
+}
+
 test "peers in one home use their local addresses" {
   var plan = two_homes()
   plan.layout.nodes[1].behind = plan.layout.nodes[0].behind
