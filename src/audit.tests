@@ -52,7 +52,10 @@ pub fn Audit.observe(edit self, now: Duration, event: Event) {
 }
 
 fn Audit.on_sent(edit self, now: Duration, peer: Int, round: Int, body: Body) {
-  if body is :offer(offer) { expect @offers.get_or_insert((peer, round), offer) == offer }
+  if body is :offer(offer) {
+    expect @offers.get_or_insert((peer, round), offer.value) == offer.value
+  }
+
   if body is :check(check) {
     if @last_check.get(peer) is some(last) { expect now - last >= @timing.pace }
     @last_check[peer] = now

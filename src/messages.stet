@@ -12,7 +12,7 @@ pub data Answer { path: Path, arrived_by: Path, standing: Standing }
 pub type Body =
   | where_am_i
   | you_are_at(Endpoint)
-  | offer(Offer)
+  | offer(Frozen<Offer>)  // One copy serves all the neighbors that it's sent through.
   | got_offer
   | check(Check)
   | answer(Answer)

@@ -18,8 +18,8 @@ pub data Setup {
 pub data Asking { seen_by: Map<NodeId, Endpoint> = Map(), tries: Int = 0, due: Duration = 0s }
 
 pub data Swapping {
-  own: Offer,
-  theirs: Offer? = none,
+  own: Frozen<Offer>,
+  theirs: Frozen<Offer>? = none,
   is_acknowledged: Bool = false,
   due: Duration = 0s,
 }
@@ -132,12 +132,12 @@ pub fn Peer.send_data(self) -> Datagram? {
 fn Peer.advance(edit self, now: Duration) {
   match @round.stage {
     :asking(asking) => if asking.is_finished(now, @setup) {
-      @round.stage = :swapping(Swapping { own: asking.make_offer(@setup) })
+      @round.stage = :swapping(Swapping { own: Frozen.of(asking.make_offer(@setup)) })
     }
     // Waiting for the acknowledgment too makes both peers start their checks at about the same
     // time.
     :swapping(swapping) => if swapping.is_acknowledged and swapping.theirs is some(theirs) {
-      offers = Offers.held_by(@setup.role, swapping.own, theirs)
+      offers = Offers.held_by(@setup.role, swapping.own.value, theirs.value)
       @round.stage = :checking(Checking { checklist: Checklist(@setup.role, offers), offers })
     }
     :checking(checking) => if checking.checklist.is_exhausted() {

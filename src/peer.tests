@@ -21,6 +21,8 @@ fn through_sam(take body: Body, round: Int = 1) -> Packet {
   Packet { sender: bob, recipient: ann, relay: sam, round, body }
 }
 
+fn bobs_offer() -> Body { :offer(Frozen.of(home_offers().callee)) }
+
 fn swapping_ann() -> Peer {
   var peer = new_ann()
   for neighbor in [tom, sam] { peer.hear_address(0s, neighbor) }
@@ -37,7 +39,7 @@ test "a silent neighbor is asked again, and then left out of the offer" {
   offer = Offer { local: at(ann_local), observed: [at(ann_public)], neighbors: [tom] }
   sent = peer.tick(500ms)
   expect sent.map(datagram => datagram.destination) == [at(sam_public), at(tom_public)]
-  expect sent.all(datagram => datagram.packet.body == :offer(offer))
+  expect sent.all(datagram => datagram.packet.body == :offer(Frozen.of(offer)))
 }
 
 test "an offer is repeated until the swap is complete" {
@@ -49,7 +51,7 @@ test "an offer is repeated until the swap is complete" {
 
 test "checks begin once each peer has the other's offer" {
   var peer = swapping_ann()
-  bobs = through_sam(:offer(home_offers().callee))
+  bobs = through_sam(bobs_offer())
   thanks = Packet { sender: ann, recipient: bob, relay: sam, round: 1, body: :got_offer }
   acknowledgment = Reaction.send(Datagram { destination: at(sam_public), packet: thanks })
   expect peer.receive(0s, at(sam_public), bobs) == acknowledgment
@@ -71,7 +73,7 @@ test "a packet is ignored if it's for someone else, or skipped its relay" {
 
 fn checking_ann() -> Peer {
   var peer = swapping_ann()
-  _ = peer.receive(0s, at(sam_public), through_sam(:offer(home_offers().callee)))
+  _ = peer.receive(0s, at(sam_public), through_sam(bobs_offer()))
   _ = peer.receive(0s, at(sam_public), through_sam(:got_offer))
   peer
 }
@@ -140,16 +142,15 @@ test "a new round begins when the path in use stops answering" {
 
 test "a peer follows its partner into a new round, and never back" {
   var peer = connected_ann()
-  _ = peer.receive(1s, at(sam_public), through_sam(:offer(home_offers().callee), round: 2))
+  _ = peer.receive(1s, at(sam_public), through_sam(bobs_offer(), round: 2))
   expect peer.round == Round { number: 2, began: 1s }
-  expect peer.receive(1s, at(sam_public), through_sam(:offer(home_offers().callee)))
-    == :ignored(:other_round)
+  expect peer.receive(1s, at(sam_public), through_sam(bobs_offer())) == :ignored(:other_round)
   expect peer.round.number == 2
 }
 
 test "a check is answered even if the offer's acknowledgment was lost" {
   var peer = swapping_ann()
-  _ = peer.receive(0s, at(sam_public), through_sam(:offer(home_offers().callee)))
+  _ = peer.receive(0s, at(sam_public), through_sam(bobs_offer()))
   check = through_sam(:check(Check { path: :relay(sam), standing: :checking }))
   expect peer.receive(1s, at(sam_public), check) is :send(sent) and sent.packet.body is :answer(_)
 }

@@ -139,7 +139,7 @@ fn Report.offer_lines(self, role: Role, number: Int) -> List<Text> {
   round = @round(role, number) else return ["  {name} hadn't joined it when the call ended."]
   offer: Offer = match round.stage {
     :asking(_) => return ["  {name} was still asking its neighbors when the call ended."]
-    :swapping(swapping) => swapping.own
+    :swapping(swapping) => swapping.own.value
     :checking(checking) => if role == :caller {
       checking.offers.caller
     } else {

@@ -1,0 +1,45 @@
+#!/usr/bin/env python3
+# Runs long calls and crowded networks through the built program, $PROGRAM.
+import json
+import os
+import subprocess
+
+
+def report(neighbor_count, mapping, call, **rest):
+    names = [f"n{i}" for i in range(neighbor_count)]
+    router = {"opening_lasts": "30s", "mapping": mapping}
+    scenario = {
+        "routers": [
+            {"name": "ann-home", "address": "203.0.113.1", **router},
+            {"name": "bob-home", "address": "198.51.100.1", **router},
+        ],
+        "neighbors": [
+            {"name": name, "address": f"198.18.{i // 256}.{i % 256}:3478"}
+            for i, name in enumerate(names)
+        ],
+        "caller": {"name": "ann", "address": "10.0.0.1:1", "behind": "ann-home", "neighbors": names},
+        "callee": {"name": "bob", "address": "10.0.0.2:1", "behind": "bob-home", "neighbors": names},
+        "call": call,
+        **rest,
+    }
+    command = [os.environ["PROGRAM"], "-"]
+    return subprocess.run(
+        command, input=json.dumps(scenario), text=True, stdout=subprocess.PIPE, check=True
+    ).stdout
+
+
+day = report(1, "shared", {"lasts": "24h", "data_every": "20ms"})
+assert "Data from ann: 4319898 delivered, 0 lost" in day, day
+
+lossy_day = report(1, "shared", {"lasts": "24h"}, network={"loss_percent": 50})
+assert lossy_day.count("Recovered at") > 100
+
+crowd = report(10_000, "shared", {"lasts": "1m"})
+assert "  4. Chosen: ann 203.0.113.1:40000 (observed)" in crowd, crowd
+
+# Each neighbor sees a different port, so there are 31 * 31 direct pairs to fail first.
+many_pairs = report(30, "per_endpoint", {"lasts": "10m"})
+assert "  962. Chosen: relay through n0" in many_pairs, many_pairs[-1000:]
+
+ages = report(1, "shared", {"lasts": "36000y", "data_every": "30000y"}, timing={"keepalive": "36000y"})
+assert "Data from ann: 0 delivered, 1 lost" in ages, ages
