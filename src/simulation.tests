@@ -1,6 +1,8 @@
 import random
 import ./audit { Audit }
 import ./candidates { Path }
+import ./journal { Journal }
+import ./report { Report }
 import ./network { Link, NodeSite, RouterId, RouterSite }
 import ./router { Behavior, Filtering, Mapping }
 import ./samples { ann_public, at, between, bob_public, sam }
@@ -26,6 +28,12 @@ fn audited(plan: Scenario) -> [Peer; 2] {
   }
 
   peers
+}
+
+fn report_of(plan: Scenario) -> Text {
+  var journal = Journal {}
+  peers = run(plan, (now, event) => journal.record(now, event))
+  Report { scenario: plan, peers, journal }.text()
 }
 
 // The path that both peers are using when the call ends.
@@ -184,6 +192,7 @@ test "the rules hold on any network, however slow, lossy or forgetful" (seed: In
     }
 
     _ = audited(plan)
+    expect report_of(plan) == report_of(plan)
   }
 }
 
@@ -209,5 +218,13 @@ test "data flows again after any silence, on a network that loses nothing" (seed
 
     expect delivered >= 38
     expect final_path(plan) is not none
+
+    // Only an expiry can break a path here, and the report has to name one for each that broke.
+    rounds = report_of(plan).split_text("\nRound ").list()[1..]
+    for at, round in rounds {
+      if at > 0 {
+        expect rounds[at - 1].contains("expired after") and round.contains("Recovered at")
+      }
+    }
   }
 }
