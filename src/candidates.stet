@@ -41,6 +41,9 @@ pub fn Offer.classify(self, endpoint: Endpoint) -> Candidate {
 }
 
 pub fn Offer.candidates(self) -> List<Candidate> {
+  claim result.has(@classify(@local))
+  claim every endpoint in @observed { result.has(@classify(endpoint)) }
+
   var found: List<Candidate> = [@classify(@local)]
   for endpoint in @observed { found.push_unique(@classify(endpoint)) }
   found
@@ -57,6 +60,16 @@ pub fn Offers.held_by(role: Role, take own: Offer, take theirs: Offer) -> Offers
 
 // Every pair of candidates, and a relay through each mutual neighbor, in no particular order.
 pub fn Offers.paths(self) -> List<Path> {
+  claim every caller in @caller.candidates() {
+    every callee in @callee.candidates() { result.has(:direct(Pair { caller, callee })) }
+  }
+
+  claim every path in result {
+    if path is :relay(neighbor) {
+      @caller.neighbors.has(neighbor) and @callee.neighbors.has(neighbor)
+    }
+  }
+
   var paths = List<Path>()
   for caller in @caller.candidates() {
     for callee in @callee.candidates() { paths.push(:direct(Pair { caller, callee })) }

@@ -59,6 +59,13 @@ pub fn Peer.next_deadline(self) -> Duration? {
 pub fn Peer.tick(edit self, now: Duration) -> List<Datagram> {
   claim every sent in result { sent.packet.body is not :application_data(_) }
 
+  // A check reports a success only if there was one.
+  claim every sent in result {
+    if sent.packet.body is :check(check) and reports_success(sent.packet.body, check.path) {
+      @round.stage is :checking(checking) and checking.checklist.is_answered(check.path)
+    }
+  }
+
   // A check goes out alone, in its slot, and puts off the next by a whole pace.
   claim if result.any(sent => sent.packet.body is :check(_)) {
     result.size == 1 and now >= old @next_slot and @next_slot == now + @setup.timing.pace
@@ -255,6 +262,14 @@ fn Swapping.receive(edit self, source: Endpoint, packet: Packet) -> Reaction {
   }
 }
 
+spec fn reports_success(body: Body, path: Path) -> Bool {
+  match body {
+    :check(check) => check.path == path and check.standing is :answered | :chosen
+    :answer(answer) => answer.path == path and answer.standing is :answered | :chosen
+    else => false
+  }
+}
+
 fn Checking.receive(
   edit self,
   now: Duration,
@@ -269,6 +284,20 @@ fn Checking.receive(
         and answer.path == trial.path
         and answer.arrived_by == trial.path
         and (old self).path_taken(trial.path, source, packet.relay) == trial.path
+    }
+  }
+
+  // The partner's check is taken to have succeeded only if the partner says so, of that path.
+  claim every trial in @checklist.trials {
+    if trial.is_peer_answered and not (old @checklist).is_peer_answered(trial.path) {
+      reports_success(packet.body, trial.path)
+    }
+  }
+
+  // An answer reports a success only if there was one.
+  claim if result is :send(sent) {
+    every path: Path {
+      if reports_success(sent.packet.body, path) { @checklist.is_answered(path) }
     }
   }
 
