@@ -17,3 +17,26 @@
 5. My checks are never sent faster than the pace that was set.
 6. When an expired opening breaks our path, we notice and look for another.
 7. The same scenario and seed always give the same report.
+
+## Other rules that a user would notice
+- A scenario has one call. Both peers begin at time 0, and neither can be the other's neighbor.
+- With no mutual neighbor the peers can't swap offers, so they never connect, even in one home.
+- Nodes are honest. Packets name their sender and recipient, and aren't authenticated.
+- A failure is final for its round, and a working path isn't traded for a better one found later.
+- A pair also fails, without waiting to time out, if its check or answer shows another address, or
+  the partner says that it won't use the pair.
+- A check may correct each end of a pair once. Further new addresses aren't tried, since some
+  routers would reveal them for ever.
+- Every observed address is offered. A `per_endpoint` router shows each neighbor a different one, so
+  with many neighbors there are many pairs to fail, and the relay comes late.
+- Relays rank in the order of the scenario's `neighbors` list. Only the best one left is checked,
+  and its tries count only once no direct pair is left.
+- A round in which every path fails is followed at once by another, until the call ends.
+- The keepalive is sent whether or not data is flowing, and it alone detects a broken path.
+- Data that has no path is counted as held back, and isn't sent later.
+- A router hands out ports in turn from 40000, so a new opening has a new port. Only outgoing
+  packets renew an opening, and it's gone at the very moment that its time is up.
+- An address leads to the nearest device that has it, so a private address may reach the wrong node.
+  Two devices on one network can't share an IP address. There is no port forwarding.
+- The report names the expiry of an opening only if a packet on the path in use met it. Its times
+  are rounded down to the millisecond.
