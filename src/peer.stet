@@ -38,6 +38,26 @@ pub type Peer {
 }
   claim if @round.stage is :checking(checking) { checking.checklist.role == @setup.role }
   claim every method except [tick] { @next_slot == old @next_slot }
+  claim every method { @round.number >= old @round.number }
+  claim every method {
+    if @round.number == old @round.number and (old @round.stage) is :checking(before) {
+      @round.stage is :checking(checking) and continues(checking.checklist, before.checklist)
+    }
+  }
+
+// No path has been dropped, and no choice changed.
+spec fn continues(checklist: Checklist, before: Checklist) -> Bool {
+  keeps_paths = every known in before.trials {
+    checklist.trials.any(trial => trial.path == known.path)
+  }
+
+  keeps_paths
+    and if before.chosen is some(at) {
+      checklist.chosen == at and checklist.trials[at].path == before.trials[at].path
+    } else {
+      true
+    }
+}
 
 // What the spec asks of a path that carries data, applied to this round's checks.
 pub spec fn Peer.allows_data(self, path: Path) -> Bool {
@@ -155,6 +175,8 @@ fn Peer.advance(edit self, now: Duration) {
 
 // Nothing is carried over, since any of the old openings may have expired.
 fn Peer.begin_round(edit self, now: Duration, number: Int) {
+  require number > @round.number
+
   @past_rounds.push(replace(edit @round, Round { number, began: now }))
 }
 
@@ -334,6 +356,12 @@ fn Checking.receive(
 // The path that a packet really came by, given the one that its sender meant. A sender knows where
 // it sent the packet, but only the receiver sees where it came from.
 fn Checking.path_taken(self, meant: Path, source: Endpoint, relay: NodeId?) -> Path? {
+  claim if result is some(:relay(neighbor)) { relay == neighbor }
+  claim if result is some(:direct(pair)) {
+    far_end = if @checklist.role == :caller { pair.callee } else { pair.caller }
+    relay is none and far_end.endpoint == source
+  }
+
   if relay is some(neighbor) { return :relay(neighbor) }
   :direct(pair) = meant else return none
   :direct(@offers.replace_end(pair, @checklist.role.other(), source))
