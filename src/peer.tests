@@ -13,7 +13,8 @@ fn new_ann() -> Peer {
 
 fn Peer.hear_address(edit self, now: Duration, neighbor: NodeId) {
   source = @setup.neighbors.get(neighbor) else panic("not a neighbor")
-  packet = Packet { sender: neighbor, recipient: ann, round: 1, body: :you_are_at(at(ann_public)) }
+  body = Body.you_are_at(at(ann_public))
+  packet = Packet { sender: neighbor, recipient: ann, round: @round.number, body }
   expect @receive(now, source, packet) == :accepted
 }
 
@@ -71,14 +72,19 @@ test "a packet is ignored if it's for someone else, or skipped its relay" {
   expect peer.receive(0s, at("192.168.1.11:5000"), packet) == :ignored(:wrong_node)
 }
 
-fn checking_ann() -> Peer {
-  var peer = swapping_ann()
-  _ = peer.receive(0s, at(sam_public), through_sam(bobs_offer()))
-  _ = peer.receive(0s, at(sam_public), through_sam(:got_offer))
+fn checking_ann(round: Int = 1) -> Peer {
+  var peer = new_ann()
+  _ = peer.receive(0s, at(sam_public), through_sam(bobs_offer(), round))
+  for neighbor in [tom, sam] { peer.hear_address(0s, neighbor) }
+  _ = peer.receive(0s, at(sam_public), through_sam(bobs_offer(), round))
+  _ = peer.receive(0s, at(sam_public), through_sam(:got_offer, round))
+  expect peer.round.number == round and peer.round.stage is :checking(_)
   peer
 }
 
-fn from_bob(take body: Body) -> Packet { Packet { sender: bob, recipient: ann, round: 1, body } }
+fn from_bob(take body: Body, round: Int = 1) -> Packet {
+  Packet { sender: bob, recipient: ann, round, body }
+}
 
 fn best() -> Path { between(ann_local, bob_local) }
 
@@ -153,4 +159,46 @@ test "a check is answered even if the offer's acknowledgment was lost" {
   _ = peer.receive(0s, at(sam_public), through_sam(bobs_offer()))
   check = through_sam(:check(Check { path: :relay(sam), standing: :checking }))
   expect peer.receive(1s, at(sam_public), check) is :send(sent) and sent.packet.body is :answer(_)
+}
+
+test "a packet from another round changes nothing" {
+  answer = Answer { path: best(), arrived_by: best(), standing: :chosen }
+  check = Check { path: best(), standing: :chosen }
+  body = each(Body.answer(answer), :check(check), :application_data(best()))
+  var peer = checking_ann(round: 2)
+  before = copy peer.round
+  expect peer.receive(1s, at(bob_local), from_bob(body, each(1, 3))) == :ignored(:other_round)
+  expect peer.round == before
+}
+
+test "a pair that the last direct pair's answer reveals holds off the relay" {
+  var peer = checking_ann()
+  meant = between(ann_public, bob_public)
+  taken = between("203.0.113.1:40001", bob_public)
+  relayed = Answer { path: :relay(sam), arrived_by: :relay(sam), standing: :answered }
+  _ = peer.receive(0s, at(sam_public), through_sam(:answer(relayed)))
+  for path in home_offers().paths() {
+    if path is :direct(pair) and path != meant {
+      refusal = Answer { path, arrived_by: path, standing: :abandoned }
+      _ = peer.receive(0s, pair.callee.endpoint, from_bob(:answer(refusal)))
+    }
+  }
+
+  diverted = Answer { path: meant, arrived_by: taken, standing: :checking }
+  _ = peer.receive(0s, at(bob_public), from_bob(:answer(diverted)))
+  expect peer.standing(:relay(sam)) == :answered and peer.standing(taken) == :checking
+
+  refusal = Answer { path: taken, arrived_by: taken, standing: :abandoned }
+  _ = peer.receive(0s, at(bob_public), from_bob(:answer(refusal)))
+  expect peer.standing(:relay(sam)) == :chosen
+}
+
+test "the partner's word counts only if its check came by the path that it speaks of" {
+  var peer = checking_ann()
+  answer = Answer { path: best(), arrived_by: best(), standing: :checking }
+  _ = peer.receive(0s, at(bob_local), from_bob(:answer(answer)))
+  body = Body.check(Check { path: best(), standing: each(:answered, :chosen, :abandoned) })
+  _ = peer.receive(0s, at(bob_public), from_bob(body))
+  _ = peer.receive(0s, at(sam_public), through_sam(body))
+  expect peer.standing(best()) == :answered
 }
