@@ -2,7 +2,7 @@
 // code.
 import addr { Endpoint }
 import ./candidates { NodeId, Offer, Path }
-import ./checklist { Timing }
+import ./checklist { Failed, Timing }
 import ./messages { Body }
 import ./simulation { Event, Hop }
 
@@ -19,7 +19,9 @@ pub type Audit {
   unanswered: Map<Attempt, Int> = Map(),
   arrived: Set<Attempt> = Set(),
   succeeded: Set<Attempt> = Set(),
-  failed: Set<Attempt> = Set(),
+  revealed: Set<Attempt> = Set(),
+  timeouts: Map<Attempt, Duration> = Map(),  // when the last try is no longer awaited
+  refusals: Map<Attempt, Duration> = Map(),  // when an answer first showed that it can't work
   used: Map<Int, Route> = Map(),
 }
 
@@ -47,7 +49,7 @@ pub fn Audit.observe(edit self, now: Duration, event: Event) {
 
   if event is :ended(hop, :handled(by, source)) and Int(by) < 2 {
     packet = hop.datagram.packet
-    @on_received(Int(by), packet.round, packet.body, route_taken(hop, source))
+    @on_received(now, Int(by), packet.round, packet.body, route_taken(hop, source))
   }
 }
 
@@ -62,56 +64,100 @@ fn Audit.on_sent(edit self, now: Duration, peer: Int, round: Int, body: Body) {
 
     attempt = Attempt { peer, round, route: route_of(check.path) }
     @unanswered.increment(attempt)
-    if @unanswered.get(attempt) == @timing.tries { @failed.add(attempt) }
+    if @unanswered.get(attempt) == @timing.tries {
+      _ = @timeouts.get_or_insert(attempt, now + @timing.retry)
+    }
   }
 
-  if body is :application_data(path) {
-    route = route_of(path)
-    @expect_checked_both_ways(round, route)
-    expect @used.get_or_insert(round, route) == route
-    if route is :relay(_) { @expect_no_direct_pair_left(peer, round) }
+  route = route_of(chosen_path(body) else return)
+  @expect_checked_both_ways(round, route)
+  expect @used.get_or_insert(round, route) == route
+  if route is :relay(_) { expect not @has_direct_pair_left(now, peer, round) }
+}
+
+// A peer shows its choice by saying so, or by sending data.
+fn chosen_path(body: Body) -> Path? {
+  match body {
+    :check(check) if check.standing == :chosen => check.path
+    :answer(answer) if answer.standing == :chosen => answer.path
+    :application_data(path) => path
+    else => none
   }
 }
 
-fn Audit.on_received(edit self, peer: Int, round: Int, body: Body, taken: Route) {
-  if body is :check(check) and route_of(check.path) == taken {
-    @arrived.add(Attempt { peer: 1 - peer, round, route: taken })
+fn Audit.on_received(edit self, now: Duration, peer: Int, round: Int, body: Body, taken: Route) {
+  if body is :check(check) {
+    meant = route_of(check.path)
+    @note_revealed(now, Attempt { peer, round, route: taken }, meant)
+    if meant == taken {
+      @arrived.add(Attempt { peer: 1 - peer, round, route: taken })
+    }
   }
 
   if body is :answer(answer) {
     attempt = Attempt { peer, round, route: route_of(answer.path) }
+    @note_revealed(now, Attempt { peer, round, route: taken }, attempt.route)
     if attempt.route == taken and @arrived.has(attempt) {
       @succeeded.add(attempt)
       @unanswered[attempt] = 0
+      if @timeouts.get(attempt) is some(end) and now <= end { _ = @timeouts.swap_remove(attempt) }
     }
 
-    is_diverted = attempt.route != taken or answer.arrived_by != answer.path
-    if is_diverted or answer.standing == :abandoned { @failed.add(attempt) }
+    if attempt.route != taken or answer.standing == :abandoned {
+      _ = @refusals.get_or_insert(attempt, now)
+    }
   }
 
   if body is :application_data(_) { @expect_checked_both_ways(round, taken) }
+}
+
+// The wire doesn't show the moment of a choice. But while a direct pair is left, the relay can't
+// have been chosen yet, so a pair that's revealed then has to be tried first.
+fn Audit.note_revealed(edit self, now: Duration, taken: Attempt, meant: Route) {
+  is_new = @unoffered_ends(taken.round, taken.route) > @unoffered_ends(taken.round, meant)
+  if (is_new or taken.route == meant) and @has_direct_pair_left(now, taken.peer, taken.round) {
+    @revealed.add(taken)
+  }
+}
+
+fn Audit.unoffered_ends(self, round: Int, route: Route) -> Int {
+  :direct(callers, callees) = route else return 0
+  [(0, callers), (1, callees)].count(((peer, end)) => not @addresses_offered(peer, round).has(end))
 }
 
 fn Audit.expect_checked_both_ways(self, round: Int, route: Route) {
   for peer in 0..2 { expect @succeeded.has(Attempt { peer, round, route }) }
 }
 
-// A peer knows the pairs that the two offers make, and any other that it has checked.
-fn Audit.expect_no_direct_pair_left(self, peer: Int, round: Int) {
+fn Audit.has_failed(self, now: Duration, attempt: Attempt) -> Bool {
+  [@timeouts.get(attempt), @refusals.get(attempt)].any(end => end is some(at) and at <= now)
+}
+
+// Whether the wire bears out a peer's own record of a failure.
+pub fn Audit.shows_failure(self, peer: Int, round: Int, path: Path, failed: Failed) -> Bool {
+  attempt = Attempt { peer, round, route: route_of(path) }
+  end = if failed.reason is :timed_out { @timeouts.get(attempt) } else { @refusals.get(attempt) }
+
+  // A spare relay's tries don't count, so it may outlast the timeout that the audit works out.
+  if path is :relay(_) { end is some(at) and at <= failed.at } else { end == failed.at }
+}
+
+// A peer knows the pairs that the two offers make, and any other that it has checked or been shown.
+fn Audit.has_direct_pair_left(self, now: Duration, peer: Int, round: Int) -> Bool {
+  var known = @unanswered.keys() + @revealed.keys()
   for callers in @addresses_offered(0, round) {
     for callees in @addresses_offered(1, round) {
-      expect @failed.has(Attempt { peer, round, route: :direct(callers, callees) })
+      known.push(Attempt { peer, round, route: :direct(callers, callees) })
     }
   }
 
-  for attempt, _ in @unanswered {
-    if attempt.peer == peer and attempt.round == round and attempt.route is :direct(_, _) {
-      expect @failed.has(attempt)
-    }
-  }
+  known.any(attempt => {
+    is_ours = attempt.peer == peer and attempt.round == round
+    is_ours and attempt.route is :direct(_, _) and not @has_failed(now, attempt)
+  })
 }
 
 fn Audit.addresses_offered(self, peer: Int, round: Int) -> List<Endpoint> {
-  offer = @offers.get((peer, round)) else panic("data was sent before an offer")
+  offer = @offers.get((peer, round)) else panic("a check was sent before an offer")
   offer.observed + [offer.local]
 }

@@ -55,6 +55,7 @@ fn Trial.hear(edit self, now: Duration, peer: Standing) {
 
 pub type Checklist {
   pub readonly role: Role,
+  pub readonly timing: Timing,
   pub readonly trials: List<Trial> = [],  // best first
   pub readonly chosen: Size? = none,      // No trial is added once this is set.
 }
@@ -118,12 +119,12 @@ pub proof fn peers_rank_alike(
   claim c < d
 }
 
-pub fn Checklist.new(role: Role, offers: Offers) -> Checklist {
-  claim result.role == role and result.chosen is none
+pub fn Checklist.new(role: Role, offers: Offers, timing: Timing) -> Checklist {
+  claim result.role == role and result.timing == timing and result.chosen is none
   claim every path in offers.paths() { result.trials.any(trial => trial.path == path) }
   claim every trial in result.trials { trial == Trial { path: trial.path } }
 
-  var checklist = Checklist { role }
+  var checklist = Checklist { role, timing }
   for path in offers.paths() { checklist.learn(path) }
   checklist
 }
@@ -218,7 +219,7 @@ pub fn Checklist.on_check(edit self, now: Duration, path: Path, peer: Standing) 
 }
 
 // Our check went out over `path`, and its answer has come back over the same path.
-pub fn Checklist.on_answer(edit self, now: Duration, path: Path, peer: Standing, timing: Timing) {
+pub fn Checklist.on_answer(edit self, now: Duration, path: Path, peer: Standing) {
   claim @believes_only(old self, path, peer)
   claim every trial in @trials {
     if trial.is_answered { trial.path == path or (old self).is_answered(trial.path) }
@@ -232,7 +233,7 @@ pub fn Checklist.on_answer(edit self, now: Duration, path: Path, peer: Standing,
 
   // Until both peers have settled, a path that works is checked at the quicker rate, which keeps
   // its openings alive while better paths are tried.
-  if peer == :chosen and @path_in_use() == path { @trials[at].due = now + timing.keepalive }
+  if peer == :chosen and @path_in_use() == path { @trials[at].due = now + @timing.keepalive }
 }
 
 pub fn Checklist.give_up(edit self, now: Duration, path: Path, reason: Failure) {
@@ -260,7 +261,9 @@ fn Checklist.choose(edit self, now: Duration) {
   if not @trials[at].works() { return }
   if @trials[at].path is :relay(_) and @trials[best].path is :direct(_) { return }
   @chosen = at
-  @trials[at].due = now  // The next check tells the peer.
+
+  // The next check tells the peer. After the last try, `due` is the timeout, so it has to stay.
+  if @trials[at].unanswered < @timing.tries { @trials[at].due = now }
 }
 
 // The trials that are being checked, of which some may have failed. Before the choice, those are
@@ -273,15 +276,15 @@ fn Checklist.active(self) -> (Size, Size) {
 }
 
 // Gives up on each path whose last try has gone unanswered.
-pub fn Checklist.time_out(edit self, now: Duration, timing: Timing) {
+pub fn Checklist.time_out(edit self, now: Duration) {
   // No path is given up early.
   claim every at, was in old @trials {
-    if was.unanswered < timing.tries or now < was.due { @trials[at].failed == was.failed }
+    if was.unanswered < @timing.tries or now < was.due { @trials[at].failed == was.failed }
   }
 
   (from, to) = @active()
   for at in from..to {
-    if @trials[at].unanswered >= timing.tries and @trials[at].due <= now {
+    if @trials[at].unanswered >= @timing.tries and @trials[at].due <= now {
       @trials[at].give_up(now, :timed_out)
     }
   }
@@ -292,12 +295,12 @@ pub fn Checklist.time_out(edit self, now: Duration, timing: Timing) {
 // Picks the path to check now, if one is due, and counts that check as sent. The one that has
 // waited longest goes first, so both peers keep trying every pair over the same period, as two
 // routers that each wait for the other's packets require.
-pub fn Checklist.start_check(edit self, now: Duration, timing: Timing) -> Path? {
+pub fn Checklist.start_check(edit self, now: Duration) -> Path? {
   (from, to) = @active()
   var next: Size? = none
   for at in from..to {
     trial = @trials[at]
-    if not trial.is_live() or trial.unanswered >= timing.tries or trial.due > now { continue }
+    if not trial.is_live() or trial.unanswered >= @timing.tries or trial.due > now { continue }
     if next is some(earlier) and @trials[earlier].due <= trial.due { continue }
     next = at
   }
@@ -309,17 +312,17 @@ pub fn Checklist.start_check(edit self, now: Duration, timing: Timing) -> Path? 
   is_spare = @trials[at].path is :relay(_) and @trials[..at].any(trial => trial.is_live())
   edit picked = @trials[at]
   if not is_spare { picked.unanswered += 1 }
-  picked.due = now + timing.retry
+  picked.due = now + @timing.retry
   picked.path
 }
 
 // When the next check or timeout is due, given that no check may be sent before `next_slot`.
-pub fn Checklist.next_deadline(self, next_slot: Duration, timing: Timing) -> Duration? {
+pub fn Checklist.next_deadline(self, next_slot: Duration) -> Duration? {
   (from, to) = @active()
   var earliest: Duration? = none
   for trial in @trials[from..to] {
     if not trial.is_live() { continue }
-    due = if trial.unanswered >= timing.tries { trial.due } else { max(trial.due, next_slot) }
+    due = if trial.unanswered >= @timing.tries { trial.due } else { max(trial.due, next_slot) }
     earliest = min(due, earliest else due)
   }
 

@@ -12,33 +12,34 @@ fn Checklist.fail_direct_pairs(edit self, except: Path? = none) {
 }
 
 test "one direction isn't enough" {
-  var only_ours = Checklist(:caller, home_offers()), only_theirs = Checklist(:caller, home_offers())
-  only_ours.on_answer(1s, best(), :checking, timing)
+  var only_ours = Checklist(:caller, home_offers(), timing)
+  var only_theirs = Checklist(:caller, home_offers(), timing)
+  only_ours.on_answer(1s, best(), :checking)
   only_theirs.on_check(1s, best(), :chosen)
   expect only_ours.standing(best()) == :answered and only_ours.path_in_use() is none
   expect only_theirs.standing(best()) == :checking and only_theirs.path_in_use() is none
 }
 
 test "the caller uses its choice once the callee has followed" {
-  var checklist = Checklist(:caller, home_offers())
-  checklist.on_answer(1s, best(), :answered, timing)
+  var checklist = Checklist(:caller, home_offers(), timing)
+  checklist.on_answer(1s, best(), :answered)
   expect checklist.standing(best()) == :chosen and checklist.path_in_use() is none
   expect checklist.standing(punched()) == :abandoned
-  checklist.on_answer(2s, best(), :chosen, timing)
+  checklist.on_answer(2s, best(), :chosen)
   expect checklist.path_in_use() == best()
 }
 
 test "the caller waits for better pairs to fail" {
-  var checklist = Checklist(:caller, home_offers())
-  checklist.on_answer(1s, punched(), :answered, timing)
+  var checklist = Checklist(:caller, home_offers(), timing)
+  checklist.on_answer(1s, punched(), :answered)
   expect checklist.standing(punched()) == :answered
   checklist.fail_direct_pairs(except: punched())
   expect checklist.standing(punched()) == :chosen
 }
 
 test "the callee never chooses first" {
-  var checklist = Checklist(:callee, home_offers())
-  checklist.on_answer(1s, best(), :answered, timing)
+  var checklist = Checklist(:callee, home_offers(), timing)
+  checklist.on_answer(1s, best(), :answered)
   expect checklist.standing(best()) == :answered
   checklist.on_check(2s, best(), :chosen)
   expect checklist.path_in_use() == best()
@@ -46,39 +47,39 @@ test "the callee never chooses first" {
 
 test "a discovered pair holds off the relay, at either peer" {
   discovered = between("203.0.113.1:40001", bob_public)
-  var checklist = Checklist(each(Role.all), home_offers())
+  var checklist = Checklist(each(Role.all), home_offers(), timing)
   checklist.learn(discovered)
-  checklist.on_answer(1s, :relay(sam), :chosen, timing)
+  checklist.on_answer(1s, :relay(sam), :chosen)
   checklist.fail_direct_pairs()
   expect checklist.chosen is none
-  checklist.on_answer(2s, discovered, :abandoned, timing)
+  checklist.on_answer(2s, discovered, :abandoned)
   expect checklist.path_in_use() == :relay(sam)
 }
 
 test "a late answer doesn't revive a failed pair" {
-  var checklist = Checklist(:caller, home_offers())
+  var checklist = Checklist(:caller, home_offers(), timing)
   checklist.give_up(1s, best(), :timed_out)
-  checklist.on_answer(2s, best(), :answered, timing)
+  checklist.on_answer(2s, best(), :answered)
   expect checklist.standing(best()) == :abandoned and checklist.chosen is none
 }
 
 test "the round is over when the chosen path fails" {
-  var checklist = Checklist(:caller, home_offers())
-  checklist.on_answer(1s, best(), :chosen, timing)
+  var checklist = Checklist(:caller, home_offers(), timing)
+  checklist.on_answer(1s, best(), :chosen)
   expect not checklist.is_exhausted()
   checklist.give_up(2s, best(), :timed_out)
   expect checklist.is_exhausted() and checklist.path_in_use() is none
 }
 
 fn Checklist.checks_due(edit self, now: Duration) -> List<Path> {
-  @time_out(now, timing)
+  @time_out(now)
   var paths = List<Path>()
-  while @start_check(now, timing) is some(path) { paths.push(path) }
+  while @start_check(now) is some(path) { paths.push(path) }
   paths
 }
 
 test "checks go out in order of rank, and only the best relay gets one" {
-  var checklist = Checklist(:caller, home_offers())
+  var checklist = Checklist(:caller, home_offers(), timing)
   expect checklist.checks_due(0s) == checklist.trials[..5].map(trial => trial.path)
   expect checklist.checks_due(249ms).is_empty()
   checklist.give_up(249ms, :relay(sam), :abandoned_by_peer)
@@ -86,17 +87,29 @@ test "checks go out in order of rank, and only the best relay gets one" {
 }
 
 test "a path times out one retry after its last try" {
-  var checklist = Checklist(:caller, home_offers())
+  var checklist = Checklist(:caller, home_offers(), timing)
   expect checklist.checks_due(0s).has(best()) and checklist.checks_due(250ms).has(best())
-  expect checklist.next_deadline(9s, timing) == 500ms
+  expect checklist.next_deadline(9s) == 500ms
   expect checklist.checks_due(499ms).is_empty() and checklist.trials[0].is_live()
   _ = checklist.checks_due(500ms)
   expect checklist.trials[0].failed == Failed { at: 500ms, reason: :timed_out }
 }
 
+test "choosing a path doesn't cut short the wait for its last try" {
+  var checklist = Checklist(:caller, home_offers(), timing)
+  checklist.on_answer(0s, punched(), :answered)
+  expect checklist.checks_due(0s).has(punched()) and checklist.checks_due(250ms).has(punched())
+  for path in home_offers().paths() {
+    if path != punched() { checklist.give_up(300ms, path, :abandoned_by_peer) }
+  }
+
+  expect checklist.checks_due(499ms).is_empty() and checklist.standing(punched()) == :chosen
+  expect checklist.checks_due(500ms).is_empty() and checklist.is_exhausted()
+}
+
 test "the path in use is checked once in each keepalive, and no other is" {
-  var checklist = Checklist(:caller, home_offers())
-  checklist.on_answer(1s, best(), :chosen, timing)
-  expect checklist.next_deadline(0s, timing) == 16s
+  var checklist = Checklist(:caller, home_offers(), timing)
+  checklist.on_answer(1s, best(), :chosen)
+  expect checklist.next_deadline(0s) == 16s
   expect checklist.checks_due(15s).is_empty() and checklist.checks_due(16s) == [best()]
 }

@@ -71,7 +71,7 @@ pub fn Peer.next_deadline(self) -> Duration? {
   match @round.stage {
     :asking(asking) => asking.due
     :swapping(swapping) => swapping.due
-    :checking(checking) => checking.checklist.next_deadline(@next_slot, @setup.timing)
+    :checking(checking) => checking.checklist.next_deadline(@next_slot)
   }
 }
 
@@ -93,7 +93,7 @@ pub fn Peer.tick(edit self, now: Duration) -> List<Datagram> {
     @next_slot == old @next_slot
   }
 
-  if edit @round.stage is :checking(checking) { checking.checklist.time_out(now, @setup.timing) }
+  if edit @round.stage is :checking(checking) { checking.checklist.time_out(now) }
   @advance(now)
   number = @round.number
   match edit @round.stage {
@@ -101,7 +101,7 @@ pub fn Peer.tick(edit self, now: Duration) -> List<Datagram> {
     :swapping(swapping) => swapping.offer(now, @setup, number)
     :checking(checking) => {
       if now < @next_slot { return [] }
-      path = checking.checklist.start_check(now, @setup.timing) else return []
+      path = checking.checklist.start_check(now) else return []
       @next_slot = now + @setup.timing.pace
       check = Check { path, standing: checking.checklist.standing(path) }
       [@setup.send_on(path, number, :check(check))]
@@ -131,7 +131,7 @@ pub fn Peer.receive(edit self, now: Duration, source: Endpoint, packet: Packet) 
   reaction: Reaction = match edit @round.stage {
     :asking(asking) => asking.receive(packet)
     :swapping(swapping) => swapping.receive(source, packet)
-    :checking(checking) => checking.receive(now, @setup, source, packet)
+    :checking(checking) => checking.receive(now, source, packet)
   }
 
   @advance(now)
@@ -165,7 +165,8 @@ fn Peer.advance(edit self, now: Duration) {
     // time.
     :swapping(swapping) => if swapping.is_acknowledged and swapping.theirs is some(theirs) {
       offers = Offers.held_by(@setup.role, swapping.own.value, theirs.value)
-      @round.stage = :checking(Checking { checklist: Checklist(@setup.role, offers), offers })
+      checklist = Checklist(@setup.role, offers, @setup.timing)
+      @round.stage = :checking(Checking { checklist, offers })
     }
     :checking(checking) => if checking.checklist.is_exhausted() {
       @begin_round(now, @round.number + 1)
@@ -292,13 +293,7 @@ spec fn reports_success(body: Body, path: Path) -> Bool {
   }
 }
 
-fn Checking.receive(
-  edit self,
-  now: Duration,
-  setup: Setup,
-  source: Endpoint,
-  packet: Packet,
-) -> Reaction {
+fn Checking.receive(edit self, now: Duration, source: Endpoint, packet: Packet) -> Reaction {
   // Our check succeeds only by an answer that went there and back on the path that it tested.
   claim every trial in @checklist.trials {
     if trial.is_answered and not (old @checklist).is_answered(trial.path) {
@@ -336,7 +331,7 @@ fn Checking.receive(
     :answer(answer) => {
       taken = @path_taken(answer.arrived_by, source, packet.relay) else return :ignored(:wrong_node)
       if answer.arrived_by == answer.path and taken == answer.path {
-        @checklist.on_answer(now, answer.path, answer.standing, setup.timing)
+        @checklist.on_answer(now, answer.path, answer.standing)
       } else if taken is :direct(pair) {
         // The new pair is listed first, or the failure might let a relay be chosen ahead of it.
         if is_worth_trying(taken, answer.path) { @checklist.learn(taken) }

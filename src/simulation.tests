@@ -27,6 +27,17 @@ fn audited(plan: Scenario) -> [Peer; 2] {
     }
   }
 
+  // Each failure that the report may name really happened, and at that time.
+  for index, peer in peers {
+    for round in peer.past_rounds + [peer.round] {
+      :checking(checking) = round.stage else continue
+      for trial in checking.checklist.trials {
+        failed = trial.failed else continue
+        expect audit.shows_failure(index, round.number, trial.path, failed)
+      }
+    }
+  }
+
   peers
 }
 
@@ -172,7 +183,7 @@ fn random_town(edit rng: random.Rng, lifetimes: [Duration]) -> Scenario {
   plan
 }
 
-test "the rules hold on any network, however slow, lossy or forgetful" (seed: Int) {
+fn audit_harsh_networks(seed: Int) {
   var rng = random.new(seed)
   for _ in 0..5 {
     var plan = random_town(edit rng, [100ms, 400ms, 2s, 30s])
@@ -194,6 +205,14 @@ test "the rules hold on any network, however slow, lossy or forgetful" (seed: In
     _ = audited(plan)
     expect report_of(plan) == report_of(plan)
   }
+}
+
+test "the rules hold on any network, however slow, lossy or forgetful" (seed: Int) {
+  audit_harsh_networks(seed)
+}
+
+test "a path that's chosen during its only try isn't given up early" {
+  audit_harsh_networks(4578692475)
 }
 
 test "data flows again after any silence, on a network that loses nothing" (seed: Int) {
