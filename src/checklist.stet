@@ -2,10 +2,12 @@
 // to use. Times are measured from the start of the call.
 import ./candidates { Offers, Pair, Path, Role, is_better }
 
+pub type Tries = Int where it >= 1
+
 pub data Timing {
   pace: Duration,       // the least time between two checks from one peer
   retry: Duration,      // how long to wait for an answer
-  tries: Int,           // how many checks in a row may go unanswered
+  tries: Tries,         // how many checks in a row may go unanswered
   keepalive: Duration,  // the time between checks of the path in use
 }
 
@@ -105,6 +107,88 @@ pub type Checklist {
     if (old @chosen) is some(at) { @chosen == at and @trials[at].path == (old @trials)[at].path }
   }
 
+  claim every method { @role == old @role and @timing == old @timing }
+
+  // Nothing that has been found out about a path is ever taken back.
+  claim every method {
+    every path: Path { @trial(path).builds_on((old self).trial(path)) }
+  }
+
+  // A path fails only in these four, each of which says when.
+  claim every method except [on_answer, on_check, give_up, time_out] {
+    every path: Path { @trial(path).failed == (old self).trial(path).failed }
+  }
+
+  // Only sending a check brings a timeout any nearer.
+  claim every method except [start_check] {
+    every path: Path {
+      @trial(path).is_no_nearer_timeout((old self).trial(path), @timing)
+    }
+  }
+
+pub spec fn Checklist.lists(self, path: Path) -> Bool { @trials.any(trial => trial.path == path) }
+
+// What's known of a path, which is nothing if it isn't listed.
+pub spec fn Checklist.trial(self, path: Path) -> Trial {
+  @trials.first_where(trial => trial.path == path) else Trial { path }
+}
+
+// No path is listed twice, so a claim about `trial` covers the whole list.
+pub proof fn each_path_has_one_trial(checklist: Checklist) {
+  claim every trial in checklist.trials { checklist.trial(trial.path) == trial }
+}
+
+pub spec fn Trial.builds_on(self, was: Trial) -> Bool {
+  (@is_answered or not was.is_answered)
+    and (@is_peer_answered or not was.is_peer_answered)
+    and (@is_peer_choice or not was.is_peer_choice)
+    and (@failed == was.failed or was.failed is none)
+}
+
+// Whether two trials differ in nothing but their schedule.
+pub spec fn Trial.has_same_findings(self, was: Trial) -> Bool {
+  self == Trial { ..was, unanswered: @unanswered, due: @due }
+}
+
+// No try has been counted, and the wait for the last one hasn't been changed.
+pub spec fn Trial.is_no_nearer_timeout(self, was: Trial, timing: Timing) -> Bool {
+  @unanswered == 0
+    or (@unanswered == was.unanswered and (@unanswered < timing.tries or @due == was.due))
+}
+
+pub spec fn Trial.has_tried_once_more(self, was: Trial, now: Duration, timing: Timing) -> Bool {
+  @has_same_findings(was) and @unanswered <= was.unanswered + 1 and @due == now + timing.retry
+}
+
+// All its tries have been sent, and the wait for the last one is over.
+pub spec fn Trial.is_overdue(self, now: Duration, timing: Timing) -> Bool {
+  @unanswered >= timing.tries and @due <= now
+}
+
+// The findings are those of `was`, with the peer's word added and nothing else.
+pub spec fn Trial.adds_word(self, was: Trial, now: Duration, word: Standing) -> Bool {
+  refusal = Failed { at: now, reason: :abandoned_by_peer }
+  @is_peer_answered == (was.is_peer_answered or word is :answered | :chosen)
+    and @is_peer_choice == (was.is_peer_choice or word == :chosen)
+    and if word == :abandoned { @failed == refusal } else { @failed == was.failed }
+}
+
+// Whether news of this path can still affect the round.
+pub spec fn Checklist.is_open(self, path: Path) -> Bool {
+  @lists(path) and @trial(path).failed is none and (@choice() is none or @choice() == path)
+}
+
+pub spec fn Checklist.choice(self) -> Path? { @trials[try @chosen].path }
+
+// The findings on every path but `changed` are as they were.
+spec fn Checklist.changes_only(self, before: Checklist, changed: Path) -> Bool {
+  every path: Path {
+    if path != changed or not before.is_open(path) {
+      @trial(path).has_same_findings(before.trial(path))
+    }
+  }
+}
+
 // Any two paths that two peers both know are in the same order in their lists.
 pub proof fn peers_rank_alike(
   ours: Checklist,
@@ -132,6 +216,7 @@ pub fn Checklist.new(role: Role, offers: Offers, timing: Timing) -> Checklist {
 // Adds a path at its rank, unless it's known already or the choice has been made.
 pub fn Checklist.learn(edit self, path: Path) {
   claim if @chosen is none { @trials.any(trial => trial.path == path) }
+  claim every other: Path { @trial(other) == (old self).trial(other) }
   claim every trial in old @trials { @trials.has(trial) }
   claim every trial in @trials { (old @trials).has(trial) or trial == Trial { path } }
 
@@ -212,6 +297,8 @@ spec fn Checklist.believes_only(self, before: Checklist, path: Path, peer: Stand
 // The peer's check has arrived over `path`.
 pub fn Checklist.on_check(edit self, now: Duration, path: Path, peer: Standing) {
   claim @believes_only(old self, path, peer)
+  claim @changes_only(old self, path)
+  claim if (old self).is_open(path) { @trial(path).adds_word((old self).trial(path), now, peer) }
 
   at = @find_open(path) else return
   @trials[at].hear(now, peer)
@@ -223,6 +310,13 @@ pub fn Checklist.on_answer(edit self, now: Duration, path: Path, peer: Standing)
   claim @believes_only(old self, path, peer)
   claim every trial in @trials {
     if trial.is_answered { trial.path == path or (old self).is_answered(trial.path) }
+  }
+
+  claim @changes_only(old self, path)
+  claim if (old self).is_open(path) {
+    @trial(path).adds_word((old self).trial(path), now, peer)
+      and @trial(path).is_answered
+      and @trial(path).unanswered == 0
   }
 
   at = @find_open(path) else return
@@ -237,6 +331,12 @@ pub fn Checklist.on_answer(edit self, now: Duration, path: Path, peer: Standing)
 }
 
 pub fn Checklist.give_up(edit self, now: Duration, path: Path, reason: Failure) {
+  claim @changes_only(old self, path)
+  claim if (old self).is_open(path) {
+    @trial(path)
+      .has_same_findings(Trial { ..(old self).trial(path), failed: Failed { at: now, reason } })
+  }
+
   at = @find_open(path) else return
   @trials[at].give_up(now, reason)
   @choose(now)
@@ -282,6 +382,13 @@ pub fn Checklist.time_out(edit self, now: Duration) {
     if was.unanswered < @timing.tries or now < was.due { @trials[at].failed == was.failed }
   }
 
+  claim every path: Path {
+    was = (old self).trial(path)
+    @trial(path).has_same_findings(was)
+      or (was.is_overdue(now, @timing) and @trial(path)
+        .has_same_findings(Trial { ..was, failed: Failed { at: now, reason: :timed_out } }))
+  }
+
   (from, to) = @active()
   for at in from..to {
     if @trials[at].unanswered >= @timing.tries and @trials[at].due <= now {
@@ -296,6 +403,16 @@ pub fn Checklist.time_out(edit self, now: Duration) {
 // waited longest goes first, so both peers keep trying every pair over the same period, as two
 // routers that each wait for the other's packets require.
 pub fn Checklist.start_check(edit self, now: Duration) -> Path? {
+  // It counts one try at most, of the path that it returns, and waits a whole retry for it.
+  claim every path: Path {
+    was = (old self).trial(path)
+    if result == path {
+      @trial(path).has_tried_once_more(was, now, @timing)
+    } else {
+      @trial(path) == was
+    }
+  }
+
   (from, to) = @active()
   var next: Size? = none
   for at in from..to {

@@ -3,7 +3,7 @@ import addr { Addr, Endpoint }
 import json { Json }
 import time
 import ./candidates { NodeId, Role }
-import ./checklist { Timing }
+import ./checklist { Timing, Tries }
 import ./network { Layout, Link, NodeSite, Percent, RouterId, RouterSite }
 import ./peer { Setup }
 import ./router { Behavior, Filtering, Mapping }
@@ -36,7 +36,6 @@ Span is FromText {
 }
 
 type Period = Span where it.value > 0s, "must be longer than 0s"
-type Tries = Int where it >= 1
 type Name = Text where is_name(it), "must be printable, and not blank"
 
 fn is_name(text: Str) -> Bool {
