@@ -36,13 +36,33 @@ pub data Offer { local: Endpoint, observed: List<Endpoint>, neighbors: List<Node
 
 // An address's kind depends only on its owner's offer, which both peers hold, so they agree on it.
 pub fn Offer.classify(self, endpoint: Endpoint) -> Candidate {
+  claim result.endpoint == endpoint
+  claim if endpoint == @local or @observed.has(endpoint) {
+    @includes(result)
+  } else {
+    result.kind == :discovered
+  }
+
   if endpoint == @local { return Candidate { kind: :local, endpoint } }
   Candidate { kind: if @observed.has(endpoint) { :observed } else { :discovered }, endpoint }
+}
+
+pub spec fn Offer.includes(self, candidate: Candidate) -> Bool {
+  match candidate.kind {
+    :local => candidate.endpoint == @local
+    :observed => candidate.endpoint != @local and @observed.has(candidate.endpoint)
+    :discovered => false
+  }
 }
 
 pub fn Offer.candidates(self) -> List<Candidate> {
   claim result.has(@classify(@local))
   claim every endpoint in @observed { result.has(@classify(endpoint)) }
+  claim every candidate: Candidate {
+    if @includes(candidate) { result.has(candidate) }
+  }
+
+  claim every candidate in result { candidate == @classify(candidate.endpoint) }
 
   var found: List<Candidate> = [@classify(@local)]
   for endpoint in @observed { found.push_unique(@classify(endpoint)) }
@@ -58,10 +78,25 @@ pub fn Offers.held_by(role: Role, take own: Offer, take theirs: Offer) -> Offers
   }
 }
 
+pub spec fn Offers.includes(self, pair: Pair) -> Bool {
+  @caller.includes(pair.caller) and @callee.includes(pair.callee)
+}
+
 // Every pair of candidates, and a relay through each mutual neighbor, in no particular order.
 pub fn Offers.paths(self) -> List<Path> {
   claim every caller in @caller.candidates() {
     every callee in @callee.candidates() { result.has(:direct(Pair { caller, callee })) }
+  }
+
+  claim every pair: Pair {
+    if @includes(pair) { result.has(:direct(pair)) }
+  }
+
+  claim every path in result {
+    if path is :direct(pair) {
+      pair.caller == @caller.classify(pair.caller.endpoint)
+        and pair.callee == @callee.classify(pair.callee.endpoint)
+    }
   }
 
   claim every path in result {
@@ -71,7 +106,12 @@ pub fn Offers.paths(self) -> List<Path> {
   }
 
   var paths = List<Path>()
-  for caller in @caller.candidates() {
+  for at, caller in @caller.candidates() {
+    // The proof is slow and unsteady if it has to find this for itself.
+    invariant every done in @caller.candidates()[..at] {
+      every callee in @callee.candidates() { paths.has(:direct(Pair { caller: done, callee })) }
+    }
+
     for callee in @callee.candidates() { paths.push(:direct(Pair { caller, callee })) }
   }
 

@@ -207,6 +207,7 @@ pub fn Checklist.new(role: Role, offers: Offers, timing: Timing) -> Checklist {
   claim result.role == role and result.timing == timing and result.chosen is none
   claim every path in offers.paths() { result.trials.any(trial => trial.path == path) }
   claim every trial in result.trials { trial == Trial { path: trial.path } }
+  claim every trial in result.trials { offers.paths().has(trial.path) }
 
   var checklist = Checklist { role, timing }
   for path in offers.paths() { checklist.learn(path) }

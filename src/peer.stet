@@ -2,8 +2,9 @@
 // swaps offers with its partner, and checks the paths that those make. It has no clock or socket of
 // its own: it's given the time and each packet, and returns what to send.
 import addr { Endpoint }
-import ./candidates { NodeId, Offer, Offers, Path, Role }
+import ./candidates { NodeId, Offer, Offers, Pair, Path, Role }
 import ./checklist { Checklist, Timing }
+import ./evidence { Arrival, is_ranked_as_offered }
 import ./messages { Answer, Body, Check, Datagram, Packet, Reaction }
 
 pub data Setup {
@@ -24,7 +25,16 @@ pub data Swapping {
   due: Duration = 0s,
 }
 
-pub data Checking { offers: Offers, checklist: Checklist }
+pub type Checking { pub readonly offers: Offers, pub readonly checklist: Checklist }
+  // Every pair of offered addresses is on the list.
+  claim every pair: Pair {
+    if @offers.includes(pair) { @checklist.lists(:direct(pair)) }
+  }
+
+  // An address of the partner's is never listed at any rank but the one that its offer gives it.
+  claim every trial in @checklist.trials {
+    is_ranked_as_offered(@checklist.role, @offers, trial.path)
+  }
 
 pub type Stage = asking(Asking) | swapping(Swapping) | checking(Checking)
 
@@ -316,6 +326,25 @@ fn Checking.receive(edit self, now: Duration, source: Endpoint, packet: Packet) 
     every path: Path {
       if reports_success(sent.packet.body, path) { @checklist.is_answered(path) }
     }
+  }
+
+  spec arrival = Arrival { role: (old @checklist).role, now, source, packet }
+
+  // A path succeeds or fails only on the evidence of this packet.
+  claim every path: Path {
+    arrival.accounts_for(@checklist.trial(path), (old @checklist).trial(path))
+  }
+
+  // A pair that it reveals is listed before any choice is made.
+  claim every pair: Pair {
+    if (old @checklist).chosen is none and arrival.reveals(@offers, pair) {
+      @checklist.lists(:direct(pair))
+    }
+  }
+
+  // An answer says truly which path its check took.
+  claim if result is :send(sent) and sent.packet.body is :answer(answer) {
+    arrival.is_answered_by(answer)
   }
 
   match packet.body {
