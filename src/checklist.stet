@@ -30,7 +30,7 @@ pub data Trial {
   is_answered: Bool = false,
   is_peer_answered: Bool = false,
   is_peer_choice: Bool = false,
-  unanswered: Int = 0,  // checks sent since the last answer
+  unanswered: Size = 0,  // checks sent since the last answer
   due: Duration = 0s,
   failed: Failed? = none,  // A failure is final for the round.
 }
@@ -165,6 +165,10 @@ pub spec fn Trial.is_overdue(self, now: Duration, timing: Timing) -> Bool {
   @unanswered >= timing.tries and @due <= now
 }
 
+pub spec fn Trial.has_timed_out(self, was: Trial, now: Duration) -> Bool {
+  @has_same_findings(Trial { ..was, failed: Failed { at: now, reason: :timed_out } })
+}
+
 // The findings are those of `was`, with the peer's word added and nothing else.
 pub spec fn Trial.adds_word(self, was: Trial, now: Duration, word: Standing) -> Bool {
   refusal = Failed { at: now, reason: :abandoned_by_peer }
@@ -235,6 +239,8 @@ pub fn Checklist.find(self, path: Path) -> Size? {
 }
 
 pub fn Checklist.standing(self, path: Path) -> Standing {
+  claim @bears_out(path, result)
+
   // A peer is never told of a success that didn't happen.
   claim if result is :answered | :chosen { @is_answered(path) }
 
@@ -249,6 +255,16 @@ pub fn Checklist.standing(self, path: Path) -> Standing {
   }
 
   if @trials[at].is_answered { :answered } else { :checking }
+}
+
+// Whether it's true to tell the peer that this is our standing on `path`.
+pub spec fn Checklist.bears_out(self, path: Path, standing: Standing) -> Bool {
+  match standing {
+    :checking => @is_open(path) and not @trial(path).is_answered
+    :answered => @is_open(path) and @trial(path).is_answered and @choice() is none
+    :chosen => @is_open(path) and @choice() == path
+    :abandoned => not @is_open(path)
+  }
 }
 
 // What the spec asks of a path that carries data.
@@ -386,8 +402,7 @@ pub fn Checklist.time_out(edit self, now: Duration) {
   claim every path: Path {
     was = (old self).trial(path)
     @trial(path).has_same_findings(was)
-      or (was.is_overdue(now, @timing) and @trial(path)
-        .has_same_findings(Trial { ..was, failed: Failed { at: now, reason: :timed_out } }))
+      or (was.is_overdue(now, @timing) and @trial(path).has_timed_out(was, now))
   }
 
   (from, to) = @active()
@@ -404,6 +419,8 @@ pub fn Checklist.time_out(edit self, now: Duration) {
 // waited longest goes first, so both peers keep trying every pair over the same period, as two
 // routers that each wait for the other's packets require.
 pub fn Checklist.start_check(edit self, now: Duration) -> Path? {
+  claim if result is some(path) { @is_open(path) }
+
   // It counts one try at most, of the path that it returns, and waits a whole retry for it.
   claim every path: Path {
     was = (old self).trial(path)

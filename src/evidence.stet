@@ -3,7 +3,7 @@
 import addr { Endpoint }
 import ./candidates { Offers, Pair, Path, Role }
 import ./checklist { Failure, Standing, Trial }
-import ./messages { Answer, Body, Packet }
+import ./messages { Answer, Body, Datagram, Packet }
 
 // A packet that has reached the peer in `role`.
 pub data Arrival { role: Role, now: Duration, source: Endpoint, packet: Packet }
@@ -79,7 +79,16 @@ pub spec fn Arrival.accounts_for(self, trial: Trial, was: Trial) -> Bool {
         and @shows_failure(trial.path, failed.reason)))
 }
 
-// A check's answer goes back the way that the check came, and says truly which path that was.
+// Whether `reply` goes back to its sender, in its round, by the way that it came.
+pub spec fn Arrival.is_returned_by(self, reply: Datagram) -> Bool {
+  reply.destination == @source
+    and reply.packet.relay == @packet.relay
+    and reply.packet.round == @packet.round
+    and reply.packet.sender == @packet.recipient
+    and reply.packet.recipient == @packet.sender
+}
+
+// It's a check, and `answer` says truly which path it took.
 pub spec fn Arrival.is_answered_by(self, answer: Answer) -> Bool {
   @packet.body is :check(check)
     and answer.path == check.path

@@ -3,7 +3,7 @@
 // its own: it's given the time and each packet, and returns what to send.
 import addr { Endpoint }
 import ./candidates { NodeId, Offer, Offers, Pair, Path, Role }
-import ./checklist { Checklist, Timing }
+import ./checklist { Checklist, Standing, Timing, Trial }
 import ./evidence { Arrival, is_ranked_as_offered }
 import ./messages { Answer, Body, Check, Datagram, Packet, Reaction }
 
@@ -46,7 +46,10 @@ pub type Peer {
   pub readonly past_rounds: List<Round> = [],  // each as it was when it ended
   pub readonly next_slot: Duration = 0s,       // No check may be sent before this, in any round.
 }
-  claim if @round.stage is :checking(checking) { checking.checklist.role == @setup.role }
+  claim if @round.stage is :checking(checking) {
+    checking.checklist.role == @setup.role and checking.checklist.timing == @setup.timing
+  }
+  claim every method { identical(@setup, old @setup) }
   claim every method except [tick] { @next_slot == old @next_slot }
   claim every method { @round.number >= old @round.number }
   claim every method {
@@ -54,6 +57,67 @@ pub type Peer {
       @round.stage is :checking(checking) and continues(checking.checklist, before.checklist)
     }
   }
+
+  // A new round starts with nothing checked, and the one that it ends is kept.
+  claim every method {
+    if @round.number == old @round.number {
+      identical(@past_rounds, old @past_rounds)
+    } else {
+      @round.stage is not :checking(_)
+        and identical(@past_rounds, old @past_rounds + [@outcome(old self)])
+        and @outcome(old self).number == old @round.number
+    }
+  }
+
+  // Nothing that has been found out about a path is taken back.
+  claim every method {
+    every path: Path {
+      @outcome(old self).trial(path).builds_on((old @round).trial(path))
+    }
+  }
+
+  // Only a packet or the clock changes what's known of a path.
+  claim every method except [receive, tick] {
+    every path: Path { @outcome(old self).trial(path) == (old @round).trial(path) }
+  }
+
+// The round that `before` was in, as it is now or as it ended.
+pub spec fn Peer.outcome(self, before: Peer) -> Round {
+  if @round.number == before.round.number { @round } else { @past_rounds.last() else @round }
+}
+
+pub spec fn Round.trial(self, path: Path) -> Trial {
+  if @stage is :checking(checking) { checking.checklist.trial(path) } else { Trial { path } }
+}
+
+pub spec fn Round.choice(self) -> Path? {
+  if @stage is :checking(checking) { checking.checklist.choice() } else { none }
+}
+
+pub spec fn Round.is_open(self, path: Path) -> Bool {
+  @stage is :checking(checking) and checking.checklist.is_open(path)
+}
+
+pub spec fn Round.bears_out(self, path: Path, standing: Standing) -> Bool {
+  @stage is :checking(checking) and checking.checklist.bears_out(path, standing)
+}
+
+// The partner sent it to us in this round, and a relayed one really came from its relay.
+pub spec fn Peer.is_current(self, source: Endpoint, packet: Packet) -> Bool {
+  packet.sender == @setup.partner
+    and packet.recipient == @setup.id
+    and packet.round == @round.number
+    and if packet.relay is some(relay) { @setup.neighbors.get(relay) == source } else { true }
+}
+
+// It's for the partner, in this round, and it leaves by `path`.
+pub spec fn Peer.sends_along(self, path: Path, sent: Datagram) -> Bool {
+  sent.packet.sender == @setup.id
+    and sent.packet.recipient == @setup.partner
+    and sent.packet.round == @round.number
+    and @setup.far_end(path) == sent.destination
+    and if path is :relay(relay) { sent.packet.relay == relay } else { sent.packet.relay is none }
+}
 
 // No path has been dropped, and no choice changed.
 spec fn continues(checklist: Checklist, before: Checklist) -> Bool {
@@ -74,7 +138,11 @@ pub spec fn Peer.allows_data(self, path: Path) -> Bool {
   @round.stage is :checking(checking) and checking.checklist.allows_data(path)
 }
 
-pub fn Peer.new(take setup: Setup) -> Peer { Peer { setup } }
+pub fn Peer.new(take setup: Setup) -> Peer {
+  claim identical(result.setup, setup) and result.round.stage is :asking(_)
+
+  Peer { setup }
+}
 
 // When `tick` next has something to do. It may be in the past.
 pub fn Peer.next_deadline(self) -> Duration? {
@@ -87,7 +155,7 @@ pub fn Peer.next_deadline(self) -> Duration? {
 
 // Returns the packets that are due.
 pub fn Peer.tick(edit self, now: Duration) -> List<Datagram> {
-  claim every sent in result { sent.packet.body is not :application_data(_) }
+  claim every sent in result { sent.packet.body is :where_am_i | :offer(_) | :check(_) }
 
   // A check reports a success only if there was one.
   claim every sent in result {
@@ -101,6 +169,31 @@ pub fn Peer.tick(edit self, now: Duration) -> List<Datagram> {
     result.size == 1 and now >= old @next_slot and @next_slot == now + @setup.timing.pace
   } else {
     @next_slot == old @next_slot
+  }
+
+  // Time proves nothing about a path, except that its last try has gone unanswered.
+  claim every path: Path {
+    was = (old @round).trial(path)
+    trial = @outcome(old self).trial(path)
+    trial.has_same_findings(was)
+      or (was.is_overdue(now, @setup.timing) and trial.has_timed_out(was, now))
+  }
+
+  // A try is counted only if it's really sent, and is then awaited for a whole retry.
+  claim every path: Path {
+    @outcome(old self).trial(path).is_no_nearer_timeout((old @round).trial(path), @setup.timing)
+      or result.any(sent => sent.packet.body is :check(check) and check.path == path)
+  }
+
+  claim if result is [sent] and sent.packet.body is :check(check) {
+    @round.trial(check.path).has_tried_once_more((old @round).trial(check.path), now, @setup.timing)
+  }
+
+  // A check goes along the path that it names, and its standing is true.
+  claim every sent in result {
+    if sent.packet.body is :check(check) {
+      @sends_along(check.path, sent) and @round.bears_out(check.path, check.standing)
+    }
   }
 
   if edit @round.stage is :checking(checking) { checking.checklist.time_out(now) }
@@ -123,6 +216,51 @@ pub fn Peer.receive(edit self, now: Duration, source: Endpoint, packet: Packet) 
   claim if result is :send(sent) { sent.packet.body is :got_offer | :answer(_) }
   claim if packet.body is :application_data(path) and result == :accepted {
     (old self).allows_data(path) and @setup.far_end(path) == source
+  }
+
+  spec arrival = Arrival { role: (old @setup).role, now, source, packet }
+  spec is_current = (old self).is_current(source, packet)
+
+  // A packet from another round, or from anyone but the partner, says nothing about any path.
+  claim if not is_current {
+    every path: Path { @outcome(old self).trial(path) == (old @round).trial(path) }
+  }
+
+  // A path succeeds or fails only on the evidence of this packet.
+  claim every path: Path {
+    arrival.accounts_for(@outcome(old self).trial(path), (old @round).trial(path))
+  }
+
+  claim every path: Path {
+    @outcome(old self).trial(path).is_no_nearer_timeout((old @round).trial(path), @setup.timing)
+  }
+
+  // A good answer counts, and starts the tries again.
+  claim every path: Path {
+    if is_current and arrival.is_answer_on(path) and (old @round).is_open(path) {
+      @outcome(old self).trial(path).is_answered and @outcome(old self).trial(path).unanswered == 0
+    }
+  }
+
+  // A pair that it reveals is listed before any choice is made, so no relay can get ahead of it.
+  claim if is_current
+      and (old @round).choice() is none
+      and @outcome(old self).stage is :checking(checking)
+      and ((old @round.stage) is :checking(_) or packet.body is :check(_)) {
+    every pair: Pair {
+      if arrival.reveals(checking.offers, pair) { checking.checklist.lists(:direct(pair)) }
+    }
+  }
+
+  // A reply goes back the way that its packet came, and an answer is true.
+  claim if result is :send(sent) { is_current and arrival.is_returned_by(sent) }
+  claim if result is :send(sent) and sent.packet.body is :answer(answer) {
+    arrival.is_answered_by(answer) and @outcome(old self).bears_out(answer.path, answer.standing)
+  }
+
+  // Data is accepted only in its own round, and over the path that it names.
+  claim if packet.body is :application_data(path) and result is not :ignored(_) {
+    is_current and arrival.came_by(path) and (old @round).choice() == path
   }
 
   if not @setup.is_addressed(source, packet) { return :ignored(:wrong_node) }
@@ -161,12 +299,23 @@ pub fn Peer.send_data(self) -> Datagram? {
       and @setup.far_end(path) == sent.destination
   }
 
+  // It takes the path that we chose, and that the partner has said it chose.
+  claim if result is some(sent) and sent.packet.body is :application_data(path) {
+    @sends_along(path, sent) and @round.choice() == path and @round.trial(path).is_peer_choice
+  }
+
   path = try @path_in_use()
   @setup.send_on(path, @round.number, :application_data(path))
 }
 
 // Moves to the next stage if this one is finished.
 fn Peer.advance(edit self, now: Duration) {
+  claim if (old @round.stage) is :checking(_) {
+    identical(@outcome(old self), old @round)
+  } else {
+    @round.number == old @round.number and @round.choice() is none
+  }
+
   match @round.stage {
     :asking(asking) => if asking.is_finished(now, @setup) {
       @round.stage = :swapping(Swapping { own: Frozen.of(asking.make_offer(@setup)) })
@@ -342,9 +491,9 @@ fn Checking.receive(edit self, now: Duration, source: Endpoint, packet: Packet) 
     }
   }
 
-  // An answer says truly which path its check took.
+  // An answer says truly which path its check took, and how far we've got with the one it meant.
   claim if result is :send(sent) and sent.packet.body is :answer(answer) {
-    arrival.is_answered_by(answer)
+    arrival.is_answered_by(answer) and @checklist.bears_out(answer.path, answer.standing)
   }
 
   match packet.body {

@@ -95,7 +95,7 @@ fn connected_ann() -> Peer {
   peer
 }
 
-fn Peer.standing(self, path: Path) -> checklist.Standing {
+fn Peer.standing(self, path: Path) -> Standing {
   :checking(checking) = @round.stage else panic("it isn't checking")
   checking.checklist.standing(path)
 }
