@@ -160,6 +160,10 @@ pub spec fn Trial.has_tried_once_more(self, was: Trial, now: Duration, timing: T
   @has_same_findings(was) and @unanswered <= was.unanswered + 1 and @due == now + timing.retry
 }
 
+spec fn Trial.needs_check(self, now: Duration, timing: Timing) -> Bool {
+  @failed is none and @unanswered < timing.tries and @due <= now
+}
+
 // All its tries have been sent, and the wait for the last one is over.
 pub spec fn Trial.is_overdue(self, now: Duration, timing: Timing) -> Bool {
   @unanswered >= timing.tries and @due <= now
@@ -167,6 +171,16 @@ pub spec fn Trial.is_overdue(self, now: Duration, timing: Timing) -> Bool {
 
 pub spec fn Trial.has_timed_out(self, was: Trial, now: Duration) -> Bool {
   @has_same_findings(Trial { ..was, failed: Failed { at: now, reason: :timed_out } })
+}
+
+// Its tries haven't been started again, and its next check hasn't been put off.
+pub spec fn Trial.is_still_waiting(self, was: Trial, now: Duration) -> Bool {
+  @unanswered == was.unanswered and (@due == was.due or @due == now)
+}
+
+// Its tries start again, and its next check is put off by no more than a keepalive.
+pub spec fn Trial.is_renewed(self, was: Trial, now: Duration, timing: Timing) -> Bool {
+  @unanswered == 0 and (@due == was.due or @due == now or @due == now + timing.keepalive)
 }
 
 // The findings are those of `was`, with the peer's word added and nothing else.
@@ -180,6 +194,14 @@ pub spec fn Trial.adds_word(self, was: Trial, now: Duration, word: Standing) -> 
 // Whether news of this path can still affect the round.
 pub spec fn Checklist.is_open(self, path: Path) -> Bool {
   @lists(path) and @trial(path).failed is none and (@choice() is none or @choice() == path)
+}
+
+pub spec fn Checklist.has_open_path(self) -> Bool {
+  if @chosen is some(at) {
+    @trials[at].failed is none
+  } else {
+    @trials.any(trial => trial.failed is none)
+  }
 }
 
 pub spec fn Checklist.choice(self) -> Path? { @trials[try @chosen].path }
@@ -290,6 +312,8 @@ pub fn Checklist.path_in_use(self) -> Path? {
 
 // Whether this round has nothing more to offer.
 pub fn Checklist.is_exhausted(self) -> Bool {
+  claim result == not @has_open_path()
+
   if @chosen is some(at) { return not @trials[at].is_live() }
   @trials.all(trial => not trial.is_live())
 }
@@ -315,6 +339,7 @@ spec fn Checklist.believes_only(self, before: Checklist, path: Path, peer: Stand
 pub fn Checklist.on_check(edit self, now: Duration, path: Path, peer: Standing) {
   claim @believes_only(old self, path, peer)
   claim @changes_only(old self, path)
+  claim every each: Path { @trial(each).is_still_waiting((old self).trial(each), now) }
   claim if (old self).is_open(path) { @trial(path).adds_word((old self).trial(path), now, peer) }
 
   at = @find_open(path) else return
@@ -327,6 +352,11 @@ pub fn Checklist.on_answer(edit self, now: Duration, path: Path, peer: Standing)
   claim @believes_only(old self, path, peer)
   claim every trial in @trials {
     if trial.is_answered { trial.path == path or (old self).is_answered(trial.path) }
+  }
+
+  claim every each: Path {
+    @trial(each).is_still_waiting((old self).trial(each), now)
+      or (each == path and @trial(path).is_renewed((old self).trial(path), now, @timing))
   }
 
   claim @changes_only(old self, path)
@@ -349,6 +379,7 @@ pub fn Checklist.on_answer(edit self, now: Duration, path: Path, peer: Standing)
 
 pub fn Checklist.give_up(edit self, now: Duration, path: Path, reason: Failure) {
   claim @changes_only(old self, path)
+  claim every each: Path { @trial(each).is_still_waiting((old self).trial(each), now) }
   claim if (old self).is_open(path) {
     @trial(path)
       .has_same_findings(Trial { ..(old self).trial(path), failed: Failed { at: now, reason } })
@@ -405,6 +436,15 @@ pub fn Checklist.time_out(edit self, now: Duration) {
       or (was.is_overdue(now, @timing) and @trial(path).has_timed_out(was, now))
   }
 
+  claim if (old self).choice() is some(path) and (old self).trial(path).is_overdue(now, @timing) {
+    not @has_open_path()
+  }
+
+  claim if (old self).choice() is some(path) {
+    @trial(path).due == (old self).trial(path).due
+      and @trial(path).unanswered == (old self).trial(path).unanswered
+  }
+
   (from, to) = @active()
   for at in from..to {
     if @trials[at].unanswered >= @timing.tries and @trials[at].due <= now {
@@ -431,9 +471,25 @@ pub fn Checklist.start_check(edit self, now: Duration) -> Path? {
     }
   }
 
+  // The chosen path is checked whenever it's due, and every try counts.
+  claim if (old self).choice() is some(path) and (old self).is_open(path) {
+    was = (old self).trial(path)
+    if was.needs_check(now, @timing) {
+      result == path and @trial(path).unanswered == was.unanswered + 1
+    } else {
+      result is none
+    }
+  }
+
   (from, to) = @active()
   var next: Size? = none
   for at in from..to {
+    invariant if next is some(found) {
+      from <= found < at and @trials[found].needs_check(now, @timing)
+    } else {
+      every passed in from..at { not @trials[passed].needs_check(now, @timing) }
+    }
+
     trial = @trials[at]
     if not trial.is_live() or trial.unanswered >= @timing.tries or trial.due > now { continue }
     if next is some(earlier) and @trials[earlier].due <= trial.due { continue }
@@ -444,7 +500,9 @@ pub fn Checklist.start_check(edit self, now: Duration) -> Path? {
 
   // A relay's tries count only once it's needed. Until then its checks wait their turn among the
   // direct pairs', and may be too far apart to keep its openings.
-  is_spare = @trials[at].path is :relay(_) and @trials[..at].any(trial => trial.is_live())
+  is_spare = @chosen is none
+    and @trials[at].path is :relay(_)
+    and @trials[..at].any(trial => trial.is_live())
   edit picked = @trials[at]
   if not is_spare { picked.unanswered += 1 }
   picked.due = now + @timing.retry
@@ -453,6 +511,11 @@ pub fn Checklist.start_check(edit self, now: Duration) -> Path? {
 
 // When the next check or timeout is due, given that no check may be sent before `next_slot`.
 pub fn Checklist.next_deadline(self, next_slot: Duration) -> Duration? {
+  claim if @choice() is some(path) and @is_open(path) {
+    trial = @trial(path)
+    result is some(deadline) and deadline <= max(trial.due, next_slot)
+  }
+
   (from, to) = @active()
   var earliest: Duration? = none
   for trial in @trials[from..to] {

@@ -98,6 +98,11 @@ pub spec fn Round.is_open(self, path: Path) -> Bool {
   @stage is :checking(checking) and checking.checklist.is_open(path)
 }
 
+// It's checking, and the chosen path has failed, or every path has.
+pub spec fn Round.is_lost(self) -> Bool {
+  @stage is :checking(checking) and not checking.checklist.has_open_path()
+}
+
 pub spec fn Round.bears_out(self, path: Path, standing: Standing) -> Bool {
   @stage is :checking(checking) and checking.checklist.bears_out(path, standing)
 }
@@ -146,6 +151,10 @@ pub fn Peer.new(take setup: Setup) -> Peer {
 
 // When `tick` next has something to do. It may be in the past.
 pub fn Peer.next_deadline(self) -> Duration? {
+  claim if @round.choice() is some(path) and @round.is_open(path) {
+    result is some(deadline) and deadline <= max(@round.trial(path).due, @next_slot)
+  }
+
   match @round.stage {
     :asking(asking) => asking.due
     :swapping(swapping) => swapping.due
@@ -196,6 +205,25 @@ pub fn Peer.tick(edit self, now: Duration) -> List<Datagram> {
     }
   }
 
+  // A new round begins just when this one is lost.
+  claim (@round.number != old @round.number) == @outcome(old self).is_lost()
+
+  // The chosen path is checked whenever that's due, and is left once its tries have run out.
+  claim if (old @round).choice() is some(path) and (old @round).is_open(path) {
+    was = (old @round).trial(path)
+    trial = @round.trial(path)
+    if was.is_overdue(now, @setup.timing) {
+      @round.number != old @round.number
+    } else if was.due <= now and old @next_slot <= now {
+      result is [sent]
+        and sent.packet.body is :check(check)
+        and check.path == path
+        and trial.unanswered == was.unanswered + 1
+    } else {
+      trial == was
+    }
+  }
+
   if edit @round.stage is :checking(checking) { checking.checklist.time_out(now) }
   @advance(now)
   number = @round.number
@@ -240,6 +268,22 @@ pub fn Peer.receive(edit self, now: Duration, source: Endpoint, packet: Packet) 
     if is_current and arrival.is_answer_on(path) and (old @round).is_open(path) {
       @outcome(old self).trial(path).is_answered and @outcome(old self).trial(path).unanswered == 0
     }
+  }
+
+  // Nothing else puts off a path's next check, and an answer only does so by one keepalive.
+  claim every path: Path {
+    was = (old @round).trial(path)
+    trial = @outcome(old self).trial(path)
+    trial.is_still_waiting(was, now)
+      or (arrival.is_answer_on(path) and trial.is_renewed(was, now, @setup.timing))
+  }
+
+  // A round ends only once it's lost, or the partner has begun a later one.
+  claim if @round.number != old @round.number {
+    @outcome(old self).is_lost()
+      or (packet.body is :offer(_)
+        and packet.sender == @setup.partner
+        and packet.round == @round.number)
   }
 
   // A pair that it reveals is listed before any choice is made, so no relay can get ahead of it.
@@ -312,8 +356,9 @@ pub fn Peer.send_data(self) -> Datagram? {
 fn Peer.advance(edit self, now: Duration) {
   claim if (old @round.stage) is :checking(_) {
     identical(@outcome(old self), old @round)
+      and (@round.number != old @round.number) == (old @round).is_lost()
   } else {
-    @round.number == old @round.number and @round.choice() is none
+    @round.number == old @round.number and @round.choice() is none and not @round.is_lost()
   }
 
   match @round.stage {
@@ -482,6 +527,14 @@ fn Checking.receive(edit self, now: Duration, source: Endpoint, packet: Packet) 
   // A path succeeds or fails only on the evidence of this packet.
   claim every path: Path {
     arrival.accounts_for(@checklist.trial(path), (old @checklist).trial(path))
+  }
+
+  // Only a good answer puts off a path's next check.
+  claim every path: Path {
+    was = (old @checklist).trial(path)
+    trial = @checklist.trial(path)
+    trial.is_still_waiting(was, now)
+      or (arrival.is_answer_on(path) and trial.is_renewed(was, now, @checklist.timing))
   }
 
   // A pair that it reveals is listed before any choice is made.
