@@ -78,6 +78,10 @@ pub fn Offers.held_by(role: Role, take own: Offer, take theirs: Offer) -> Offers
   }
 }
 
+pub spec fn Offers.made_by(self, role: Role) -> Offer {
+  if role == :caller { @caller } else { @callee }
+}
+
 pub spec fn Offers.includes(self, pair: Pair) -> Bool {
   @caller.includes(pair.caller) and @callee.includes(pair.callee)
 }

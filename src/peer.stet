@@ -81,9 +81,36 @@ pub type Peer {
     every path: Path { @outcome(old self).trial(path) == (old @round).trial(path) }
   }
 
+  // A peer makes one offer in a round, and only a packet can give it the partner's.
+  claim every method {
+    if (old @round).own_offer() is some(own) { @outcome(old self).own_offer() == own }
+  }
+  claim every method except [receive] {
+    @outcome(old self).their_offer() == (old @round).their_offer()
+  }
+  claim every method {
+    if @round.number != old @round.number { @round.their_offer() is none }
+  }
+
 // The round that `before` was in, as it is now or as it ended.
 pub spec fn Peer.outcome(self, before: Peer) -> Round {
   if @round.number == before.round.number { @round } else { @past_rounds.last() else @round }
+}
+
+pub spec fn Round.own_offer(self) -> Offer? {
+  match @stage {
+    :asking(_) => none
+    :swapping(swapping) => swapping.own.value
+    :checking(checking) => checking.offers.made_by(checking.checklist.role)
+  }
+}
+
+pub spec fn Round.their_offer(self) -> Offer? {
+  match @stage {
+    :asking(_) => none
+    :swapping(swapping) => swapping.theirs?.value
+    :checking(checking) => checking.offers.made_by(checking.checklist.role.other())
+  }
 }
 
 pub spec fn Round.trial(self, path: Path) -> Trial {
@@ -165,6 +192,7 @@ pub fn Peer.next_deadline(self) -> Duration? {
 // Returns the packets that are due.
 pub fn Peer.tick(edit self, now: Duration) -> List<Datagram> {
   claim every sent in result { sent.packet.body is :where_am_i | :offer(_) | :check(_) }
+  claim every sent in result { sent.packet.round == @round.number }
 
   // A check reports a success only if there was one.
   claim every sent in result {
@@ -203,6 +231,11 @@ pub fn Peer.tick(edit self, now: Duration) -> List<Datagram> {
     if sent.packet.body is :check(check) {
       @sends_along(check.path, sent) and @round.bears_out(check.path, check.standing)
     }
+  }
+
+  // The offer that goes out is the one that we'll check from.
+  claim every sent in result {
+    if sent.packet.body is :offer(offer) { @round.own_offer() == offer.value }
   }
 
   // A new round begins just when this one is lost.
@@ -276,6 +309,10 @@ pub fn Peer.receive(edit self, now: Duration, source: Endpoint, packet: Packet) 
     trial = @outcome(old self).trial(path)
     trial.is_still_waiting(was, now)
       or (arrival.is_answer_on(path) and trial.is_renewed(was, now, @setup.timing))
+  }
+
+  claim if @outcome(old self).their_offer() != (old @round).their_offer() {
+    is_current and packet.body is :offer(offer) and @outcome(old self).their_offer() == offer.value
   }
 
   // A round ends only once it's lost, or the partner has begun a later one.
@@ -521,6 +558,8 @@ fn Checking.receive(edit self, now: Duration, source: Endpoint, packet: Packet) 
       if reports_success(sent.packet.body, path) { @checklist.is_answered(path) }
     }
   }
+
+  claim @offers == old @offers
 
   spec arrival = Arrival { role: (old @checklist).role, now, source, packet }
 
