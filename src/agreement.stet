@@ -3,7 +3,7 @@
 // be lost, repeated, delayed, reordered, or arrive from any address.
 import addr { Endpoint }
 import ./candidates { Offer, Path }
-import ./evidence { Arrival }
+import ./evidence { Arrival, stated_standing }
 import ./messages { Packet }
 import ./peer { Peer, Round, Setup }
 
@@ -11,7 +11,9 @@ pub type LoggedPeer {
   pub readonly peer: Peer,
   pub readonly sent: List<Packet> = [],
   pub readonly heard: List<Arrival> = [],
+  pub readonly accepted: List<Packet> = [],
 }
+  claim every arrival in @heard { arrival.role == @peer.setup.role }
   claim every packet in @sent { packet.round <= @peer.round.number }
   claim every round in @peer.past_rounds { round.number < @peer.round.number }
   claim every round in @peer.past_rounds {
@@ -19,6 +21,82 @@ pub type LoggedPeer {
   }
   claim @explains_offers(@peer.round)
   claim every round in @peer.past_rounds { @explains_offers(round) }
+
+  // All that it believes of a path, it has heard in this round.
+  claim every path: Path {
+    trial = @peer.round.trial(path)
+    number = @peer.round.number
+    (not trial.is_answered or @heard_answer(number, path))
+      and (not trial.is_peer_answered or @heard_success(number, path))
+      and (not trial.is_peer_choice or @heard_choice(number, path))
+  }
+
+  // All that it has said of a path was true when it said it.
+  claim every packet in @sent {
+    every path: Path { @had_grounds(packet, path) }
+  }
+
+  // It shows one choice in each round.
+  claim every packet in @sent {
+    if packet.round == @peer.round.number and choice_shown(packet) is some(path) {
+      @peer.round.choice() == path
+    }
+  }
+  claim every first in @sent {
+    every second in @sent {
+      if first.round == second.round
+          and choice_shown(first) is some(one)
+          and choice_shown(second) is some(other) {
+        one == other
+      }
+    }
+  }
+
+  claim every packet in @accepted {
+    if packet.body is :application_data(path) {
+      @heard_answer(packet.round, path) and @heard_success(packet.round, path)
+    }
+  }
+
+pub spec fn LoggedPeer.heard_check(self, round: Int, path: Path) -> Bool {
+  @heard.any(arrival => arrival.packet.round == round and arrival.is_check_of(path))
+}
+
+pub spec fn LoggedPeer.heard_answer(self, round: Int, path: Path) -> Bool {
+  @heard.any(arrival => arrival.packet.round == round and arrival.is_answer_on(path))
+}
+
+spec fn LoggedPeer.heard_success(self, round: Int, path: Path) -> Bool {
+  @heard.any(
+    arrival => arrival.packet.round == round and arrival.word_on(path) is some(:answered | :chosen)
+  )
+}
+
+spec fn LoggedPeer.heard_choice(self, round: Int, path: Path) -> Bool {
+  @heard.any(arrival => arrival.packet.round == round and arrival.word_on(path) == :chosen)
+}
+
+spec fn choice_shown(packet: Packet) -> Path? {
+  match packet.body {
+    :check(check) if check.standing == :chosen => check.path
+    :answer(answer) if answer.standing == :chosen => answer.path
+    :application_data(path) => path
+    else => none
+  }
+}
+
+spec fn LoggedPeer.had_grounds(self, packet: Packet, path: Path) -> Bool {
+  round = packet.round
+  says_it_arrived =
+    packet.body is :answer(answer) and answer.path == path and answer.arrived_by == path
+  says_it_succeeded = stated_standing(packet.body, path) is some(:answered | :chosen)
+  (not says_it_arrived or @heard_check(round, path))
+    and (not says_it_succeeded or @heard_answer(round, path))
+    and (packet.body != :application_data(path)
+      or (@heard_answer(round, path)
+        and @heard_success(round, path)
+        and @heard_choice(round, path)))
+}
 
 // The round's offers are the ones that were sent and heard in it.
 spec fn LoggedPeer.explains_offers(self, round: Round) -> Bool {
@@ -50,6 +128,7 @@ pub fn LoggedPeer.tick(edit self, now: Duration) {
 pub fn LoggedPeer.receive(edit self, now: Duration, source: Endpoint, packet: Packet) {
   reaction = @peer.receive(now, source, packet)
   @heard.push(Arrival { role: @peer.setup.role, now, source, packet })
+  if reaction is not :ignored(_) { @accepted.push(packet) }
   if reaction is :send(datagram) { @sent.push(datagram.packet) }
 }
 
@@ -80,5 +159,25 @@ pub proof fn peers_hold_the_same_offers(a: LoggedPeer, b: LoggedPeer) {
         first.offers == second.offers
       }
     }
+  }
+}
+
+// Data is only sent or accepted on a path if, in that round, each peer's check arrived over that
+// path and its answer came back over it.
+pub proof fn data_needs_checks_both_ways(a: LoggedPeer, b: LoggedPeer, packet: Packet, path: Path) {
+  require are_partners(a, b)
+  require a.sent.has(packet) or a.accepted.has(packet), packet.body == :application_data(path)
+
+  claim b.heard_check(packet.round, path) and a.heard_answer(packet.round, path)
+  claim a.heard_check(packet.round, path) and b.heard_answer(packet.round, path)
+}
+
+// All of a round's data takes one path, whichever peer sends it.
+pub proof fn peers_use_the_same_path(a: LoggedPeer, b: LoggedPeer, first: Packet, second: Packet) {
+  require are_partners(a, b)
+  require a.sent.has(first), a.sent.has(second) or b.sent.has(second), first.round == second.round
+
+  claim if first.body is :application_data(one) and second.body is :application_data(other) {
+    one == other
   }
 }
