@@ -174,6 +174,21 @@ pub proof fn ranking_is_transitive(a: Path, b: Path, c: Path) {
   claim is_better(a, c)
 }
 
+// The kinds of a pair's ends decide its rank, and addresses only break ties.
+pub proof fn kinds_outrank_addresses(a: Pair, b: Pair) {
+  claim if a.worse_kind() < b.worse_kind() { is_better(:direct(a), :direct(b)) }
+  claim if a.worse_kind() == b.worse_kind() and a.better_kind() < b.better_kind() {
+    is_better(:direct(a), :direct(b))
+  }
+}
+
+pub proof fn relays_come_last(pair: Pair, neighbor: NodeId) {
+  claim is_better(:direct(pair), :relay(neighbor))
+}
+
+spec fn Pair.worse_kind(self) -> Int { max(Int(@caller.kind), Int(@callee.kind)) }
+spec fn Pair.better_kind(self) -> Int { min(Int(@caller.kind), Int(@callee.kind)) }
+
 pub proof fn peers_start_from_the_same_paths(callers: Offer, callees: Offer) {
   claim Offers.held_by(:caller, callers, callees).paths()
     == Offers.held_by(:callee, callees, callers).paths()

@@ -19,6 +19,28 @@ test "local pairs come first, then observed ones, then discovered ones, and rela
   expect paths == expected
 }
 
+test "a pair is judged by its worse end first, even where the addresses say otherwise" {
+  kinds: List<(Kind, Kind)> = [
+    (:local, :local),
+    (:local, :observed),
+    (:observed, :local),
+    (:observed, :observed),
+    (:local, :discovered),
+    (:discovered, :local),
+    (:observed, :discovered),
+    (:discovered, :observed),
+    (:discovered, :discovered),
+  ]
+  var paths = List<Path>()
+  for index, both in kinds {
+    endpoint = at("10.0.0.{100 - index}:5000")
+    caller = Candidate { kind: both.0, endpoint }
+    paths.push(:direct(Pair { caller, callee: Candidate { kind: both.1, endpoint } }))
+  }
+
+  for index in 1..paths.size { expect is_better(paths[index - 1], paths[index]) }
+}
+
 test "an address is one candidate, however many neighbors saw it" {
   observed: List<Endpoint> = [at(ann_public), at(ann_local), at(ann_public)]
   offer = Offer { local: at(ann_local), observed, neighbors: [] }
