@@ -23,6 +23,7 @@ pub type Audit {
   timeouts: Map<Attempt, Duration> = Map(),  // when the last try is no longer awaited
   refusals: Map<Attempt, Duration> = Map(),  // when an answer first showed that it can't work
   used: Map<Int, Route> = Map(),
+  connected: Set<(Int, Int)> = Set(),  // by peer and round
 }
 
 pub fn Audit.new(timing: Timing) -> Audit { Audit { timing } }
@@ -43,6 +44,7 @@ fn route_taken(hop: Hop, source: Endpoint) -> Route {
 }
 
 pub fn Audit.observe(edit self, now: Duration, event: Event) {
+  if event is :connected(role, round) { @connected.add((Int(role), round)) }
   if event is :sent(hop) and Int(hop.from) < 2 {
     @on_sent(now, Int(hop.from), hop.datagram.packet.round, hop.datagram.packet.body)
   }
@@ -68,6 +70,9 @@ fn Audit.on_sent(edit self, now: Duration, peer: Int, round: Int, body: Body) {
       _ = @timeouts.get_or_insert(attempt, now + @timing.retry)
     }
   }
+
+  // The report says from when a peer used its path, so no data may come before that.
+  if body is :application_data(_) { expect @connected.has((peer, round)) }
 
   route = route_of(chosen_path(body) else return)
   @expect_checked_both_ways(round, route)

@@ -183,6 +183,18 @@ fn random_town(edit rng: random.Rng, lifetimes: [Duration]) -> Scenario {
   plan
 }
 
+test "with no jitter, packets arrive in the order that they were sent" (seed: Int) {
+  var rng = random.new(seed), sent = List<Hop>(), next = 0
+  _ = run(random_town(edit rng, [30s]), (_, event) => {
+    if event is :sent(hop) { sent.push(hop) }
+    if event is :ended(hop, :handled(_, _)) {
+      next += 1 + (sent[next..].find(hop) else panic("it overtook an earlier packet"))
+    }
+  })
+
+  expect next > 0
+}
+
 fn audit_harsh_networks(seed: Int) {
   var rng = random.new(seed)
   for _ in 0..5 {
