@@ -15,6 +15,27 @@ pub fn Neighbor.receive(edit self, source: Endpoint, packet: Packet) -> Reaction
       or (packet.body is :where_am_i and datagram.packet.body == :you_are_at(source))
   }
 
+  // It does answer a question, and does relay to wherever it last heard from the recipient.
+  spec is_asked = packet.recipient == old @id and packet.body is :where_am_i
+  claim if is_asked {
+    result is :send(datagram)
+      and datagram.destination == source
+      and datagram.packet.body == :you_are_at(source)
+  } else if packet.relay == @id and @last_seen.get(packet.recipient) is some(destination) {
+    result == :send(Datagram { destination, packet })
+  } else {
+    result is :ignored(_)
+  }
+
+  claim every node: NodeId {
+    is_heard = node == packet.sender and (is_asked or packet.relay == @id)
+    if is_heard {
+      @last_seen.get(node) == source
+    } else {
+      @last_seen.get(node) == (old @last_seen).get(node)
+    }
+  }
+
   is_question = packet.recipient == @id and packet.body is :where_am_i
   if not is_question and packet.relay != @id { return :ignored(:wrong_node) }
 

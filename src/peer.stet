@@ -259,6 +259,17 @@ pub fn Peer.tick(edit self, now: Duration) -> List<Datagram> {
 
   if edit @round.stage is :checking(checking) { checking.checklist.time_out(now) }
   @advance(now)
+
+  // Unless the chosen path has just timed out, it's as it was.
+  prove if (old @round).choice() is some(path)
+      and (old @round).is_open(path)
+      and not (old @round).trial(path).is_overdue(now, @setup.timing) {
+    @round.number == old @round.number
+      and @round.choice() == path
+      and @round.is_open(path)
+      and @round.trial(path) == (old @round).trial(path)
+  }
+
   number = @round.number
   match edit @round.stage {
     :asking(asking) => asking.ask(now, @setup, number)
