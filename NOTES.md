@@ -17,12 +17,15 @@
 5. My checks are never sent faster than the pace that was set.
 6. When an expired opening breaks our path, we notice and look for another.
 7. The same scenario and seed always give the same report.
+8. My path is only written off for a real cause, and only this round's checks count for it.
 
 ## Other rules that a user would notice
 - A scenario has one call. Both peers begin at time 0, and neither can be the other's neighbor.
 - With no mutual neighbor the peers can't swap offers, so they never connect, even in one home.
 - Nodes are honest. Packets name their sender and recipient, and aren't authenticated.
 - A failure is final for its round, and a working path isn't traded for a better one found later.
+- A path times out one `retry` after its last try, even if it's chosen in the meantime.
+- A pair that's revealed after a peer has made its choice isn't tried in that round.
 - A pair also fails, without waiting to time out, if its check or answer shows another address, or
   the partner says that it won't use the pair.
 - A check may correct each end of a pair once. Further new addresses aren't tried, since some

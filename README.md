@@ -72,24 +72,53 @@ src/candidates.stet, which know nothing of the simulated network.
 
 ## What's proved, and what's tested
 
-Proved of each node, whatever packets it gets and whenever they come:
-- A peer sends and accepts data only on a path where its own check was answered over that same path,
-  and its partner has reported the same. A peer never reports a success that it didn't have.
-- The ranking has no ties, and any two paths that both peers list are in the same order in both
-  lists. Given the same two offers, they start from the same paths, with every offered pair among
-  them.
-- A peer chooses a relay only when every direct pair on its list has failed or timed out. No pair is
-  dropped from the list, and the caller never passes over a path that hasn't failed.
-- A peer never changes its choice within a round, and the callee chooses only a path that it has
-  recorded as the caller's choice.
-- A peer's checks are at least one `pace` apart.
-- A neighbor passes packets on unchanged.
+Proved of the two peers together, on a network that may lose, repeat, delay, reorder and readdress
+packets, but doesn't make them up or alter them (src/agreement.stet):
+- Data is sent or accepted on a path only if, in that round, each peer's check arrived over that
+  path and its answer came back over it.
+- All of a round's data takes one path, whichever peer sends it.
+- In each round, both peers check from the same two offers.
+
+Proved of each node, whatever packets it gets and whenever they come (src/evidence.stet defines what
+a packet shows):
+- **Evidence.** Only the partner's packets from this round count, and a new round starts with
+  nothing checked. The partner's word on a path counts only if it came by that path. What a peer
+  says of its own progress is true, and so is an answer's account of the path that a check took.
+- **Ranking.** The ranking has no ties, and any two paths that both peers list are in the same order
+  in both lists. Pairs rank by the kind of their worse end and then their better one, and relays
+  come last.
+- **Relays.** A peer chooses a relay only when every direct pair on its list has failed. The list
+  has every pair of offered addresses, and none is dropped. It also has each pair that the partner
+  checks, or that a check or an answer reveals with one more discovered end, before the choice.
+- **Failures.** A path fails only if its answer shows another address, the partner says that it
+  won't use it, or `tries` checks in a row were sent on it and the last went unanswered for a whole
+  `retry`.
+- **Choosing.** The caller never passes over a path that hasn't failed, the callee chooses only a
+  path that the caller has said it chose, and neither changes its choice within a round.
+- **Pace.** A peer's checks are at least one `pace` apart.
+- **Keeping.** A peer that's woken at its deadline checks its chosen path if that's due, and begins
+  a new round if the tries have run out. No packet but an answer on that path puts the next check
+  off, and then by one `keepalive`. A round ends only if the chosen path or every path has failed,
+  or the partner's offer begins a later one.
+- **Neighbors.** A neighbor tells a peer the address that it saw, and relays packets unchanged to
+  wherever it last heard from the recipient.
+
+Where the proofs stop:
+- They take the time and each packet's source as the simulation gives them, and say nothing of a
+  call that panics.
+- A peer can't see its own outside address, so a packet counts as coming by a direct pair if it
+  comes from that pair's far end, having been sent to the near one.
+- They say what a peer may do, and little about whether it gets anywhere. A peer that never chose a
+  path would meet most of them.
 
 Only tested:
-- That the two peers hold the same offers and use the same path, and that discovered pairs get onto
-  their lists. An audit of the packets on the wire tests the rules on data, relays and pacing from
-  end to end, on generated networks with nested routers, loss, reordering and short openings.
-- That the peers do connect. All 81 pairings of router kinds are compared with a table, worked out
-  by hand, of which can meet directly.
+- That the peers do connect: an offer holds what the neighbors reported, mutual neighbors become
+  relays, and paths are checked and time out before the choice. All 81 pairings of router kinds are
+  compared with a table, worked out by hand, of which can meet directly.
 - That the peers recover from an expiry, on generated networks that lose nothing.
+- That the rules hold in the whole simulation. An audit of the packets on the wire tests the rules
+  on data, relays and pacing, and compares each failure that a peer records with what happened. It
+  runs on generated networks with nested routers, loss, reordering and short openings.
 - The simulated routers and network, reading a scenario, the report, and that a seed repeats a run.
+
+Checked at run time: a scenario's names, addresses and limits, as it's read.
