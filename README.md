@@ -88,18 +88,19 @@ a packet shows):
   in both lists. Pairs rank by the kind of their worse end and then their better one, and relays
   come last.
 - **Relays.** A peer chooses a relay only when every direct pair on its list has failed. The list
-  has every pair of offered addresses, and none is dropped. It also has each pair that the partner
-  checks, or that a check or an answer reveals with one more discovered end, before the choice.
+  has every pair of offered addresses, and none is dropped. Until the choice, it gains each pair
+  that the partner's check of it arrives over, and each that a check or an answer reveals with more
+  discovered ends than the pair that was meant.
 - **Failures.** A path fails only if its answer shows another address, the partner says that it
   won't use it, or `tries` checks in a row were sent on it and the last went unanswered for a whole
   `retry`.
 - **Choosing.** The caller never passes over a path that hasn't failed, the callee chooses only a
   path that the caller has said it chose, and neither changes its choice within a round.
 - **Pace.** A peer's checks are at least one `pace` apart.
-- **Keeping.** A peer that's woken at its deadline checks its chosen path if that's due, and begins
-  a new round if the tries have run out. No packet but an answer on that path puts the next check
-  off, and then by one `keepalive`. A round ends only if the chosen path or every path has failed,
-  or the partner's offer begins a later one.
+- **Keeping.** When it's woken, a peer checks its chosen path if that's due and the pace allows, and
+  begins a new round if the tries have run out. No packet but an answer on that path puts the next
+  check off, and then by one `keepalive`. A round ends only if the chosen path or every path has
+  failed, or the partner's offer begins a later one.
 - **Neighbors.** A neighbor tells a peer the address that it saw, and relays packets unchanged to
   wherever it last heard from the recipient.
 
