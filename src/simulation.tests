@@ -105,6 +105,48 @@ test "the relay is still there when slow checks have outlasted its openings" {
   expect final_path(plan) == :relay(sam)
 }
 
+// Both peers come to know `count` more neighbors, which are on the internet.
+fn add_neighbors(edit plan: Scenario, count: Int) {
+  for _ in 0..count {
+    index = plan.layout.nodes.size
+    endpoint = at("192.0.2.{index}:3478")
+    plan.layout.nodes.push(NodeSite { name: "neighbor", endpoint, behind: none })
+    for edit setup in plan.peers { setup.neighbors[NodeId(index)] = endpoint }
+  }
+}
+
+// Each neighbor sees another port of each router, so one try of every pair outlasts an opening.
+fn crowded_homes(anns: Home, bobs: Home, opening_lasts: Duration, pace: Duration) -> Scenario {
+  var plan = two_homes()
+  plan.call.lasts = 5m
+  plan.call.data_every = 1s
+  add_neighbors(edit plan, 2)
+  for index, home in [anns, bobs] {
+    plan.layout.routers[index].behavior = Behavior {
+      mapping: home.mapping,
+      filtering: home.filtering,
+      opening_lasts,
+      has_hairpin: false,
+    }
+
+    plan.peers[index].timing.pace = pace
+  }
+
+  plan
+}
+
+test "a pair that works is still open when the many better ones have failed" {
+  anns = Home { mapping: :per_address, filtering: :known_address }
+  bobs = Home { mapping: :per_endpoint, filtering: :anyone }
+  expect final_path(crowded_homes(anns, bobs, 10s, pace: 1s)) is some(:direct(_))
+}
+
+test "the relay is still open when one peer has more pairs to fail than the other" {
+  anns = Home { mapping: :per_address, filtering: :known_endpoint }
+  bobs = Home { mapping: :per_address, filtering: :anyone }
+  expect final_path(crowded_homes(anns, bobs, 3s, pace: 1s)) == :relay(sam)
+}
+
 test "peers in one home use their local addresses" {
   var plan = two_homes()
   plan.layout.nodes[1].behind = plan.layout.nodes[0].behind
