@@ -301,3 +301,38 @@ test "data flows again after any silence, on a network that loses nothing" (seed
     }
   }
 }
+
+data Connected { round: Int }
+
+// The first round in which both peers use a path. The call is audited, and stopped there.
+fn first_connection(plan: Scenario) -> Int? {
+  var audit = Audit(plan.peers[0].timing), rounds = [0, 0]
+  _ = run(plan, (now, event) => {
+    audit.observe(now, event)
+    :connected(role, round) = event else return
+    rounds[Int(role)] = round
+    if rounds[0] == rounds[1] { fail Connected { round } }
+  }) catch connected {
+    return connected.round
+  }
+
+  none
+}
+
+test "with a mutual neighbor and no loss, one round is enough, however long it takes" (seed: Int) {
+  var rng = random.new(seed)
+  for _ in 0..5 {
+    var plan = random_town(edit rng, [3s, 3s, 10s])
+    add_neighbors(edit plan, rng.below(4))
+    plan.call.lasts = 1h
+    plan.link.jitter = pick(edit rng, [0s, 30ms])
+    pace = pick(edit rng, [50ms, 250ms, 1s])
+    tries = rng.between(1, 7)
+    for edit setup in plan.peers {
+      setup.timing.pace = pace
+      setup.timing.tries = tries
+    }
+
+    expect first_connection(plan) == 1
+  }
+}
