@@ -34,6 +34,8 @@
   with many neighbors there are many pairs to fail, and the relay comes late.
 - Relays rank in the order of the scenario's `neighbors` list. Only the best one left is checked,
   and its tries count only once no direct pair is left.
+- Paths take turns to be checked. But the best pair that's been answered, or else the best relay, is
+  checked about once in each `retry` to keep it open, which takes up to half of the pace.
 - A round in which every path fails is followed at once by another, until the call ends.
 - The keepalive is sent whether or not data is flowing, and it alone detects a broken path.
 - Data that has no path is counted as held back, and isn't sent later.

@@ -39,6 +39,10 @@ pub fn Trial.is_live(self) -> Bool { @failed is none }
 
 fn Trial.works(self) -> Bool { @is_live() and @is_answered and @is_peer_answered }
 
+fn Trial.is_due(self, now: Duration, timing: Timing) -> Bool {
+  @is_live() and @unanswered < timing.tries and @due <= now
+}
+
 fn Trial.give_up(edit self, now: Duration, reason: Failure) {
   if @is_live() { @failed = Failed { at: now, reason } }
 }
@@ -60,6 +64,9 @@ pub type Checklist {
   pub readonly timing: Timing,
   pub readonly trials: List<Trial> = [],  // best first
   pub readonly chosen: Size? = none,      // No trial is added once this is set.
+
+  // How much of the pace other paths have had since the fallback was last checked.
+  fallback_wait: Duration = 0s,
 }
   claim every i in 0..@trials.size {
     every j in i + 1..@trials.size { is_better(@trials[i].path, @trials[j].path) }
@@ -457,7 +464,7 @@ pub fn Checklist.time_out(edit self, now: Duration) {
 
 // Picks the path to check now, if one is due, and counts that check as sent. The one that has
 // waited longest goes first, so both peers keep trying every pair over the same period, as two
-// routers that each wait for the other's packets require.
+// routers that each wait for the other's packets require. Only the fallback may jump that queue.
 pub fn Checklist.start_check(edit self, now: Duration) -> Path? {
   claim if result is some(path) { @is_open(path) }
 
@@ -491,15 +498,15 @@ pub fn Checklist.start_check(edit self, now: Duration) -> Path? {
     }
 
     trial = @trials[at]
-    if not trial.is_live() or trial.unanswered >= @timing.tries or trial.due > now { continue }
+    if not trial.is_due(now, @timing) { continue }
     if next is some(earlier) and @trials[earlier].due <= trial.due { continue }
     next = at
   }
 
-  at = try next
+  at = @take_turn(now, try next)
 
-  // A relay's tries count only once it's needed. Until then its checks wait their turn among the
-  // direct pairs', and may be too far apart to keep its openings.
+  // A relay's tries count only once it's needed, so that it can't be lost for the round while the
+  // direct pairs are being tried.
   is_spare = @chosen is none
     and @trials[at].path is :relay(_)
     and @trials[..at].any(trial => trial.is_live())
@@ -507,6 +514,27 @@ pub fn Checklist.start_check(edit self, now: Duration) -> Path? {
   if not is_spare { picked.unanswered += 1 }
   picked.due = now + @timing.retry
   picked.path
+}
+
+// The path that we'll be left with if no other is answered.
+fn Checklist.fallback(self) -> Size? {
+  if @chosen is not none { return @chosen }
+  @trials.find_where(trial => trial.is_live() and (trial.is_answered or trial.path is :relay(_)))
+}
+
+// Returns `next`, or the fallback in its place. One try of every pair may outlast an opening, so
+// the fallback is checked once in each retry however long the queue is, but never jumps it twice
+// running.
+fn Checklist.take_turn(edit self, now: Duration, next: Size) -> Size {
+  fallback = @fallback() else return next
+  has_waited = @fallback_wait > 0s and @fallback_wait + @timing.pace >= @timing.retry
+  if next == fallback or (has_waited and @trials[fallback].is_due(now, @timing)) {
+    @fallback_wait = 0s
+    return fallback
+  }
+
+  @fallback_wait += @timing.pace
+  next
 }
 
 // When the next check or timeout is due, given that no check may be sent before `next_slot`.

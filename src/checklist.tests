@@ -86,6 +86,29 @@ test "checks go out in order of rank, and only the best relay gets one" {
   expect checklist.checks_due(249ms) == [Path.relay(samples.tom)]
 }
 
+// The places in the list of the next checks, if one is sent in each slot.
+fn Checklist.places_checked(edit self, count: Int) -> List<Int> {
+  var places = List<Int>()
+  for slot in 0..count {
+    path = @start_check(slot * @timing.pace) else panic("no check is due")
+    places.push(1 + (@find(path) else panic("it isn't listed")))
+  }
+
+  places
+}
+
+test "the fallback is checked once in each retry, but takes at most every other slot" {
+  var offers = home_offers()
+  offers.caller.observed.extend([samples.at("203.0.113.1:40001"), samples.at("203.0.113.1:40002")])
+  var quick = Checklist(:caller, offers, Timing { ..timing, tries: 7 })
+  expect quick.places_checked(11) == [1, 2, 3, 4, 9, 5, 6, 7, 8, 9, 1]
+
+  // A pair that has been answered takes over from the relay.
+  var slow = Checklist(:caller, offers, Timing { ..timing, tries: 7, pace: 1s })
+  slow.on_answer(0s, slow.trials[7].path, :checking)
+  expect slow.places_checked(6) == [1, 8, 2, 8, 3, 8]
+}
+
 test "a path times out one retry after its last try" {
   var checklist = Checklist(:caller, home_offers(), timing)
   expect checklist.checks_due(0s).has(best()) and checklist.checks_due(250ms).has(best())

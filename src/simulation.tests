@@ -118,7 +118,7 @@ fn add_neighbors(edit plan: Scenario, count: Int) {
 // Each neighbor sees another port of each router, so one try of every pair outlasts an opening.
 fn crowded_homes(anns: Home, bobs: Home, opening_lasts: Duration, pace: Duration) -> Scenario {
   var plan = two_homes()
-  plan.call.lasts = 5m
+  plan.call.lasts = 10m
   plan.call.data_every = 1s
   add_neighbors(edit plan, 2)
   for index, home in [anns, bobs] {
