@@ -64,6 +64,15 @@ test "a keepalive that's shorter than the opening prevents the expiry" with scen
   })
 }
 
+test "a relay that carries data again is reported as working, before any keepalive" with scenarios {
+  input =
+    example("relay-expiry.json").replace(`"40s"`, `"30s"`).replace(`"15s"`, each(`"15s"`, `"2m"`))
+  with_tool(() => {
+    expect run_command("-", input: input).stdout
+      .contains("expired after 10s idle. The relay worked through a new one at 30.06s.")
+  })
+}
+
 test "a call that ends before it has recovered says so" with scenarios {
   with_tool(() => {
     report = run_command("-", input: example("expiry.json").replace("1m", "33.81s")).stdout
