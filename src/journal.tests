@@ -1,5 +1,6 @@
-import ./samples { ann, ann_local, ann_public, at, between, bob_local, bob_public }
-import ./scenario { Scenario }
+import random
+import ./samples { ann, ann_local, ann_public, at, between, bob, bob_local, bob_public, sam }
+import ./scenario { Scenario, Silence }
 import ./simulation
 
 const two_homes: Str = embed "../examples/two-homes.json"
@@ -30,5 +31,52 @@ test "each packet of data is counted once, even if it's relayed" {
   for tally in journal.tallies {
     expect tally.sent + tally.held_back == 600 and tally.delivered + tally.lost == tally.sent
     expect (tally.lost > 0) == (plan.link.loss_percent > 0)
+  }
+}
+
+// When both peers had got one of `deliveries`, counting only those after `since`.
+fn both_reached(deliveries: [(Duration, Packet)], since: Duration) -> Duration? {
+  firsts = [ann, bob].filter_map(
+    peer => deliveries.first_where(((time, packet)) => time > since and packet.recipient == peer)?.0
+  )
+  if firsts is [anns, bobs] { max(anns, bobs) } else { none }
+}
+
+test "a relay has recovered once data flows both ways, and not while a peer is cut off" (
+  seed: Int,
+) {
+  var rng = random.new(seed), plan = scenario.parse(two_homes)
+  plan.seed = seed
+  plan.link.jitter = rng.below(30) * 1ms
+  plan.link.loss_percent = rng.below(2) * 5
+  plan.call.data_every = 500ms
+  plan.call.silences =
+    [10s, 35s].map(from => Silence { from, until: from + rng.between(6, 20) * 1s })
+  keepalive = rng.between(6, 70) * 1s
+  for index in 0..2 {
+    plan.layout.routers[index].behavior.mapping = :per_endpoint
+    plan.layout.routers[index].behavior.opening_lasts = rng.between(3, 15) * 1s
+    plan.peers[index].timing.keepalive = keepalive
+  }
+
+  var journal = Journal {}, deliveries = List<(Duration, Packet)>()
+  _ = simulation.run(plan, (now, event) => {
+    journal.record(now, event)
+    :ended(hop, :handled(by, _)) = event else return
+    packet = hop.datagram.packet
+    if by == packet.recipient and packet.round == 1 { deliveries.push((now, packet)) }
+  })
+
+  flowing = deliveries.filter(((_, packet)) => packet.body is :application_data(_))
+  lapses = journal.lapses.get((1, :relay(sam))) else return
+  for lapse in lapses {
+    since = lapse.opening.expiry.at
+    if both_reached(flowing, since) is some(resumed) {
+      expect lapse.healed is some(healed) and healed <= resumed
+    }
+
+    if lapse.healed is some(healed) {
+      expect both_reached(deliveries, since) is some(reached) and reached <= healed
+    }
   }
 }
