@@ -45,3 +45,4 @@
   Two devices on one network can't share an IP address. There is no port forwarding.
 - The report names the expiry of an opening only if a packet on the path in use met it. Its times
   are rounded down to the millisecond.
+- After an expiry, a relay counts as working again once it has carried a packet to each peer.

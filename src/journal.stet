@@ -15,8 +15,12 @@ pub data Setback { is_reply: Bool, fate: Fate }
 // Packets of application data. Any that are neither delivered nor lost are still on their way.
 pub data Tally { sent: Int = 0, delivered: Int = 0, lost: Int = 0, held_back: Int = 0 }
 
-// An opening on the path in use expired. If the path then worked again, `healed` says when.
-pub data Lapse { opening: ExpiredOpening, healed: Duration? = none }
+// An opening on the path in use expired.
+pub data Lapse {
+  opening: ExpiredOpening,
+  reached: NodeId? = none,   // the first peer that the path has reached since
+  healed: Duration? = none,  // when it had reached both
+}
 
 pub data Journal {
   // How often each setback has happened since the last reply got through.
@@ -46,6 +50,10 @@ pub fn Journal.record(edit self, now: Duration, event: Event) {
 fn Journal.record_fate(edit self, now: Duration, packet: Packet, fate: Fate) {
   if fate is :handled(by, _) and by != packet.recipient { return }  // A relay has passed it on.
   is_delivered = fate is :handled(_, _)
+
+  // Only a relay can outlive an opening, since a direct pair has the old port in it.
+  if is_delivered and packet.relay is some(relay) { @heal(now, packet, :relay(relay)) }
+
   (topic, is_reply) = match packet.body {
     :where_am_i => (Topic.question(packet.recipient), false)
     :you_are_at(_) => (Topic.question(packet.sender), true)
@@ -66,9 +74,6 @@ fn Journal.record_fate(edit self, now: Duration, packet: Packet, fate: Fate) {
     @setbacks.get_or_insert(exchange, Map()).increment(Setback { is_reply, fate })
   } else if is_reply {
     _ = @setbacks.swap_remove(exchange)
-
-    // Only a relay can outlive an opening, since a direct pair has the old port in it.
-    if topic is :check(path) and path is :relay(_) { @heal(now, packet.round, path) }
   }
 }
 
@@ -86,11 +91,13 @@ fn Journal.record_lapse(edit self, opening: ExpiredOpening, packet: Packet) {
   @lapses.get_or_insert((packet.round, path), []).push(Lapse { opening })
 }
 
-fn Journal.heal(edit self, now: Duration, round: Int, path: Path) {
-  edit lapses = @lapses.get((round, path)) else return
+fn Journal.heal(edit self, now: Duration, delivered: Packet, path: Path) {
+  edit lapses = @lapses.get((delivered.round, path)) else return
   for at in reverse 0..lapses.size {
-    if lapses[at].healed is not none { break }
-    lapses[at].healed = now
+    edit lapse = lapses[at]
+    if lapse.healed is not none { break }
+    if lapse.reached is none { lapse.reached = delivered.recipient }
+    if lapse.reached != delivered.recipient { lapse.healed = now }
   }
 }
 
