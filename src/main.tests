@@ -45,6 +45,18 @@ test "a call that never connects says why, and exits with 1" with scenarios {
   })
 }
 
+test "a call in which only one peer used the path doesn't say that there was none" with scenarios {
+  lossy =
+    `"timing": {"tries": 1}, "network": {"loss_percent": 20, "seed": 6}, "call": { "lasts": "3s"`
+  with_tool(() => {
+    result = run_changed(`"call": { "lasts": "1m"`, lossy)
+    expect result.exit_code == 1 and result.stdout.contains("Data from bob: 1 delivered")
+    expect result.stdout.contains(
+      "\nOnly bob used a path, as ann never heard that it was agreed: ann 203.0.113.1:40000 (observed)"
+    )
+  })
+}
+
 test "a call may end at any stage" with scenarios {
   with_tool(() => {
     expect run_changed("1m", "30ms").stdout.contains("ann was still asking its neighbors")
