@@ -336,3 +336,25 @@ test "with a mutual neighbor and no loss, one round is enough, however long it t
     expect first_connection(plan) == 1
   }
 }
+
+// The report of a short call on a bad line, which may end at any stage.
+fn report_of_bad_line(edit rng: random.Rng) -> Text {
+  var plan = random_town(edit rng, [2s, 30s])
+  plan.call.lasts = rng.between(1, 8000) * 1ms
+  plan.call.data_every = 100ms
+  plan.link.latency = pick(edit rng, [20ms, 100ms, 200ms])
+  plan.link.loss_percent = rng.below(4) * 10
+  tries = rng.between(1, 3)
+  for edit setup in plan.peers { setup.timing.tries = tries }
+  report_of(plan)
+}
+
+test "a report says that no path was found just when nobody used one" (seed: Int) {
+  var rng = random.new(seed)
+  for _ in 0..20 {
+    report = report_of_bad_line(edit rng)
+    has_no_path = report.contains("No path was found")
+    expect has_no_path != report.contains("used it from")
+    if has_no_path { expect report.count(": 0 delivered, 0 lost, ") == 2 }
+  }
+}
