@@ -25,8 +25,8 @@ Each example's report is beside it, in a .txt file. This is from examples/expiry
       Recovered at 35.81s, 2.01s after the loss was noticed.
 
 `--seed N` replaces the file's seed, and `-` reads the scenario from standard input. The exit code
-is 0 if the peers connected at some point, 1 if they never did, 2 for a bad scenario or option, and
-3 if the output couldn't be written.
+is 0 if both peers used a path at some point, 1 if they never did, 2 for a bad scenario or option,
+and 3 if the output couldn't be written.
 
 ## A scenario
 

@@ -238,6 +238,10 @@ fn Report.summary_lines(self) -> List<Text> {
     path = @chosen_path(number) else panic("a path is chosen before it's used")
     label = if number == @last_round() { "Path" } else { "Last path, lost before the call ended" }
     lines.push("{label}: {path_text(@scenario, path)}")
+  } else if @journal.connected.keys().last() is some((role, number)) {
+    path = @chosen_path(number) else panic("a path is chosen before it's used")
+    why = "{@name(role.other())} never heard that it was agreed"
+    lines.push("Only {@name(role)} used a path, as {why}: {path_text(@scenario, path)}")
   } else {
     lines.push("No path was found before the call ended.")
   }
