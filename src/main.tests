@@ -57,6 +57,14 @@ test "a call in which only one peer used the path doesn't say that there was non
   })
 }
 
+test "a path that's too slow is said to be so" with scenarios {
+  input = example("relay.json").replace(`"call"`, `"network": {"latency": "450ms"}, "call"`)
+  with_tool(() => {
+    expect run_command("-", input: input).stdout
+      .contains("bob lost the path, and timed out at 25.15s: 7 answers came too late.")
+  })
+}
+
 test "a call may end at any stage" with scenarios {
   with_tool(() => {
     expect run_changed("1m", "30ms").stdout.contains("ann was still asking its neighbors")
