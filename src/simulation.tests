@@ -358,3 +358,14 @@ test "a report says that no path was found just when nobody used one" (seed: Int
     if has_no_path { expect report.count(": 0 delivered, 0 lost, ") == 2 }
   }
 }
+
+// A peer leaves a round after its failures in it, so its leaving can't be their cause.
+test "a peer's failure is never put down to its own next round" (seed: Int) {
+  var rng = random.new(seed)
+  for _ in 0..20 {
+    for line in report_of_bad_line(edit rng).lines() {
+      peer = line.words().first() else continue
+      expect not line.contains("reached {peer}, who was in another round")
+    }
+  }
+}
