@@ -227,7 +227,11 @@ fn Report.setbacks_text(self, role: Role, round: Int, topic: Topic) -> Text {
   setbacks
     .map((setback, count) => {
       noun = if setback.is_reply { "answer" } else { request }
-      "{count.with_noun(noun, "{noun}s")} {fate_text(@scenario.layout, setback.fate)}"
+
+      // A reply finds its asker in another round only if the asker has stopped waiting for it.
+      is_late = setback.is_reply and setback.fate is :ignored(_, :other_round)
+      fate = if is_late { "came too late" } else { fate_text(@scenario.layout, setback.fate) }
+      "{count.with_noun(noun, "{noun}s")} {fate}"
     })
     .join("; ")
 }
