@@ -1,4 +1,7 @@
 import random
+import ./messages { Check }
+import ./network { RouterId }
+import ./router { Expiry }
 import ./samples { ann, ann_local, ann_public, at, between, bob, bob_local, bob_public, sam }
 import ./scenario { Scenario, Silence }
 import ./simulation
@@ -32,6 +35,19 @@ test "each packet of data is counted once, even if it's relayed" {
     expect tally.sent + tally.held_back == 600 and tally.delivered + tally.lost == tally.sent
     expect (tally.lost > 0) == (plan.link.loss_percent > 0)
   }
+}
+
+test "an expiry counts as a lapse only once a peer is using the path" {
+  expiry = Expiry { opening: at(ann_public), at: 1s }
+  check = Check { path: :relay(sam), standing: :checking }
+  packet = Packet { sender: ann, recipient: bob, relay: sam, round: 1, body: :check(check) }
+  event = Event.found_expired(ExpiredOpening { router: RouterId(0), expiry }, packet)
+  var journal = Journal {}
+  journal.record(2s, event)
+  expect journal.lapses.is_empty()
+  journal.record(3s, :connected(each(Role.all), 1))
+  journal.record(4s, event)
+  expect journal.lapses.keys() == [(1, Path.relay(sam))]
 }
 
 // When both peers had got one of `deliveries`, counting only those after `since`.

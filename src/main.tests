@@ -65,6 +65,37 @@ test "a path that's too slow is said to be so" with scenarios {
   })
 }
 
+fn report_with_one_try(seed: Int) -> Text {
+  lossy = `"timing": {"tries": 1}, "network": {"latency": "50ms", "loss_percent": 20}, "call"`
+  run_changed(`"call"`, lossy, "- --seed {seed}").stdout
+}
+
+test "a better pair that the callee was still checking is left at the choice" with scenarios {
+  with_tool(() => {
+    expect report_with_one_try(seed: 67).contains("bob stopped checking it once a path was chosen.")
+  })
+}
+
+test "a path that's agreed at the moment of its timeout still counts as used" with scenarios {
+  with_tool(() => {
+    expect report_with_one_try(seed: 68)
+      .contains("bob had it checked both ways, and used it from 2.8s.")
+  })
+}
+
+test "an expiry is reported even if only the partner's packets meet it" with scenarios {
+  // Ann's own packets get a new port in the den, so they never meet the home's old opening.
+  den = `{"name": "den", "address": "10.1.0.2", "behind": "ann-home", "opening_lasts": "10s"}`
+  input = example("expiry.json")
+    .replace(`"behind": "ann-home"`, `"behind": "den"`)
+    .replace(`"2m" }`, `"2m" }, ` + den)
+  with_tool(() => {
+    report = run_command("-", input: input).stdout
+    expect report.contains("At 27.9s, den's opening 10.1.0.2:40000 expired")
+    expect report.contains("At 27.9s, ann-home's opening 203.0.113.1:40000 expired")
+  })
+}
+
 test "a call may end at any stage" with scenarios {
   with_tool(() => {
     expect run_changed("1m", "30ms").stdout.contains("ann was still asking its neighbors")

@@ -28,6 +28,7 @@ fn complaint(before: Str, after: Str) -> Text {
 test complaint {
   `"name": "bob"`, `"name": "sam"`          => "the name sam is used twice"
   `"name": "bob"`, `"name": "b\nb"`         => `"callee.name": must be printable, and not blank`
+  `"name": "bob"`, `"name": "Bob Lée"`      => "accepted"
   `"behind": "bob-home"`, `"behind": "sam"` => "bob is behind sam, but no such router is listed before it"
   `"name": "ann-home"`, `"name": "ann-home", "behind": "ann-home"` => "ann-home is behind ann-home, but no such router is listed before it"
   "198.51.100.1", "192.0.2.1"               => "bob-home and sam both have 192.0.2.1, on the same network"
