@@ -116,6 +116,8 @@ Only tested:
 - That the peers do connect: an offer holds what the neighbors reported, mutual neighbors become
   relays, and paths are checked and time out before the choice. All 81 pairings of router kinds are
   compared with a table, worked out by hand, of which can meet directly.
+- That the path to fall back on stays open while better pairs are tried. On generated networks that
+  lose nothing, the first round has to connect, even with many pairs and a slow pace.
 - That the peers recover from an expiry, on generated networks that lose nothing.
 - That the rules hold in the whole simulation. An audit of the packets on the wire tests the rules
   on data, relays and pacing, and compares each failure that a peer records with what happened. It
