@@ -1,36 +1,31 @@
 # Notes
 
 ## Open questions about the spec
-- **What is a check that "has succeeded in both directions"?** One round trip already goes both
-  ways. We take the stricter reading: each peer's own check has been answered over that very path,
-  and the peer that sends data knows both facts.
-- **Known to whom?** A check can reveal a direct pair that only one peer has heard of so far. Each
-  peer holds off the relay until every direct pair that it knows has failed or timed out.
-- **A sender can't tell at once that its opening has expired.** Until its next check, its data may
-  leave from a new address. The receiver refuses that data, since it came by an unchecked path.
-  With the default timing, up to 17s of data is lost that way. Should a peer check its path as soon
-  as data resumes after a silence?
-- **Should an offer be limited to a few addresses?** Every observed address is offered, and a
-  `per_endpoint` router shows each neighbor a different one. Between two such routers, the relay is
-  reached after 53s with 10 neighbors, 7m with 30, and 74m with 100, which takes over a minute to
-  simulate. A limit would cure both, but could miss a direct pair.
-- **Should peers with no mutual neighbor be able to meet?** They can't swap offers, so they never
-  connect, even in one home. The spec names no other way to swap them.
+None.
 
 ## Rules that must always hold
 1. My data is only sent, and only accepted, on a path where a check has succeeded in both directions.
+   That is, each peer's own check has been answered over that very path, and the peer that sends the
+   data knows both facts.
 2. We both rank the same candidate pairs identically.
-3. My call is only relayed after every direct pair that I know of has failed or timed out.
+3. My call is only relayed after every direct pair that I know of has failed or timed out. A pair
+   that only my partner has heard of doesn't count for me.
 4. In each round, we both use the same path.
 5. My checks are never sent faster than the pace that was set.
 6. When an expired opening breaks our path, we notice and look for another.
 7. The same scenario and seed always give the same report.
 8. My path is only written off for a real cause, and only this round's checks count for it.
 9. The path that we'd fall back on is kept open, however many better pairs have to fail first.
+10. My offer has each IP address that my neighbors reported in time, and never two observed addresses
+    with the same one.
+11. When my data resumes after a silence, a check of my path is under way within one `pace`.
+12. That check never breaks the pace, and never makes a path time out on fewer tries.
 
 ## Other rules that a user would notice
 - A scenario has one call. Both peers begin at time 0, and neither can be the other's neighbor.
 - Nodes are honest. Packets name their sender and recipient, and aren't authenticated.
+- Peers with no mutual neighbor don't meet, even in one home, since they can't swap offers.
+- A neighbor that sees a peer's local address has reported that IP address, like any other.
 - A failure is final for its round, and a working path isn't traded for a better one found later.
 - A path times out one `retry` after its last try, even if it's chosen in the meantime.
 - A pair that's revealed after a peer has made its choice isn't tried in that round.
@@ -44,7 +39,12 @@
   checked about once in each `retry` to keep it open, which takes up to half of the pace. An opening
   that's shorter than a `retry` or two paces may still expire.
 - A round in which every path fails is followed at once by another, until the call ends.
-- The keepalive is sent whether or not data is flowing, and it alone detects a broken path.
+- The keepalive is sent whether or not data is flowing. Only it and the check after a silence detect
+  a broken path.
+- A silence counts if an application skipped a packet in it, even one that would have had no path.
+- An answer doesn't say which try it's for, so a peer's last check counts as answered once any answer
+  has come by that path since. But a late answer doesn't call off a check that's waiting for the pace
+  after a silence.
 - Data that has no path is counted as held back, and isn't sent later.
 - A router hands out ports in turn from 40000, so a new opening has a new port. Only outgoing
   packets renew an opening, and it's gone at the very moment that its time is up.
