@@ -26,6 +26,8 @@ None.
 - Nodes are honest. Packets name their sender and recipient, and aren't authenticated.
 - Peers with no mutual neighbor don't meet, even in one home, since they can't swap offers.
 - A neighbor that sees a peer's local address has reported that IP address, like any other.
+- Nothing renews the opening of an offered port but the usual packets through it. If it's not the port
+  that the best relay saw, and it lasts only a few paces, it may expire before its pairs are tried.
 - A failure is final for its round, and a working path isn't traded for a better one found later.
 - A path times out one `retry` after its last try, even if it's chosen in the meantime.
 - A pair that's revealed after a peer has made its choice isn't tried in that round.

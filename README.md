@@ -22,7 +22,7 @@ Each example's report is beside it, in a .txt file. This is from examples/expiry
            bob had it checked both ways, and used it from 1.99s.
       At 27.9s, ann-home's opening 203.0.113.1:40000 expired after 10s idle.
       ...
-      Recovered at 35.81s, 2.01s after the loss was noticed.
+      Recovered at 33.76s, 2.01s after the loss was noticed.
 
 `--seed N` replaces the file's seed, and `-` reads the scenario from standard input. The exit code
 is 0 if both peers used a path at some point, 1 if they never did, 2 for a bad scenario or option,
@@ -57,15 +57,19 @@ written like `"250ms"`, `"30s"` or `"2m"`.
 ## What the peers do
 
 1. **Ask.** Each asks its neighbors for its address. Its candidates are its *local* address and
-   those *observed*.
+   one *observed* address for each IP address that they report. Where they saw different ports, the
+   neighbor who comes first in the peer's own `neighbors` list decides.
 2. **Swap.** They send each other their candidates, through a mutual neighbor.
 3. **Check.** Both check every pair of candidates. A check that comes from an unexpected address
    adds a *discovered* candidate. Local ranks above observed, and observed above discovered. A pair
    is judged by its worse end first, and relays come last.
 4. **Choose.** The caller takes the best path that hasn't failed, once both peers' checks of it have
    been answered. The callee follows.
-5. **Keep.** Each checks the path once in each `keepalive`. If that fails, they begin a new round
-   from step 1.
+5. **Keep.** Each checks the path once in each `keepalive`. It also checks it when its application
+   first has data after a silence, unless its last check is still unanswered. That check goes ahead
+   of the data, or as soon as the pace allows, and the data doesn't wait for the answer. If either
+   kind of check fails, they begin a new round from step 1. A path that breaks while data is flowing
+   is still only noticed at the next keepalive.
 
 The nodes' rules are in src/peer.stet, src/neighbor.stet, src/checklist.stet and
 src/candidates.stet, which know nothing of the simulated network.
@@ -115,7 +119,8 @@ Where the proofs stop:
 Only tested:
 - That the peers do connect: an offer holds what the neighbors reported, mutual neighbors become
   relays, and paths are checked and time out before the choice. All 81 pairings of router kinds are
-  compared with a table, worked out by hand, of which can meet directly.
+  compared with a table, worked out by hand, of which can meet directly, with one neighbor and with
+  several.
 - That the path to fall back on stays open while better pairs are tried. On generated networks that
   lose nothing, the first round has to connect, even with many pairs and a slow pace.
 - That the peers recover from an expiry, on generated networks that lose nothing.

@@ -16,26 +16,26 @@ Round 1, from 0s
        ann had it checked both ways, and used it from 2.01s.
        bob had it checked both ways, and used it from 1.99s.
   At 27.9s, ann-home's opening 203.0.113.1:40000 expired after 10s idle.
-  ann lost the path, and timed out at 33.8s: 7 checks stopped at bob-home, which didn't expect 203.0.113.1:40001.
-  bob lost the path, and timed out at 33.82s: 7 checks stopped at ann-home, whose opening 203.0.113.1:40000 had expired.
+  ann lost the path, and timed out at 31.75s: 7 checks stopped at bob-home, which didn't expect 203.0.113.1:40001.
+  bob lost the path, and timed out at 31.75s: 7 checks stopped at ann-home, whose opening 203.0.113.1:40000 had expired.
 
-Round 2, from 33.8s
+Round 2, from 31.75s
   ann offered 192.168.1.10:5000 (local), 203.0.113.1:40001 (observed).
   bob offered 10.0.0.7:5000 (local), 198.51.100.1:40000 (observed).
   1. Not used: ann 192.168.1.10:5000 (local) <-> bob 10.0.0.7:5000 (local)
-       ann timed out at 35.67s: 7 checks found nobody at 10.0.0.7:5000.
-       bob timed out at 35.69s: 7 checks found nobody at 192.168.1.10:5000.
+       ann timed out at 33.62s: 7 checks found nobody at 10.0.0.7:5000.
+       bob timed out at 33.62s: 7 checks found nobody at 192.168.1.10:5000.
   2. Not used: ann 192.168.1.10:5000 (local) <-> bob 198.51.100.1:40000 (observed)
-       ann gave up at 34.26s: its check arrived from 203.0.113.1:40001 instead.
-       bob timed out at 35.74s: 7 checks found nobody at 192.168.1.10:5000.
+       ann gave up at 32.21s: its check arrived from 203.0.113.1:40001 instead.
+       bob timed out at 33.67s: 7 checks found nobody at 192.168.1.10:5000.
   3. Not used: ann 203.0.113.1:40001 (observed) <-> bob 10.0.0.7:5000 (local)
-       ann timed out at 35.77s: 7 checks found nobody at 10.0.0.7:5000.
-       bob gave up at 34.08s: its check arrived from 198.51.100.1:40000 instead.
+       ann timed out at 33.72s: 7 checks found nobody at 10.0.0.7:5000.
+       bob gave up at 32.01s: its check arrived from 198.51.100.1:40000 instead.
   4. Chosen: ann 203.0.113.1:40001 (observed) <-> bob 198.51.100.1:40000 (observed)
-       ann had it checked both ways, and used it from 35.81s.
-       bob had it checked both ways, and used it from 35.79s.
-  Recovered at 35.81s, 2.01s after the loss was noticed.
+       ann had it checked both ways, and used it from 33.76s.
+       bob had it checked both ways, and used it from 33.74s.
+  Recovered at 33.76s, 2.01s after the loss was noticed.
 
 Path: ann 203.0.113.1:40001 (observed) <-> bob 198.51.100.1:40000 (observed)
-Data from ann: 400 delivered, 38 lost, 42 held back for want of a path
-Data from bob: 402 delivered, 39 lost, 39 held back for want of a path
+Data from ann: 421 delivered, 18 lost, 41 held back for want of a path
+Data from bob: 422 delivered, 18 lost, 40 held back for want of a path

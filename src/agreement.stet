@@ -132,6 +132,8 @@ pub fn LoggedPeer.receive(edit self, now: Duration, source: Endpoint, packet: Pa
   if reaction is :send(datagram) { @sent.push(datagram.packet) }
 }
 
+pub fn LoggedPeer.resume(edit self, now: Duration) { @peer.resume(now) }
+
 pub fn LoggedPeer.send_data(edit self) {
   if @peer.send_data() is some(datagram) { @sent.push(datagram.packet) }
 }

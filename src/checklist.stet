@@ -25,12 +25,19 @@ pub type Failure =
 
 pub data Failed { at: Duration, reason: Failure }
 
+// Where our own checking of a path has got to.
+pub type Probe =
+  | idle
+  | owed     // Data has resumed after a silence, and nothing but sending a check settles that.
+  | awaited  // A check has been sent since the last answer, even one that didn't count as a try.
+
 pub data Trial {
   path: Path,
   is_answered: Bool = false,
   is_peer_answered: Bool = false,
   is_peer_choice: Bool = false,
   unanswered: Size = 0,  // checks sent since the last answer
+  probe: Probe = :idle,
   due: Duration = 0s,
   failed: Failed? = none,  // A failure is final for the round.
 }
@@ -154,7 +161,7 @@ pub spec fn Trial.builds_on(self, was: Trial) -> Bool {
 
 // Whether two trials differ in nothing but their schedule.
 pub spec fn Trial.has_same_findings(self, was: Trial) -> Bool {
-  self == Trial { ..was, unanswered: @unanswered, due: @due }
+  self == Trial { ..was, unanswered: @unanswered, probe: @probe, due: @due }
 }
 
 // No try has been counted, and the wait for the last one hasn't been changed.
@@ -379,9 +386,22 @@ pub fn Checklist.on_answer(edit self, now: Duration, path: Path, peer: Standing)
   @trials[at].hear(now, peer)
   @choose(now)
 
+  // An answer to an earlier check mustn't call off one that's waiting for the pace.
+  if @trials[at].probe == :owed { return }
+  @trials[at].probe = :idle
+
   // Until both peers have settled, a path that works is checked at the quicker rate, which keeps
   // its openings alive while better paths are tried.
   if peer == :chosen and @path_in_use() == path { @trials[at].due = now + @timing.keepalive }
+}
+
+// Makes a check of the path in use due now, unless one is under way.
+pub fn Checklist.recheck(edit self, now: Duration) {
+  if @path_in_use() is none { return }
+  edit trial = @trials[@chosen else panic("the path in use was chosen")]
+  if trial.probe == :awaited { return }
+  trial.probe = :owed
+  trial.due = now
 }
 
 pub fn Checklist.give_up(edit self, now: Duration, path: Path, reason: Failure) {
@@ -512,6 +532,7 @@ pub fn Checklist.start_check(edit self, now: Duration) -> Path? {
     and @trials[..at].any(trial => trial.is_live())
   edit picked = @trials[at]
   if not is_spare { picked.unanswered += 1 }
+  picked.probe = :awaited
   picked.due = now + @timing.retry
   picked.path
 }

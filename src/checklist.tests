@@ -136,3 +136,13 @@ test "the path in use is checked once in each keepalive, and no other is" {
   expect checklist.next_deadline(0s) == 16s
   expect checklist.checks_due(15s).is_empty() and checklist.checks_due(16s) == [best()]
 }
+
+test "a spare relay's check is under way, though it wasn't counted as a try" {
+  var checklist = Checklist(:callee, home_offers(), timing)
+  checklist.on_answer(0s, :relay(sam), :chosen)
+  expect checklist.checks_due(0s).has(:relay(sam))
+  checklist.fail_direct_pairs()
+  before = copy checklist
+  checklist.recheck(1.01s)
+  expect checklist.path_in_use() == :relay(sam) and checklist == before
+}

@@ -3,6 +3,7 @@ import server/scenarios { CommandResult, run_command, start_command }
 
 // Each NAME.json is a scenario, and NAME.txt is its report.
 const examples = embed "../examples/"
+const cases = embed "../test/cases/"
 
 fn example(name: Str) -> Text {
   for (file, bytes) in examples {
@@ -10,6 +11,11 @@ fn example(name: Str) -> Text {
   }
 
   panic("there's no such example")
+}
+
+fn case_file(name: Str) -> Text {
+  (_, bytes) = cases.first_where(((file, _)) => file == name) else panic("there's no such case")
+  bytes.utf8_lossy()
 }
 
 fn with_tool(scene: fn()) {
@@ -27,6 +33,25 @@ test "each example prints its report" with scenarios {
     expect run_command("-", input: example("{name}.json"))
       == CommandResult { stdout: example("{name}.txt") }
   })
+}
+
+fn expect_case(name: Str) {
+  with_tool(() => {
+    expect run_command("-", input: case_file("{name}.json"))
+      == CommandResult { stdout: case_file("{name}.txt") }
+  })
+}
+
+test "an offer has one observed address for each IP address" with scenarios {
+  expect_case(each("ten-neighbors", "one-carrier", "discovered-port"))
+}
+
+test "the path is checked when data resumes after a silence" with scenarios {
+  expect_case(each("short-opening", "data-after-until", "relay-after-silence"))
+}
+
+test "a silence changes nothing if it kept no data back, or a check is under way" with scenarios {
+  expect_case(each("empty-silence", "check-under-way"))
 }
 
 test "a call that never connects says why, and exits with 1" with scenarios {
@@ -125,8 +150,10 @@ test "a relay that carries data again is reported as working, before any keepali
 }
 
 test "a call that ends before it has recovered says so" with scenarios {
+  // The silence outlasts the call, so the keepalives find the expiry, and Ann's does first.
+  input = example("expiry.json").replace("1m", "33.81s").replace("30s", "40s")
   with_tool(() => {
-    report = run_command("-", input: example("expiry.json").replace("1m", "33.81s")).stdout
+    report = run_command("-", input: input).stdout
     expect report.contains("bob hadn't joined it when the call ended.")
     expect report.contains("Last path, lost before the call ended: ann 203.0.113.1:40000")
   })

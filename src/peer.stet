@@ -1,7 +1,7 @@
 // The rules of a peer. It works in rounds, each of which asks the neighbors for its addresses,
 // swaps offers with its partner, and checks the paths that those make. It has no clock or socket of
 // its own: it's given the time and each packet, and returns what to send.
-import addr { Endpoint }
+import addr { Addr, Endpoint }
 import ./candidates { NodeId, Offer, Offers, Pair, Path, Role }
 import ./checklist { Checklist, Standing, Timing, Trial }
 import ./evidence { Arrival, is_ranked_as_offered }
@@ -383,6 +383,12 @@ pub fn Peer.path_in_use(self) -> Path? {
   checking.checklist.path_in_use()
 }
 
+// The application has data again after a silence, in which an opening may have expired. The next
+// tick that the pace allows will check the path.
+pub fn Peer.resume(edit self, now: Duration) {
+  if edit @round.stage is :checking(checking) { checking.checklist.recheck(now) }
+}
+
 // Returns a packet of application data, or none if there's no path for it yet.
 pub fn Peer.send_data(self) -> Datagram? {
   claim if result is some(sent) {
@@ -503,8 +509,18 @@ fn Asking.is_finished(self, now: Duration, setup: Setup) -> Bool {
 
 fn Asking.make_offer(self, setup: Setup) -> Offer {
   neighbors = setup.neighbors.keys().filter(neighbor => @seen_by.has(neighbor))
-  observed = Set.of(neighbors.filter_map(neighbor => @seen_by.get(neighbor))).keys()
+  observed = first_at_each_address(neighbors.filter_map(neighbor => @seen_by.get(neighbor)))
   Offer { local: setup.local, observed, neighbors }
+}
+
+// A router may show each neighbor another port, and each that's offered makes more pairs to fail.
+fn first_at_each_address(endpoints: [Endpoint]) -> List<Endpoint> {
+  var firsts = List<Endpoint>(), addresses = Set<Addr>()
+  for endpoint in endpoints {
+    if addresses.add(endpoint.address) { firsts.push(endpoint) }
+  }
+
+  firsts
 }
 
 // A peer doesn't know which neighbors its partner has, so the offer goes through all of its own.

@@ -11,9 +11,9 @@ fn new_ann() -> Peer {
   Peer(Setup { id: ann, role: :caller, local: at(ann_local), partner: bob, neighbors, timing })
 }
 
-fn Peer.hear_address(edit self, now: Duration, neighbor: NodeId) {
+fn Peer.hear_address(edit self, now: Duration, neighbor: NodeId, seen: Str = ann_public) {
   source = @setup.neighbors.get(neighbor) else panic("not a neighbor")
-  body = Body.you_are_at(at(ann_public))
+  body = Body.you_are_at(at(seen))
   packet = Packet { sender: neighbor, recipient: ann, round: @round.number, body }
   expect @receive(now, source, packet) == :accepted
 }
@@ -41,6 +41,30 @@ test "a silent neighbor is asked again, and then left out of the offer" {
   sent = peer.tick(500ms)
   expect sent.map(datagram => datagram.destination) == [at(sam_public), at(tom_public)]
   expect sent.all(datagram => datagram.packet.body == :offer(Frozen.of(offer)))
+}
+
+fn Peer.observed(self) -> List<Endpoint> {
+  :swapping(swapping) = @round.stage else panic("it isn't swapping")
+  swapping.own.observed
+}
+
+test "the first neighbor's port is offered for each IP address, whoever answers first" {
+  sams = "203.0.113.1:40007"
+  toms = each(ann_public, "100.64.0.1:40007")
+  offered: List<Endpoint> = if toms == ann_public { [at(sams)] } else { [at(sams), at(toms)] }
+  var peer = new_ann(), answers = [(sam, sams), (tom, toms)]
+  if each(false, true) { answers.reverse() }
+  for (neighbor, seen) in answers { peer.hear_address(0s, neighbor, seen) }
+  expect peer.observed() == offered
+  expect peer.round.stage is :swapping(swapping) and swapping.own.neighbors == [sam, tom]
+}
+
+test "each round makes its own offer" {
+  var peer = swapping_ann()
+  _ = peer.receive(1s, at(sam_public), through_sam(bobs_offer(), round: 2))
+  peer.hear_address(1s, tom)
+  peer.hear_address(1s, sam, "203.0.113.1:40007")
+  expect peer.observed() == [at("203.0.113.1:40007")]
 }
 
 test "an offer is repeated until the swap is complete" {
@@ -144,6 +168,51 @@ test "a new round begins when the path in use stops answering" {
   expect peer.tick(15.5s).map(sent => sent.packet.body) == [Body.where_am_i, :where_am_i]
   expect peer.round.number == 2 and peer.send_data() is none
   expect peer.past_rounds.map(round => round.number) == [1]
+}
+
+fn Peer.hear_answer(edit self, now: Duration) {
+  answer = Answer { path: best(), arrived_by: best(), standing: :chosen }
+  expect @receive(now, at(bob_local), from_bob(:answer(answer))) == :accepted
+}
+
+test "the check after a silence has the usual tries, and data doesn't wait for it" {
+  var peer = connected_ann()
+  peer.resume(5s)
+  check = Body.check(Check { path: best(), standing: :chosen })
+  expect peer.tick(5s).map(sent => sent.packet.body) == [check] and peer.send_data() is not none
+
+  // More silences neither hurry its tries nor start them again.
+  peer.resume(5.1s)
+  expect peer.next_deadline() == 5.25s and peer.tick(5.25s).size == 1
+  peer.resume(5.4s)
+  expect peer.tick(5.499s).is_empty() and peer.path_in_use() == best()
+  _ = peer.tick(5.5s)
+  expect peer.round.number == 2
+}
+
+test "the check after a silence waits for the pace, and a late answer doesn't call it off" {
+  var peer = connected_ann()
+  expect peer.tick(15s).size == 1 and peer.tick(15.25s).size == 1
+  peer.hear_answer(15.26s)
+  peer.resume(15.27s)
+  expect peer.tick(15.27s).is_empty()
+  if each(false, true) { peer.hear_answer(15.28s) }
+  expect peer.next_deadline() == 15.3s and peer.tick(15.3s).size == 1
+  peer.hear_answer(15.34s)
+  expect peer.next_deadline() == 30.34s
+}
+
+test "the end of a silence changes nothing for a peer with no path in use" {
+  var unconfirmed = checking_ann()
+  answer = from_bob(:answer(Answer { path: best(), arrived_by: best(), standing: :answered }))
+  _ = unconfirmed.receive(0s, at(bob_local), answer)
+  _ = unconfirmed.tick(0s)
+  _ = unconfirmed.receive(40ms, at(bob_local), answer)
+  for before in [new_ann(), swapping_ann(), checking_ann(), unconfirmed] {
+    var peer = copy before
+    peer.resume(100ms)
+    expect peer == before
+  }
 }
 
 test "a peer follows its partner into a new round, and never back" {

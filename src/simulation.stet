@@ -33,6 +33,7 @@ data World {
   silences: List<Silence>,  // those that haven't ended, with the next to begin last
   now: Duration = 0s,
   next_data: Duration = 0s,
+  was_silent: Bool = false,  // Whether a silence kept back the last data that was due.
   in_flight: Heap<InFlight> = Heap(),
   sent_count: Int = 0,
   connected_rounds: [Int; 2] = [0, 0],
@@ -77,15 +78,28 @@ fn World.step(edit self, data_every: Duration) {
     @deliver(@in_flight.pop((a, b) => arrives_first(a, b)) else panic("it was just there"))
   }
 
+  is_data_due = @next_data <= @now
+  has_data = is_data_due and not @is_silent()
   for role in Role.all {
-    for datagram in @peers[Int(role)].tick(@now) { @send(@peers[Int(role)].setup.id, datagram) }
-    @note_connection(role)
+    @wake(role)
+
+    // Its timers run first, since they may put a path in use at this very moment.
+    if has_data and @was_silent {
+      @peers[Int(role)].resume(@now)
+      @wake(role)
+    }
   }
 
-  if @next_data <= @now {
+  if has_data { @send_data() }
+  if is_data_due {
     @next_data = @now + data_every
-    if not @is_silent() { @send_data() }
+    @was_silent = not has_data
   }
+}
+
+fn World.wake(edit self, role: Role) {
+  for datagram in @peers[Int(role)].tick(@now) { @send(@peers[Int(role)].setup.id, datagram) }
+  @note_connection(role)
 }
 
 fn World.send(edit self, from: NodeId, take datagram: Datagram) {

@@ -85,6 +85,13 @@ test "every two kinds of router get a direct path if there is one, and otherwise
     plan.layout.routers[index].behavior.filtering = home.filtering
   }
 
+  // The port that a peer offers needn't be the one that the relay saw.
+  (more_neighbors, reversed) = each((0, 0), (3, 0), (3, 1), (3, 2))
+  add_neighbors(edit plan, more_neighbors)
+  for edit setup in plan.peers[..reversed] {
+    setup.neighbors = Map.of_pairs(setup.neighbors.into_list().reversed())
+  }
+
   path = final_path(plan)
   if can_meet_directly(anns, bobs) {
     expect path is some(:direct(_))
@@ -115,12 +122,44 @@ fn add_neighbors(edit plan: Scenario, count: Int) {
   }
 }
 
-// Each neighbor sees another port of each router, so one try of every pair outlasts an opening.
-fn crowded_homes(anns: Home, bobs: Home, opening_lasts: Duration, pace: Duration) -> Scenario {
+// Moves each peer behind more routers, which let anything through. A neighbor beside each
+// sees another IP address, so the peer has that many more to offer.
+fn add_inner_routers(edit plan: Scenario, counts: [Int; 2]) {
+  behavior = Behavior {
+    mapping: :shared,
+    filtering: :anyone,
+    opening_lasts: 24h,
+    has_hairpin: false,
+  }
+
+  for index, count in counts {
+    for _ in 0..count {
+      id = plan.layout.routers.size
+      behind = plan.layout.nodes[index].behind
+      address = at("240.0.{id}.1:0").address
+      plan.layout.routers.push(RouterSite { name: "router", address, behind, behavior })
+      plan.layout.nodes[index].behind = RouterId(id)
+
+      endpoint = at("240.0.{id}.2:3478")
+      plan.peers[index].neighbors[NodeId(plan.layout.nodes.size)] = endpoint
+      plan.layout.nodes.push(NodeSite { name: "neighbor", endpoint, behind })
+    }
+  }
+}
+
+// Each peer offers several addresses, so one try of every pair outlasts an opening.
+fn crowded_homes(
+  anns: Home,
+  bobs: Home,
+  opening_lasts: Duration,
+  pace: Duration,
+  inner_routers: [Int; 2] = [2, 2],
+) -> Scenario {
   var plan = two_homes()
-  plan.call.lasts = 10m
+  plan.call.lasts = 11m
   plan.call.data_every = 1s
   add_neighbors(edit plan, 2)
+  add_inner_routers(edit plan, inner_routers)
   for index, home in [anns, bobs] {
     plan.layout.routers[index].behavior = Behavior {
       mapping: home.mapping,
@@ -145,6 +184,10 @@ test "the relay is still open when one peer has more pairs to fail than the othe
   anns = Home { mapping: :per_address, filtering: :known_endpoint }
   bobs = Home { mapping: :per_address, filtering: :anyone }
   expect final_path(crowded_homes(anns, bobs, 3s, pace: 1s)) == :relay(sam)
+
+  // These two would never connect if the relay had to wait for its turn.
+  wary = Home { mapping: :per_address, filtering: :known_address }
+  expect final_path(crowded_homes(bobs, wary, 3s, pace: 1s, inner_routers: [1, 0])) == :relay(sam)
 }
 
 test "peers in one home use their local addresses" {
@@ -324,6 +367,7 @@ test "with a mutual neighbor and no loss, one round is enough, however long it t
   for _ in 0..5 {
     var plan = random_town(edit rng, [3s, 3s, 10s])
     add_neighbors(edit plan, rng.below(4))
+    add_inner_routers(edit plan, [rng.below(4), rng.below(4)])
     plan.call.lasts = 1h
     plan.link.jitter = pick(edit rng, [0s, 30ms])
     pace = pick(edit rng, [50ms, 250ms, 1s])

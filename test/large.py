@@ -5,7 +5,7 @@ import os
 import subprocess
 
 
-def report(neighbor_count, mapping, call, **rest):
+def report(neighbor_count, mapping, call, inner_routers=0, **rest):
     names = [f"n{i}" for i in range(neighbor_count)]
     router = {"opening_lasts": "30s", "mapping": mapping}
     scenario = {
@@ -22,6 +22,16 @@ def report(neighbor_count, mapping, call, **rest):
         "call": call,
         **rest,
     }
+    for side, peer in enumerate([scenario["caller"], scenario["callee"]], 1):
+        for i in range(inner_routers):
+            name, behind = f"{peer['name']}-{i}", peer["behind"]
+            scenario["routers"].append(
+                {"name": name, "address": f"10.{side}.{i}.1", "behind": behind, **router}
+            )
+            scenario["neighbors"].append(
+                {"name": f"by-{name}", "address": f"10.{side}.{i}.2:3478", "behind": behind}
+            )
+            peer.update(behind=name, neighbors=peer["neighbors"] + [f"by-{name}"])
     command = [os.environ["PROGRAM"], "-"]
     return subprocess.run(
         command, input=json.dumps(scenario), text=True, stdout=subprocess.PIPE, check=True
@@ -37,8 +47,14 @@ assert lossy_day.count("Recovered at") > 100
 crowd = report(10_000, "shared", {"lasts": "1m"})
 assert "  4. Chosen: ann 203.0.113.1:40000 (observed)" in crowd, crowd
 
-# Each neighbor sees a different port, so there are 31 * 31 direct pairs to fail first.
-many_pairs = report(30, "per_endpoint", {"lasts": "10m"})
+# Each neighbor sees a different port, and only one of those is offered.
+for count in [30, 1000, 10_000]:
+    many_ports = report(count, "per_endpoint", {"lasts": "10m"})
+    assert "  5. Chosen: relay through n0" in many_ports, many_ports[-1000:]
+    assert "ann had it checked both ways, and used it from 2.1s." in many_ports, many_ports
+
+# Each peer is seen at 30 IP addresses, so there are 31 * 31 direct pairs to fail first.
+many_pairs = report(1, "per_endpoint", {"lasts": "10m"}, inner_routers=29)
 assert "  962. Chosen: relay through n0" in many_pairs, many_pairs[-1000:]
 
 ages = report(1, "shared", {"lasts": "36000y", "data_every": "30000y"}, timing={"keepalive": "36000y"})
