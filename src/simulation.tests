@@ -413,3 +413,66 @@ test "a peer's failure is never put down to its own next round" (seed: Int) {
     }
   }
 }
+
+// A short call on a line that may reorder packets, with many silences that may overlap or be empty.
+fn halting_call(edit rng: random.Rng) -> Scenario {
+  var plan = random_town(edit rng, [400ms, 30s, 30s])
+  plan.call.lasts = 20s
+  plan.call.data_every = pick(edit rng, [10ms, 70ms])
+  plan.call.silences = List.filled_by(100, _ => {
+    from = rng.below(20_000) * 1ms
+    Silence { from, until: from + pick(edit rng, [5ms, 20ms, 20ms, 500ms]) }
+  })
+
+  plan.link = Link {
+    latency: pick(edit rng, [0s, 20ms, 100ms]),
+    jitter: pick(edit rng, [0s, 300ms]),
+    loss_percent: rng.below(2) * 10,
+  }
+
+  pace = pick(edit rng, [50ms, 200ms])
+  for edit setup in plan.peers { setup.timing.pace = pace }
+  plan
+}
+
+// Whether the applications have data at `now`, and skipped the packet before it.
+fn is_resumption(call: scenario.Call, now: Duration) -> Bool {
+  [now - call.data_every, now].map(time => call.silences.any(gap => gap.from <= time < gap.until))
+    == [true, false]
+}
+
+// One peer's checks of one path, as the wire shows them.
+data Checks { is_answered: Bool = false, owed_by: Duration? = none }
+
+test "data that resumes has a check ahead of it, or one as soon as the pace allows" (seed: Int) {
+  var rng = random.new(seed), watched = Map<(NodeId, Int, Path), Checks>(), slots = [0s, 0s]
+  plan = halting_call(edit rng)
+  _ = run(plan, (now, event) => {
+    expect watched.all((_, checks) => now <= (checks.owed_by else now))
+    if event is :sent(hop) and hop.from == hop.datagram.packet.sender and Int(hop.from) < 2 {
+      Packet { sender, round, body, .. } = hop.datagram.packet
+      watched.retain(((peer, number, _), _) => peer != sender or number >= round)
+      if body is :check(check) {
+        watched[(sender, round, check.path)] = Checks {}
+        slots[Int(sender)] = now + plan.peers[0].timing.pace
+      }
+
+      if body is :application_data(path) and is_resumption(plan.call, now) {
+        edit checks = watched[(sender, round, path)]
+        if checks.is_answered {
+          expect now < slots[Int(sender)]
+          checks.owed_by = slots[Int(sender)]
+        }
+      }
+    }
+
+    if event is :ended(hop, :handled(by, _))
+        and hop.datagram.packet.body is :answer(answer)
+        and edit watched.get((by, hop.datagram.packet.round, answer.path)) is some(checks) {
+      checks.is_answered = true
+    }
+  })
+
+  // This tests the pace, and that each timeout had all of its tries.
+  _ = audited(plan)
+}
