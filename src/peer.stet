@@ -16,7 +16,12 @@ pub data Setup {
   timing: Timing,
 }
 
-pub data Asking { seen_by: Map<NodeId, Endpoint> = Map(), tries: Int = 0, due: Duration = 0s }
+pub data Asking {
+  seen_by: Map<NodeId, Endpoint> = Map(),
+  tries: Int = 0,
+  due: Duration = 0s,
+  has_timed_out: Bool = false,  // Only a tick sets this, so all answers on the deadline count.
+}
 
 pub data Swapping {
   own: Frozen<Offer>,
@@ -257,6 +262,7 @@ pub fn Peer.tick(edit self, now: Duration) -> List<Datagram> {
     }
   }
 
+  if edit @round.stage is :asking(asking) { asking.time_out(now, @setup.timing) }
   if edit @round.stage is :checking(checking) { checking.checklist.time_out(now) }
   @advance(now)
 
@@ -416,7 +422,7 @@ fn Peer.advance(edit self, now: Duration) {
   }
 
   match @round.stage {
-    :asking(asking) => if asking.is_finished(now, @setup) {
+    :asking(asking) => if asking.is_finished(@setup) {
       @round.stage = :swapping(Swapping { own: Frozen.of(asking.make_offer(@setup)) })
     }
     // Waiting for the acknowledgment too makes both peers start their checks at about the same
@@ -503,8 +509,12 @@ fn Asking.receive(edit self, packet: Packet) -> Reaction {
   :accepted
 }
 
-fn Asking.is_finished(self, now: Duration, setup: Setup) -> Bool {
-  @seen_by.size == setup.neighbors.size or (@tries >= setup.timing.tries and @due <= now)
+fn Asking.time_out(edit self, now: Duration, timing: Timing) {
+  if @tries >= timing.tries and @due <= now { @has_timed_out = true }
+}
+
+fn Asking.is_finished(self, setup: Setup) -> Bool {
+  @seen_by.size == setup.neighbors.size or @has_timed_out
 }
 
 fn Asking.make_offer(self, setup: Setup) -> Offer {

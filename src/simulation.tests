@@ -476,3 +476,44 @@ test "data that resumes has a check ahead of it, or one as soon as the pace allo
   // This tests the pace, and that each timeout had all of its tries.
   _ = audited(plan)
 }
+
+test "an offer has the first neighbor's report of each IP address, and no other" (seed: Int) {
+  var rng = random.new(seed), plan = random_town(edit rng, [400ms, 30s])
+  add_neighbors(edit plan, rng.below(4))
+  add_inner_routers(edit plan, [rng.below(3), rng.below(3)])
+  plan.link = Link {
+    latency: pick(edit rng, [20ms, 125ms, 250ms]),
+    jitter: pick(edit rng, [0s, 200ms]),
+    loss_percent: rng.below(3) * 10,
+  }
+
+  for edit setup in plan.peers {
+    var neighbors = setup.neighbors.into_list()
+    rng.shuffle(edit neighbors)
+    setup.neighbors = Map.of_pairs(neighbors)
+    setup.timing.tries = 2
+  }
+
+  var reports = Map<(NodeId, Int, NodeId), Endpoint>(), offered = Set<(NodeId, Int)>()
+  _ = run(plan, (_, event) => {
+    if event is :ended(hop, :handled(by, _)) and hop.datagram.packet.body is :you_are_at(seen) {
+      reports[(by, hop.datagram.packet.round, hop.from)] = seen
+    }
+
+    :sent(hop) = event else return
+    Packet { sender, round, body, .. } = hop.datagram.packet
+    :offer(offer) = body else return
+    if not offered.add((sender, round)) { return }
+    known = plan.peers[Int(sender)].neighbors.keys()
+    heard = known.filter_map(neighbor => reports.get((sender, round, neighbor)))
+    var firsts = List<Endpoint>()
+    for index, seen in heard {
+      if heard[..index].all(earlier => earlier.address != seen.address) { firsts.push(seen) }
+    }
+
+    expect offer.observed == firsts
+    expect offer.neighbors == known.filter(neighbor => reports.has((sender, round, neighbor)))
+  })
+
+  expect offered.size >= 2
+}
