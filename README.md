@@ -88,6 +88,8 @@ a packet shows):
 - **Evidence.** Only the partner's packets from this round count, and a new round starts with
   nothing checked. The partner's word on a path counts only if it came by that path. What a peer
   says of its own progress is true, and so is an answer's account of the path that a check took.
+- **Offers.** An offer that's made from the neighbors' answers has the local address and each IP
+  address in those answers. Its observed addresses all come from them, and no two share an IP address.
 - **Ranking.** The ranking has no ties, and any two paths that both peers list are in the same order
   in both lists. Pairs rank by the kind of their worse end and then their better one, and relays
   come last.
@@ -105,6 +107,9 @@ a packet shows):
   begins a new round if the tries have run out. No packet but an answer on that path puts the next
   check off, and then by one `keepalive`. A round ends only if the chosen path or every path has
   failed, or the partner's offer begins a later one.
+- **Resuming.** When a peer is told that data has resumed, a check of its path in use falls due at
+  once, and no packet puts it off while that path lasts. Nothing changes if it has no path in use, or
+  has sent a check of it and had no answer since. The rules on failures and pace cover that check too.
 - **Neighbors.** A neighbor tells a peer the address that it saw, and relays packets unchanged to
   wherever it last heard from the recipient.
 
@@ -117,10 +122,13 @@ Where the proofs stop:
   path would meet most of them.
 
 Only tested:
-- That the peers do connect: an offer holds what the neighbors reported, mutual neighbors become
-  relays, and paths are checked and time out before the choice. All 81 pairings of router kinds are
-  compared with a table, worked out by hand, of which can meet directly, with one neighbor and with
-  several.
+- That an offer is made from every answer that came in time, keeps the neighbors' order, and has the
+  first one's port.
+- That a peer is told when its data resumes, and is woken to send that check ahead of the data or
+  within one `pace`.
+- That the peers do connect: mutual neighbors become relays, and paths are checked and time out
+  before the choice. All 81 pairings of router kinds are compared with a table, worked out by hand,
+  of which can meet directly, with one neighbor and with several.
 - That the path to fall back on stays open while better pairs are tried. On generated networks that
   lose nothing, the first round has to connect, even with many pairs and a slow pace.
 - That the peers recover from an expiry, on generated networks that lose nothing.

@@ -79,6 +79,10 @@ pub type Checklist {
     every j in i + 1..@trials.size { is_better(@trials[i].path, @trials[j].path) }
   }
 
+  claim every trial in @trials {
+    if trial.unanswered > 0 { trial.probe == :awaited }
+  }
+
   // The chosen path has been checked in both directions.
   claim if @chosen is some(at) {
     at < @trials.size and @trials[at].is_answered and @trials[at].is_peer_answered
@@ -131,6 +135,10 @@ pub type Checklist {
   // A path fails only in these four, each of which says when.
   claim every method except [on_answer, on_check, give_up, time_out] {
     every path: Path { @trial(path).failed == (old self).trial(path).failed }
+  }
+
+  claim every method except [on_answer, recheck, start_check] {
+    every path: Path { @trial(path).probe == (old self).trial(path).probe }
   }
 
   // Only sending a check brings a timeout any nearer.
@@ -195,6 +203,16 @@ pub spec fn Trial.is_still_waiting(self, was: Trial, now: Duration) -> Bool {
 // Its tries start again, and its next check is put off by no more than a keepalive.
 pub spec fn Trial.is_renewed(self, was: Trial, now: Duration, timing: Timing) -> Bool {
   @unanswered == 0 and (@due == was.due or @due == now or @due == now + timing.keepalive)
+}
+
+// A check that was owed still is, and no later. One that was awaited still is, unless it's
+// answered.
+pub spec fn Trial.keeps_probe(self, was: Trial, now: Duration, is_answered: Bool) -> Bool {
+  match was.probe {
+    :idle => @probe == :idle
+    :owed => @probe == :owed and @is_still_waiting(was, now)
+    :awaited => if is_answered { @probe == :idle } else { @probe == :awaited }
+  }
 }
 
 // The findings are those of `was`, with the peer's word added and nothing else.
@@ -373,6 +391,11 @@ pub fn Checklist.on_answer(edit self, now: Duration, path: Path, peer: Standing)
       or (each == path and @trial(path).is_renewed((old self).trial(path), now, @timing))
   }
 
+  claim every each: Path {
+    is_answered = each == path and (old self).is_open(path)
+    @trial(each).keeps_probe((old self).trial(each), now, is_answered)
+  }
+
   claim @changes_only(old self, path)
   claim if (old self).is_open(path) {
     @trial(path).adds_word((old self).trial(path), now, peer)
@@ -492,7 +515,7 @@ pub fn Checklist.start_check(edit self, now: Duration) -> Path? {
   claim every path: Path {
     was = (old self).trial(path)
     if result == path {
-      @trial(path).has_tried_once_more(was, now, @timing)
+      @trial(path).has_tried_once_more(was, now, @timing) and @trial(path).probe == :awaited
     } else {
       @trial(path) == was
     }

@@ -81,8 +81,8 @@ pub type Peer {
     }
   }
 
-  // Only a packet or the clock changes what's known of a path.
-  claim every method except [receive, tick] {
+  // Only a packet or the clock changes what's known of a path. `resume` only moves a check.
+  claim every method except [receive, resume, tick] {
     every path: Path { @outcome(old self).trial(path) == (old @round).trial(path) }
   }
 
@@ -231,6 +231,16 @@ pub fn Peer.tick(edit self, now: Duration) -> List<Datagram> {
     @round.trial(check.path).has_tried_once_more((old @round).trial(check.path), now, @setup.timing)
   }
 
+  // A check stops being owed, and starts being awaited, just when it's really sent.
+  claim every path: Path {
+    probe = @outcome(old self).trial(path).probe
+    if result is [sent] and sent.packet.body is :check(check) and check.path == path {
+      probe == :awaited
+    } else {
+      probe == (old @round).trial(path).probe
+    }
+  }
+
   // A check goes along the path that it names, and its standing is true.
   claim every sent in result {
     if sent.packet.body is :check(check) {
@@ -328,6 +338,12 @@ pub fn Peer.receive(edit self, now: Duration, source: Endpoint, packet: Packet) 
       or (arrival.is_answer_on(path) and trial.is_renewed(was, now, @setup.timing))
   }
 
+  // No packet calls off a check that's owed, and it takes a good answer to end the wait for one.
+  claim every path: Path {
+    is_answered = is_current and arrival.is_answer_on(path) and (old @round).is_open(path)
+    @outcome(old self).trial(path).keeps_probe((old @round).trial(path), now, is_answered)
+  }
+
   claim if @outcome(old self).their_offer() != (old @round).their_offer() {
     is_current and packet.body is :offer(offer) and @outcome(old self).their_offer() == offer.value
   }
@@ -392,6 +408,24 @@ pub fn Peer.path_in_use(self) -> Path? {
 // The application has data again after a silence, in which an opening may have expired. The next
 // tick that the pace allows will check the path.
 pub fn Peer.resume(edit self, now: Duration) {
+  claim if (old self).path_in_use() is some(path) and (old @round).trial(path).probe != :awaited {
+    @path_in_use() == path
+      and @round.choice() == path
+      and @round.is_open(path)
+      and @round.trial(path).probe == :owed
+      and @round.trial(path).due == now
+      and @round.trial(path).unanswered == 0
+  } else {
+    identical(self, old self)
+  }
+
+  claim @round.number == old @round.number
+  claim every path: Path {
+    was = (old @round).trial(path)
+    @round.trial(path) == was
+      or (@path_in_use() == path and @round.trial(path) == Trial { ..was, probe: :owed, due: now })
+  }
+
   if edit @round.stage is :checking(checking) { checking.checklist.recheck(now) }
 }
 
@@ -518,13 +552,35 @@ fn Asking.is_finished(self, setup: Setup) -> Bool {
 }
 
 fn Asking.make_offer(self, setup: Setup) -> Offer {
+  // No reported IP address is missing, none is there twice, and no address is made up.
+  claim every neighbor: NodeId {
+    if setup.neighbors.has(neighbor) and @seen_by.get(neighbor) is some(seen) {
+      result.observed.any(offered => offered.address == seen.address)
+    }
+  }
+
+  claim has_distinct_addresses(result.observed) and result.local == setup.local
+  claim every offered in result.observed {
+    result.neighbors.any(neighbor => @seen_by.get(neighbor) == offered)
+  }
+
   neighbors = setup.neighbors.keys().filter(neighbor => @seen_by.has(neighbor))
   observed = first_at_each_address(neighbors.filter_map(neighbor => @seen_by.get(neighbor)))
   Offer { local: setup.local, observed, neighbors }
 }
 
+spec fn has_distinct_addresses(endpoints: [Endpoint]) -> Bool {
+  every i in 0..endpoints.size {
+    every j in 0..i { endpoints[i].address != endpoints[j].address }
+  }
+}
+
 // A router may show each neighbor another port, and each that's offered makes more pairs to fail.
 fn first_at_each_address(endpoints: [Endpoint]) -> List<Endpoint> {
+  claim every endpoint in endpoints { result.any(first => first.address == endpoint.address) }
+  claim every first in result { endpoints.has(first) }
+  claim has_distinct_addresses(result)
+
   var firsts = List<Endpoint>(), addresses = Set<Addr>()
   for endpoint in endpoints {
     if addresses.add(endpoint.address) { firsts.push(endpoint) }
@@ -611,6 +667,11 @@ fn Checking.receive(edit self, now: Duration, source: Endpoint, packet: Packet) 
     trial = @checklist.trial(path)
     trial.is_still_waiting(was, now)
       or (arrival.is_answer_on(path) and trial.is_renewed(was, now, @checklist.timing))
+  }
+
+  claim every path: Path {
+    is_answered = arrival.is_answer_on(path) and (old @checklist).is_open(path)
+    @checklist.trial(path).keeps_probe((old @checklist).trial(path), now, is_answered)
   }
 
   // A pair that it reveals is listed before any choice is made.
