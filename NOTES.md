@@ -25,7 +25,8 @@ None.
 - A scenario has one call. Both peers begin at time 0, and neither can be the other's neighbor.
 - Nodes are honest. Packets name their sender and recipient, and aren't authenticated.
 - Peers with no mutual neighbor don't meet, even in one home, since they can't swap offers.
-- A neighbor's answer is in time until one `retry` after the last try, including that very moment.
+- A neighbor's answer is in time until one `retry` after the last try. At that very moment it still
+  counts, unless a packet from the partner has just ended the wait.
 - A neighbor that sees a peer's local address has reported that IP address, like any other.
 - Nothing renews the opening of an offered port but the usual packets through it. If it's not the port
   that the best relay saw, and it lasts only a few paces, it may expire before its pairs are tried.

@@ -20,7 +20,7 @@ pub data Asking {
   seen_by: Map<NodeId, Endpoint> = Map(),
   tries: Int = 0,
   due: Duration = 0s,
-  has_timed_out: Bool = false,  // Only a tick sets this, so all answers on the deadline count.
+  has_timed_out: Bool = false,
 }
 
 pub data Swapping {
@@ -394,6 +394,11 @@ pub fn Peer.receive(edit self, now: Duration, source: Endpoint, packet: Packet) 
     :asking(asking) => asking.receive(packet)
     :swapping(swapping) => swapping.receive(source, packet)
     :checking(checking) => checking.receive(now, source, packet)
+  }
+
+  // An answer on the deadline doesn't end the wait, since others may come at the same moment.
+  if packet.body is not :you_are_at(_) and edit @round.stage is :asking(asking) {
+    asking.time_out(now, @setup.timing)
   }
 
   @advance(now)

@@ -59,16 +59,21 @@ test "the first neighbor's port is offered for each IP address, whoever answers 
   expect peer.round.stage is :swapping(swapping) and swapping.own.neighbors == [sam, tom]
 }
 
-test "every answer that comes on the deadline is in time, whatever arrives ahead of it" {
+test "every answer that comes on the deadline is in time, and not just the first" {
   var peer = new_ann()
   expect peer.tick(0s).size == 2 and peer.tick(250ms).size == 2
-  if each(false, true) {
-    _ = peer.receive(500ms, at(sam_public), through_sam(bobs_offer()))
-  }
 
   peer.hear_address(500ms, tom)
   peer.hear_address(500ms, sam, "100.64.0.1:40000")
   expect peer.observed() == [at("100.64.0.1:40000"), at(ann_public)]
+}
+
+test "the partner's packet on the deadline ends the wait for the neighbors" {
+  var peer = new_ann()
+  expect peer.tick(0s).size == 2 and peer.tick(250ms).size == 2
+  bobs = through_sam(bobs_offer())
+  expect peer.receive(500ms, at(sam_public), bobs) == :ignored(:too_early)
+  expect peer.receive(500ms, at(sam_public), bobs) is :send(_)
 }
 
 test "each round makes its own offer" {

@@ -495,13 +495,22 @@ test "an offer has the first neighbor's report of each IP address, and no other"
   }
 
   var reports = Map<(NodeId, Int, NodeId), Endpoint>(), offered = Set<(NodeId, Int)>()
-  _ = run(plan, (_, event) => {
-    if event is :ended(hop, :handled(by, _)) and hop.datagram.packet.body is :you_are_at(seen) {
+  var deadlines = Map<(NodeId, Int), Duration>(), closed = Set<(NodeId, Int)>()
+  _ = run(plan, (now, event) => {
+    if event is :ended(hop, :ignored(by, :too_early))
+        and deadlines.get((by, hop.datagram.packet.round)) == now {
+      closed.add((by, hop.datagram.packet.round))
+    }
+
+    if event is :ended(hop, :handled(by, _))
+        and hop.datagram.packet.body is :you_are_at(seen)
+        and not closed.has((by, hop.datagram.packet.round)) {
       reports[(by, hop.datagram.packet.round, hop.from)] = seen
     }
 
     :sent(hop) = event else return
     Packet { sender, round, body, .. } = hop.datagram.packet
+    if body is :where_am_i { _ = deadlines.get_or_insert((sender, round), now + 500ms) }
     :offer(offer) = body else return
     if not offered.add((sender, round)) { return }
     known = plan.peers[Int(sender)].neighbors.keys()
