@@ -20,6 +20,11 @@ None.
     with the same one.
 11. When my data resumes after a silence, a check of my path is under way within one `pace`.
 12. That check never breaks the pace, and never makes a path time out on fewer tries.
+13. Nothing gets through a router or neighbor that's down, and nothing that it knew comes back with it.
+14. After I move, I neither send nor accept data until a path has been checked both ways from my new
+    place.
+15. Once the changes are over, we get a path again if a new call would, on a network that loses nothing
+    and has ordinary openings and timing.
 
 ## Other rules that a user would notice
 - A scenario has one call. Both peers begin at time 0, and neither can be the other's neighbor.
@@ -57,3 +62,14 @@ None.
 - The report names the expiry of an opening only if a packet on the path in use met it. Its times
   are rounded down to the millisecond.
 - After an expiry, a relay counts as working again once it has carried a packet to each peer.
+- A packet passes the routers on its way out when it's sent, and those on its way in when it arrives.
+  An outage stops it only if it covers that moment, so what a device sent before it went down goes on.
+- A neighbor that's down stops a packet for any port at its IP address.
+- A router that goes down also forgets the openings that had already expired, so the report can't
+  name those afterwards.
+- A packet that's sent to a peer's old address after the move is routed like one for any unknown
+  address, so it may leave the home. If the peer comes back, its old openings lead to it again.
+- A change at or after the call's end is still refused if it's invalid, and its address still counts
+  as that peer's.
+- The report says how a peer left a path, on moving or otherwise, only if both peers had used it.
+- In the `Changes` section, relayed data counts as sent when the peer sent it, and not the relay.
