@@ -17,16 +17,23 @@ pub data Layout { routers: List<RouterSite>, nodes: List<NodeSite> }
 pub fn Layout.node(self, id: NodeId) -> read NodeSite { @nodes[Int(id)] }
 pub fn Layout.router(self, id: RouterId) -> read RouterSite { @routers[Int(id)] }
 
+pub type Device = node(NodeId) | router(RouterId)
+
+pub fn Layout.name(self, device: Device) -> Str {
+  match device {
+    :node(id) => @node(id).name
+    :router(id) => @router(id).name
+  }
+}
+
 pub type Percent = Int where 0 <= it <= 100
 
 // Every packet takes `latency` and up to `jitter` more, however far it goes.
 pub data Link { latency: Duration, jitter: Duration, loss_percent: Percent }
 
-pub type Drop = nobody_at(Endpoint) | refused(RouterId, router.Refusal) | lost
+pub type Drop = nobody_at(Endpoint) | refused(RouterId, router.Refusal) | down(Device) | lost
 
 pub data ExpiredOpening { router: RouterId, expiry: Expiry }
-
-type Device = node(NodeId) | router(RouterId)
 
 // A packet that has passed the routers on its way out, and is heading for `target`.
 pub type Flight {
@@ -41,6 +48,7 @@ pub type Network {
   link: Link,
   rng: random.Rng,
   routers: List<Router>,
+  down_until: Map<Device, Duration> = Map(),
 
   // Different homes may use the same private address.
   devices: Map<(RouterId?, Addr), Device>,
@@ -55,6 +63,17 @@ pub fn Network.new(take layout: Layout, link: Link, seed: Int) -> Network {
 
   routers = layout.routers.map(site => Router(site.address, site.behavior))
   Network { layout, link, rng: random.new(seed), routers, devices }
+}
+
+// Begins an outage, which may overlap one that's under way.
+pub fn Network.take_down(edit self, device: Device, until: Duration) {
+  edit latest = @down_until.get_or_insert(device, until)
+  latest = max(latest, until)
+  if device is :router(id) { @routers[Int(id)].forget() }
+}
+
+fn Network.is_down(self, now: Duration, device: Device) -> Bool {
+  @down_until.get(device) is some(until) and now < until
 }
 
 // Takes a packet out through routers until it's on a network that has its destination. Any expired
@@ -75,6 +94,7 @@ pub fn Network.depart(
     }
 
     id = behind else fail Drop.nobody_at(destination)
+    if @is_down(now, :router(id)) { fail Drop.down(:router(id)) }
     translated = @routers[Int(id)].send_out(now, source, destination) catch refusal {
       fail Drop.refused(id, refusal)
     }
@@ -90,6 +110,7 @@ pub fn Network.depart(
 pub fn Network.arrive(self, flight: Flight) -> NodeId {
   var destination = flight.destination, target = flight.target
   loop {
+    if @is_down(flight.arrives, target) { fail Drop.down(target) }
     match target {
       :node(id) => {
         if @layout.node(id).endpoint != destination { fail Drop.nobody_at(destination) }

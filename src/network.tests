@@ -74,3 +74,29 @@ test "loss and jitter are as the link says" {
   expect delays.all(delay => 20ms <= delay <= 30ms)
   expect delays.any(delay => delay < 21ms) and delays.any(delay => delay > 29ms)
 }
+
+test "a router that's down stops packets both ways, and comes back with no openings" {
+  var network = town()
+  _ = network.carry(0s, ann, sam_public)
+  device = Device.router(each(carrier, ann_home))
+  network.take_down(device, until: 5s)
+  expect network.carry(4.999s, ann, sam_public) fails :down(culprit) and culprit == device
+  expect network.carry(4.979s, sam, "203.0.113.1:40000") fails :down(stopper) and stopper == device
+  expect network.carry(4.98s, sam, "203.0.113.1:40000") fails :refused(_, :no_opening)
+  expect network.carry(5s, ann, sam_public) == (sam, at("203.0.113.1:40001"))
+}
+
+test "devices behind a router that's down still reach each other, but not by hairpinning" {
+  var network = town(has_hairpin: each(false, true))
+  _ = network.carry(0s, bob, sam_public)
+  network.take_down(:router(carrier), until: 5s)
+  expect network.carry(1s, ann, "100.64.0.2:40000") == (bob, at("100.64.0.1:40000"))
+  expect network.carry(1s, ann, "203.0.113.1:40000") fails :down(_)
+}
+
+test "overlapping outages last until the later end" {
+  var network = town()
+  for until in each([5s, 9s], [9s, 5s]) { network.take_down(:node(sam), until) }
+  expect network.carry(8.979s, ann, each(sam_public, "192.0.2.1:9")) fails :down(:node(_))
+  expect network.carry(8.98s, ann, sam_public).0 == sam
+}

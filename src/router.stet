@@ -91,6 +91,12 @@ pub fn Router.let_in(self, now: Duration, source: Endpoint, port: u16) -> Endpoi
   opening.flow.inside
 }
 
+// Drops every opening, even those that have expired, but goes on from the same port.
+pub fn Router.forget(edit self) {
+  @openings = Map()
+  @ports = Map()
+}
+
 fn Router.expiry(self, now: Duration, port: u16) -> Expiry? {
   opening = try @openings.get(port)
   if now < opening.expires { return none }

@@ -68,3 +68,13 @@ test "a port is reused only once its opening has expired" {
   expect router.send_out(30s, at(ann_local), Endpoint { address, port: 0 }).source.port == 40001
   expect router.let_in(31s, at(strangers[2]), 40000) == at("192.168.1.11:1")
 }
+
+test "a router that has forgotten its openings names no expiry, and goes on from the same port" {
+  var router = home(:shared, :anyone)
+  far = at(strangers[0])
+  _ = router.send_out(0s, at(ann_local), far)
+  router.forget()
+  now = each(1s, 1m)
+  expect router.let_in(now, far, 40000) fails :no_opening
+  expect router.send_out(now, at(ann_local), far) == Translated { source: at("203.0.113.1:40001") }
+}

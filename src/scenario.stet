@@ -4,14 +4,30 @@ import json { Json }
 import time
 import ./candidates { NodeId, Role }
 import ./checklist { Timing, Tries }
-import ./network { Layout, Link, NodeSite, Percent, RouterId, RouterSite }
+import ./network { Device, Layout, Link, NodeSite, Percent, RouterId, RouterSite }
 import ./peer { Setup }
 import ./router { Behavior, Filtering, Mapping }
 
 // Neither application sends data from `from` until just before `until`.
 pub data Silence { from: Duration, until: Duration }
 
-pub data Call { lasts: Duration, data_every: Duration, silences: List<Silence> }
+// A router or a neighbor is down from `from` until just before `until`, or else for good.
+pub data Outage { device: Device, from: Duration, until: Duration? }
+
+pub type Change = outage(Outage)
+
+pub fn Change.at(self) -> Duration {
+  match self {
+    :outage(outage) => outage.from
+  }
+}
+
+pub data Call {
+  lasts: Duration,
+  data_every: Duration,
+  silences: List<Silence>,
+  changes: List<Change> = [],  // in the order of the file
+}
 
 // The layout's nodes are the caller, the callee, and then the neighbors.
 pub data Scenario { layout: Layout, link: Link, seed: Int, peers: [Setup; 2], call: Call }
@@ -58,10 +74,13 @@ data PeerEntry { name: Name, address: Endpoint, behind: Name?, neighbors: List<N
 data SilenceEntry { from: Span, until: Span }
   where from.value < until.value, "must end after it begins"
 
+data OutageEntry { name: Name, from: Span, until: Span? }
+
 data CallEntry {
   lasts: Period,
   data_every: Period = Span { value: 100ms },
   silences: List<SilenceEntry> = [],
+  outages: List<OutageEntry> = [],
 }
 
 data TimingEntry {
@@ -134,7 +153,14 @@ pub fn parse(text: [u8]) -> Scenario {
 
   silences =
     file.call.silences.map(entry => Silence { from: entry.from.value, until: entry.until.value })
-  call = Call { lasts: file.call.lasts.value, data_every: file.call.data_every.value, silences }
+  for entry in file.call.outages { builder.add_outage(entry) }
+  call = Call {
+    lasts: file.call.lasts.value,
+    data_every: file.call.data_every.value,
+    silences,
+    changes: builder.changes,
+  }
+
   Scenario { layout: builder.layout, link, seed: file.network.seed, peers, call }
 }
 
@@ -145,6 +171,7 @@ data Builder {
   routers: Map<Text, RouterId> = Map(),
   neighbors: Map<Text, NodeId> = Map(),
   owners: Map<(RouterId?, Addr), Text> = Map(),
+  changes: List<Change> = [],
 }
 
 fn Builder.add_router(edit self, entry: RouterEntry) {
@@ -196,4 +223,21 @@ fn Builder.neighbors_of(self, entry: PeerEntry) -> Map<NodeId, Endpoint> {
   }
 
   known
+}
+
+fn Builder.add_outage(edit self, entry: OutageEntry) {
+  device: Device = if @routers.get(entry.name) is some(id) {
+    :router(id)
+  } else if @neighbors.get(entry.name) is some(id) {
+    :node(id)
+  } else {
+    fail Invalid { message: "{entry.name} has an outage, but isn't a router or a neighbor" }
+  }
+
+  outage = Outage { device, from: entry.from.value, until: entry.until?.value }
+  if outage.until is some(until) and until <= outage.from {
+    fail Invalid { message: "{entry.name}'s outage from {entry.from} must end after it begins" }
+  }
+
+  @changes.push(:outage(outage))
 }

@@ -47,3 +47,16 @@ test "a value that's out of range is refused, with its place in the file" {
   expect complaint(`"call"`, `"network": {"loss_percent": 101}, "call"`)
     == `"network.loss_percent": must be 0 to 100`
 }
+
+fn outage_complaint(outage: Str) -> Text {
+  complaint(`"1m"`, `"1m", "outages": [{` + outage + `}]`)
+}
+
+test outage_complaint {
+  `"name": "sam", "from": "0s"`                     => "accepted"
+  `"name": "ann-home", "from": "1s", "until": "2h"` => "accepted"
+  `"name": "ann", "from": "1s"`                     => "ann has an outage, but isn't a router or a neighbor"
+  `"name": "tom", "from": "2h"`                     => "tom has an outage, but isn't a router or a neighbor"
+  `"name": "sam", "from": "2s", "until": "2s"`      => "sam's outage from 2s must end after it begins"
+  `"name": "sam", "from": "2s", "until": "1s"`      => "sam's outage from 2s must end after it begins"
+}

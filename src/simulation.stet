@@ -5,7 +5,7 @@ import ./messages { Datagram, Ignored, Packet, Reaction }
 import ./neighbor { Neighbor }
 import ./network { Drop, ExpiredOpening, Flight, Network }
 import ./peer { Peer }
-import ./scenario { Scenario, Silence }
+import ./scenario { Call, Change, Scenario, Silence }
 
 // A packet on its way from one node to the next. A relayed packet makes two hops.
 pub data Hop { from: NodeId, datagram: Datagram }
@@ -31,6 +31,7 @@ data World {
   peers: [Peer; 2],
   neighbors: List<Neighbor>,
   silences: List<Silence>,  // those that haven't ended, with the next to begin last
+  changes: List<Change>,    // those that haven't happened, with the next one last
   now: Duration = 0s,
   next_data: Duration = 0s,
   was_silent: Bool = false,  // Whether a silence kept back the last data that was due.
@@ -44,7 +45,7 @@ data World {
 pub fn run<E>(scenario: Scenario, observe: fn(Duration, Event) fails E) -> [Peer; 2] {
   var world = World(scenario)
   while world.now < scenario.call.lasts {
-    world.step(scenario.call.data_every)
+    world.step(scenario.call)
     for event in world.events { observe(world.now, event) }
     world.events.clear()
     world.now = world.next_moment()
@@ -59,12 +60,14 @@ fn World.new(scenario: Scenario) -> World {
     peers: [Peer(scenario.peers[0]), Peer(scenario.peers[1])],
     neighbors: List.filled_by(scenario.layout.nodes.size - 2, at => Neighbor(NodeId(at + 2))),
     silences: scenario.call.silences.sorted_by(silence => -silence.from),
+    changes: scenario.call.changes.sorted_by(change => change.at()).reversed(),
   }
 }
 
 fn World.next_moment(self) -> Duration {
   var next = @next_data
   if @in_flight.peek() is some(first) { next = min(next, first.flight.arrives) }
+  if @changes.last() is some(change) { next = min(next, change.at()) }
   for peer in @peers {
     if peer.next_deadline() is some(deadline) { next = min(next, deadline) }
   }
@@ -72,8 +75,13 @@ fn World.next_moment(self) -> Duration {
   max(next, @now)
 }
 
-// Packets are delivered before timers run, so an answer that comes on its deadline is in time.
-fn World.step(edit self, data_every: Duration) {
+// Changes come first. Packets are delivered before timers run, so an answer that comes on its
+// deadline is in time.
+fn World.step(edit self, call: Call) {
+  while @changes.last() is some(change) and change.at() <= @now {
+    @apply(@changes.pop() else panic("it was just there"), call)
+  }
+
   while @in_flight.peek() is some(first) and first.flight.arrives <= @now {
     @deliver(@in_flight.pop((a, b) => arrives_first(a, b)) else panic("it was just there"))
   }
@@ -92,8 +100,17 @@ fn World.step(edit self, data_every: Duration) {
 
   if has_data { @send_data() }
   if is_data_due {
-    @next_data = @now + data_every
+    @next_data = @now + call.data_every
     @was_silent = not has_data
+  }
+}
+
+fn World.apply(edit self, change: Change, call: Call) {
+  match change {
+    :outage(outage) => {
+      @network.take_down(outage.device, outage.until else call.lasts)
+      if outage.device is :node(id) { @neighbors[Int(id) - 2] = Neighbor(id) }
+    }
   }
 }
 

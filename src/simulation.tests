@@ -5,6 +5,7 @@ import ./journal { Journal }
 import ./report { Report }
 import ./network { Link, NodeSite, RouterId, RouterSite }
 import ./router { Behavior, Filtering, Mapping }
+import ./scenario { Outage }
 import ./samples { ann_public, at, between, bob_public, sam }
 
 const two_homes_file: Str = embed "../examples/two-homes.json"
@@ -217,6 +218,19 @@ test "silences may overlap, and come in any order" {
   })
 
   expect times == [6s, 7s, 9s]
+}
+
+test "a neighbor that has been down has to hear from the peers again" {
+  var plan = two_homes(), fates = List<Fate>()
+  plan.layout.routers[0].behavior.mapping = :per_endpoint
+  plan.call.changes = [:outage(Outage { device: :node(sam), from: 5.02s, until: 5.12s })]
+  _ = run(plan, (now, event) => {
+    if 5s < now <= 5.12s and event is :ended(_, fate) { fates.push(fate) }
+  })
+
+  stopped = Fate.dropped(:down(:node(sam)))
+  expect fates is [first, second, third, :handled(_, _)]
+    and [first, second, third] == [stopped, stopped, :ignored(sam, :unknown_recipient)]
 }
 
 fn pick<T: Copy>(edit rng: random.Rng, choices: [T]) -> T {

@@ -35,6 +35,7 @@ pub fn fate_text(layout: Layout, fate: Fate) -> Text {
     }
     :dropped(:lost) => "got lost on the way"
     :dropped(:nobody_at(endpoint)) => "found nobody at {endpoint}"
+    :dropped(:down(device)) => "stopped at {layout.name(device)}, which was down"
     :dropped(:refused(router, refusal)) => {
       stopped = "stopped at {layout.router(router).name}"
       match refusal {
