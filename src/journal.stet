@@ -3,7 +3,8 @@
 import ./candidates { NodeId, Path, Role }
 import ./messages { Packet }
 import ./network { ExpiredOpening }
-import ./simulation { Event, Fate }
+import ./scenario { Change }
+import ./simulation { Event, Fate, Hop }
 
 pub type Topic = question(neighbor: NodeId) | offer | check(Path)
 
@@ -30,6 +31,12 @@ pub data Journal {
   tallies: [Tally; 2] = [Tally {}, Tally {}],     // by the sender's role
   lapses: Map<(Int, Path), List<Lapse>> = Map(),  // by round and path
   noticed: Set<ExpiredOpening> = Set(),           // Many packets may meet the same expired opening.
+
+  changes: List<Change> = [],  // in the order that they happened
+
+  // For each sender and each change, when data that was sent at or after it was first accepted.
+  // Data that's late enough for one change is for all earlier ones, so only the end is missing.
+  crossings: [List<Duration>; 2] = [[], []],
 }
 
 pub fn Journal.record(edit self, now: Duration, event: Event) {
@@ -40,14 +47,16 @@ pub fn Journal.record(edit self, now: Duration, event: Event) {
         @tallies[Int(packet.sender)].sent += 1
       }
     }
-    :ended(hop, fate) => @record_fate(now, hop.datagram.packet, fate)
+    :ended(hop, fate) => @record_fate(now, hop, fate)
     :found_expired(opening, packet) => @record_lapse(opening, packet)
     :connected(role, round) => @connected[(role, round)] = now
     :held_back(role) => @tallies[Int(role)].held_back += 1
+    :changed(change) => @changes.push(change)
   }
 }
 
-fn Journal.record_fate(edit self, now: Duration, packet: Packet, fate: Fate) {
+fn Journal.record_fate(edit self, now: Duration, hop: Hop, fate: Fate) {
+  packet = hop.datagram.packet
   if fate is :handled(by, _) and by != packet.recipient { return }  // A relay has passed it on.
   is_delivered = fate is :handled(_, _)
 
@@ -62,6 +71,7 @@ fn Journal.record_fate(edit self, now: Duration, packet: Packet, fate: Fate) {
     :check(check) => (Topic.check(check.path), false)
     :answer(answer) => (Topic.check(answer.path), true)
     :application_data(_) => {
+      if is_delivered { @record_crossing(now, hop) }
       edit tally = @tallies[Int(packet.sender)]
       if is_delivered { tally.delivered += 1 } else { tally.lost += 1 }
       return
@@ -74,6 +84,13 @@ fn Journal.record_fate(edit self, now: Duration, packet: Packet, fate: Fate) {
     @setbacks.get_or_insert(exchange, Map()).increment(Setback { is_reply, fate })
   } else if is_reply {
     _ = @setbacks.swap_remove(exchange)
+  }
+}
+
+fn Journal.record_crossing(edit self, now: Duration, hop: Hop) {
+  edit crossings = @crossings[Int(hop.datagram.packet.sender)]
+  while @changes.get(crossings.size) is some(change) and change.at() <= hop.set_out {
+    crossings.push(now)
   }
 }
 
@@ -104,4 +121,9 @@ fn Journal.heal(edit self, now: Duration, delivered: Packet, path: Path) {
 // When both peers had begun to use that round's path.
 pub fn Journal.connected_at(self, round: Int) -> Duration? {
   max(try @connected.get((:caller, round)), try @connected.get((:callee, round)))
+}
+
+// When each peer had accepted data that the other sent at or after the change at this index.
+pub fn Journal.crossed_at(self, index: Int) -> Duration? {
+  max(try @crossings[0].get(index), try @crossings[1].get(index))
 }

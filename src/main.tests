@@ -28,7 +28,7 @@ fn run_changed(before: Str, after: Str, options: Str = "-") -> CommandResult {
 }
 
 test "each example prints its report" with scenarios {
-  name = each("two-homes", "relay", "expiry", "relay-expiry")
+  name = each("two-homes", "relay", "expiry", "relay-expiry", "router-restart")
   with_tool(() => {
     expect run_command("-", input: example("{name}.json"))
       == CommandResult { stdout: example("{name}.txt") }
@@ -52,6 +52,41 @@ test "the path is checked when data resumes after a silence" with scenarios {
 
 test "a silence changes nothing if it kept no data back, or a check is under way" with scenarios {
   expect_case(each("empty-silence", "check-under-way"))
+}
+
+test "the report says what each outage cost" with scenarios {
+  expect_case(each("relay-dies", "overlapping-outages", "long-outage"))
+}
+
+// The report of the example of two homes, with more fields in its call.
+fn report_with(fields: Str) -> Text { run_changed(`"lasts"`, fields + `, "lasts"`).stdout }
+
+test "data that a relay passes on after a change doesn't count if it was sent before"
+    with scenarios {
+  // Sam passes on the data of 10s at 10.02s. Nobody is behind the router that goes down.
+  input = example("relay.json")
+    .replace(
+      `"routers": [`,
+      `"routers": [{"name": "x", "address": "1.1.1.1", "opening_lasts": "1s"},`,
+    )
+    .replace(`"lasts"`, `"outages": [{"name": "x", "from": "10.0109s"}], "lasts"`)
+  with_tool(() => {
+    expect run_command("-", input: input).stdout
+      .contains("At 10.01s, x went down. Data had crossed both ways 130ms later.")
+  })
+}
+
+test "the time that a change cost includes a silence" with scenarios {
+  fields = `"outages": [{"name": "sam", "from": "5s"}], "silences": [{"from": "4s", "until": "9s"}]`
+  with_tool(() => expect report_with(fields).contains("Data had crossed both ways 4.02s later."))
+}
+
+test "an outage from 0s stops the very first packets" with scenarios {
+  with_tool(() => {
+    report = report_with(`"outages": [{"name": "ann-home", "from": "0s"}]`)
+    expect report.contains("sam didn't answer: 7 questions stopped at ann-home, which was down.")
+    expect report.contains("At 0s, ann-home went down. Data never crossed both ways after that.")
+  })
 }
 
 test "a call that never connects says why, and exits with 1" with scenarios {

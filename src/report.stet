@@ -3,7 +3,7 @@ import ./candidates { Offer, Pair, Path, Role, is_better }
 import ./checklist { Checklist, Failed }
 import ./journal { Exchange, Journal, Lapse, Topic }
 import ./peer { Peer, Round }
-import ./scenario { Scenario }
+import ./scenario { Change, Scenario }
 import ./wording { candidate_text, fate_text, path_text }
 
 pub data Report { scenario: read Scenario, peers: [Peer], journal: read Journal }
@@ -23,6 +23,11 @@ pub fn Report.text(self) -> Text {
 
     lines.append(@use_lines(number))
     if number < @last_round() { lost_at = @began(number + 1) }
+  }
+
+  if not @journal.changes.is_empty() { lines.append(["", "Changes"]) }
+  for index, change in @journal.changes {
+    lines.push(@change_line(change, @journal.crossed_at(index)))
   }
 
   lines.push("")
@@ -234,6 +239,27 @@ fn Report.setbacks_text(self, role: Role, round: Int, topic: Topic) -> Text {
       "{count.with_noun(noun, "{noun}s")} {fate}"
     })
     .join("; ")
+}
+
+fn Report.change_line(self, change: Change, crossed: Duration?) -> Text {
+  at = moment(change.at())
+  outcome = if crossed is some(time) {
+    "Data had crossed both ways {moment(time) - at} later."
+  } else {
+    "Data never crossed both ways after that."
+  }
+
+  "  At {at}, {@change_text(change)}. {outcome}"
+}
+
+fn Report.change_text(self, change: Change) -> Text {
+  layout = @scenario.layout
+  match change {
+    :outage(outage) => {
+      went_down = "{layout.name(outage.device)} went down"
+      if outage.until is some(until) { "{went_down} until {moment(until)}" } else { went_down }
+    }
+  }
 }
 
 fn Report.summary_lines(self) -> List<Text> {

@@ -8,7 +8,11 @@ import ./peer { Peer }
 import ./scenario { Call, Change, Scenario, Silence }
 
 // A packet on its way from one node to the next. A relayed packet makes two hops.
-pub data Hop { from: NodeId, datagram: Datagram }
+pub data Hop {
+  from: NodeId,
+  datagram: Datagram,
+  set_out: Duration,  // when its first hop began
+}
 
 pub type Fate = handled(by: NodeId, source: Endpoint) | ignored(by: NodeId, Ignored) | dropped(Drop)
 
@@ -18,6 +22,7 @@ pub type Event =
   | found_expired(ExpiredOpening, by: Packet)
   | connected(Role, round: Int)  // That peer may now send data.
   | held_back(Role)              // Its application had data, and no path for it.
+  | changed(Change)
 
 // `order` keeps packets that arrive together in the order that they were sent.
 data InFlight { flight: Flight, order: Int, hop: Hop }
@@ -106,6 +111,7 @@ fn World.step(edit self, call: Call) {
 }
 
 fn World.apply(edit self, change: Change, call: Call) {
+  @events.push(:changed(change))
   match change {
     :outage(outage) => {
       @network.take_down(outage.device, outage.until else call.lasts)
@@ -115,12 +121,13 @@ fn World.apply(edit self, change: Change, call: Call) {
 }
 
 fn World.wake(edit self, role: Role) {
-  for datagram in @peers[Int(role)].tick(@now) { @send(@peers[Int(role)].setup.id, datagram) }
+  for datagram in @peers[Int(role)].tick(@now) { @send(@peers[Int(role)].setup.id, datagram, @now) }
+
   @note_connection(role)
 }
 
-fn World.send(edit self, from: NodeId, take datagram: Datagram) {
-  hop = Hop { from, datagram }
+fn World.send(edit self, from: NodeId, take datagram: Datagram, set_out: Duration) {
+  hop = Hop { from, datagram, set_out }
   @events.push(:sent(hop))
   var expired = List<ExpiredOpening>()
   flight: Flight? = @network.depart(@now, from, hop.datagram.destination, edit expired) catch drop {
@@ -164,7 +171,10 @@ fn World.deliver(edit self, take arrival: InFlight) {
 
   @events.push(:ended(hop, fate))
   if role is some(receiver) { @note_connection(receiver) }
-  if reaction is :send(datagram) { @send(node, datagram) }
+  if reaction is :send(datagram) {
+    is_relayed = datagram.packet.sender != node
+    @send(node, datagram, if is_relayed { hop.set_out } else { @now })
+  }
 }
 
 fn World.note_connection(edit self, role: Role) {
@@ -182,7 +192,7 @@ fn World.is_silent(edit self) -> Bool {
 fn World.send_data(edit self) {
   for role in Role.all {
     if @peers[Int(role)].send_data() is some(datagram) {
-      @send(@peers[Int(role)].setup.id, datagram)
+      @send(@peers[Int(role)].setup.id, datagram, @now)
     } else {
       @events.push(:held_back(role))
     }

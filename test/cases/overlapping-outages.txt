@@ -1,0 +1,28 @@
+ann calls bob for 30s.
+
+Round 1, from 0s
+  ann offered 192.168.1.10:5000 (local), 203.0.113.1:40000 (observed).
+  bob offered 10.0.0.7:5000 (local), 198.51.100.1:40000 (observed).
+  1. Not used: ann 192.168.1.10:5000 (local) <-> bob 10.0.0.7:5000 (local)
+       ann timed out at 1.87s: 7 checks found nobody at 10.0.0.7:5000.
+       bob timed out at 1.87s: 7 checks found nobody at 192.168.1.10:5000.
+  2. Not used: ann 192.168.1.10:5000 (local) <-> bob 198.51.100.1:40000 (observed)
+       ann timed out at 1.92s: 7 checks stopped at bob-home, which didn't expect 203.0.113.1:40002.
+       bob timed out at 1.92s: 7 checks found nobody at 192.168.1.10:5000.
+  3. Not used: ann 203.0.113.1:40000 (observed) <-> bob 10.0.0.7:5000 (local)
+       ann timed out at 1.97s: 7 checks found nobody at 10.0.0.7:5000.
+       bob timed out at 1.97s: 7 checks stopped at ann-home, which didn't expect 198.51.100.1:40000.
+  4. Not used: ann 203.0.113.1:40000 (observed) <-> bob 198.51.100.1:40000 (observed)
+       ann timed out at 2.02s: 7 checks stopped at bob-home, which didn't expect 203.0.113.1:40002.
+       bob timed out at 2.02s: 7 checks stopped at ann-home, which didn't expect 198.51.100.1:40000.
+  5. Chosen: relay through sam
+       ann had it checked both ways, and used it from 2.1s.
+       bob had it checked both ways, and used it from 2.06s.
+
+Changes
+  At 20s, sam went down until 21s. Data had crossed both ways 2.14s later.
+  At 20.5s, sam went down until 22s. Data had crossed both ways 1.64s later.
+
+Path: relay through sam
+Data from ann: 258 delivered, 21 lost, 21 held back for want of a path
+Data from bob: 259 delivered, 20 lost, 21 held back for want of a path
