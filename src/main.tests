@@ -28,7 +28,7 @@ fn run_changed(before: Str, after: Str, options: Str = "-") -> CommandResult {
 }
 
 test "each example prints its report" with scenarios {
-  name = each("two-homes", "relay", "expiry", "relay-expiry", "router-restart")
+  name = each("two-homes", "relay", "expiry", "relay-expiry", "router-restart", "leaving-home")
   with_tool(() => {
     expect run_command("-", input: example("{name}.json"))
       == CommandResult { stdout: example("{name}.txt") }
@@ -86,6 +86,58 @@ test "an outage from 0s stops the very first packets" with scenarios {
     report = report_with(`"outages": [{"name": "ann-home", "from": "0s"}]`)
     expect report.contains("sam didn't answer: 7 questions stopped at ann-home, which was down.")
     expect report.contains("At 0s, ann-home went down. Data never crossed both ways after that.")
+  })
+}
+
+test "the report follows a peer that moves, and a partner that can't keep up" with scenarios {
+  expect_case(each("skipped-round", "home-cut-off"))
+}
+
+test "a move to another device's address exits with 2" with scenarios {
+  move = `{"name": "ann", "at": "10s", "address": "10.0.0.7:6000", "behind": "bob-home"}`
+  stderr = "way-through: bob and ann both have 10.0.0.7, on the same network\n"
+  with_tool(() => {
+    expect run_changed(`"1m"`, `"30s", "moves": [` + move + "]")
+      == CommandResult { exit_code: 2, stderr }
+  })
+}
+
+test "changes are listed by time, with outages first, and then as in the file" with scenarios {
+  fields = `"moves": [{"name": "bob", "at": "5s", "address": "1.1.1.1:1"},`
+    + `{"name": "ann", "at": "1m", "address": "2.2.2.2:2"},`
+    + `{"name": "ann", "at": "5s", "address": "2.2.2.2:2"}],`
+    + `"outages": [{"name": "sam", "from": "5s", "until": "6s"},`
+    + `{"name": "ann-home", "from": "5s", "until": "90s"}, {"name": "bob-home", "from": "4s"}]`
+  with_tool(() => {
+    lines = report_with(fields).lines().filter(line => line.starts_with("  At "))
+    expect lines.map(line => line.cut_text(". Data").0) == [
+      "  At 4s, bob-home went down",
+      "  At 5s, sam went down until 6s",
+      "  At 5s, ann-home went down until 90s",
+      "  At 5s, bob moved to 1.1.1.1:1",
+      "  At 5s, ann moved to 2.2.2.2:2",
+    ]
+  })
+}
+
+test "a change at or after the call's end leaves the report as it was" with scenarios {
+  fields = each(
+    `"moves": [{"name": "ann", "at": "1m", "address": "2.2.2.2:2"}]`,
+    `"outages": [{"name": "sam", "from": "61s"}]`,
+  )
+  with_tool(() => expect report_with(fields) == example("two-homes.txt"))
+}
+
+test "a move to the same place begins a round, before the packets of that moment" with scenarios {
+  fields =
+    `"moves": [{"name": "bob", "at": "5.02s", "address": "10.0.0.7:5000", "behind": "bob-home"}]`
+  with_tool(() => {
+    output = run_changed(`"lasts"`, fields + `, "lasts"`, "- --trace").stdout
+    expect output.contains(
+      "5.020  ann -> 198.51.100.1:40000 [round 1, data] reached bob, who was in another round"
+    )
+    expect output.contains("5.040  bob -> 192.0.2.1:3478 [round 2, where am I?] reached sam")
+    expect output.contains("bob left the path at 5.02s, on moving.")
   })
 }
 

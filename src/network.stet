@@ -35,12 +35,14 @@ pub type Drop = nobody_at(Endpoint) | refused(RouterId, router.Refusal) | down(D
 
 pub data ExpiredOpening { router: RouterId, expiry: Expiry }
 
-// A packet that has passed the routers on its way out, and is heading for `target`.
+// A packet that has passed the routers on its way out, and is heading for `target`. That was
+// on the network `behind`, but may have moved by the time that the packet arrives.
 pub type Flight {
   pub readonly source: Endpoint,
   pub readonly arrives: Duration,
   destination: Endpoint,
   target: Device,
+  behind: RouterId?,
 }
 
 pub type Network {
@@ -72,6 +74,15 @@ pub fn Network.take_down(edit self, device: Device, until: Duration) {
   if device is :router(id) { @routers[Int(id)].forget() }
 }
 
+// Gives a node another address, which nobody else has. The old one is then nobody's.
+pub fn Network.move(edit self, id: NodeId, endpoint: Endpoint, behind: RouterId?) {
+  edit site = @layout.nodes[Int(id)]
+  _ = @devices.swap_remove((site.behind, site.endpoint.address))
+  site.endpoint = endpoint
+  site.behind = behind
+  @devices[(behind, endpoint.address)] = :node(id)
+}
+
 fn Network.is_down(self, now: Duration, device: Device) -> Bool {
   @down_until.get(device) is some(until) and now < until
 }
@@ -90,7 +101,7 @@ pub fn Network.depart(
     if @devices.get((behind, destination.address)) is some(target) {
       if @rng.below(100) < @link.loss_percent { fail Drop.lost }
       delay = @link.latency + @rng.between(0, @link.jitter.micros()) * 1us
-      return Flight { source, arrives: now + delay, destination, target }
+      return Flight { source, arrives: now + delay, destination, target, behind }
     }
 
     id = behind else fail Drop.nobody_at(destination)
@@ -108,12 +119,16 @@ pub fn Network.depart(
 // Takes a packet in through routers, as they are when it arrives, and returns the node that gets
 // it.
 pub fn Network.arrive(self, flight: Flight) -> NodeId {
-  var destination = flight.destination, target = flight.target
+  var destination = flight.destination, target = flight.target, behind = flight.behind
   loop {
     if @is_down(flight.arrives, target) { fail Drop.down(target) }
     match target {
       :node(id) => {
-        if @layout.node(id).endpoint != destination { fail Drop.nobody_at(destination) }
+        site = @layout.node(id)
+        if site.endpoint != destination or site.behind != behind {
+          fail Drop.nobody_at(destination)
+        }
+
         return id
       }
       :router(id) => {
@@ -123,8 +138,8 @@ pub fn Network.arrive(self, flight: Flight) -> NodeId {
           fail Drop.refused(id, refusal)
         }
 
-        target = @devices.get((id, destination.address))
-          else panic("an opening leads to the device that made it")
+        behind = id
+        target = @devices.get((behind, destination.address)) else fail Drop.nobody_at(destination)
       }
     }
   }

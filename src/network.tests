@@ -100,3 +100,19 @@ test "overlapping outages last until the later end" {
   expect network.carry(8.979s, ann, each(sam_public, "192.0.2.1:9")) fails :down(:node(_))
   expect network.carry(8.98s, ann, sam_public).0 == sam
 }
+
+test "a packet on its way finds nobody at the old address, even if the new one looks the same" {
+  var network = town(), expired = List<ExpiredOpening>()
+  _ = network.carry(0s, ann, sam_public)
+  inbound = network.depart(1s, sam, at("203.0.113.1:40000"), edit expired)
+  local = network.depart(1s, ann, at(ann_local), edit expired)
+  outbound = network.depart(1s, ann, at(sam_public), edit expired)
+  network.move(ann, at(ann_local), carrier)
+  expect network.arrive(each(inbound, local)) fails :nobody_at(address) and address == at(ann_local)
+  expect network.arrive(outbound) == sam
+  expect network.carry(2s, ann, sam_public) == (sam, at("203.0.113.1:40001"))
+
+  // The routers have kept her openings.
+  network.move(ann, at(ann_local), ann_home)
+  expect network.carry(3s, sam, "203.0.113.1:40000").0 == ann
+}

@@ -43,7 +43,12 @@ pub type Checking { pub readonly offers: Offers, pub readonly checklist: Checkli
 
 pub type Stage = asking(Asking) | swapping(Swapping) | checking(Checking)
 
-pub data Round { number: Int, began: Duration, stage: Stage = :asking(Asking {}) }
+pub data Round {
+  number: Int,
+  began: Duration,
+  began_on_moving: Bool = false,
+  stage: Stage = :asking(Asking {}),
+}
 
 pub type Peer {
   pub readonly setup: Setup,
@@ -54,7 +59,7 @@ pub type Peer {
   claim if @round.stage is :checking(checking) {
     checking.checklist.role == @setup.role and checking.checklist.timing == @setup.timing
   }
-  claim every method { identical(@setup, old @setup) }
+  claim every method except [move] { identical(@setup, old @setup) }
   claim every method except [tick] { @next_slot == old @next_slot }
   claim every method { @round.number >= old @round.number }
   claim every method {
@@ -379,7 +384,7 @@ pub fn Peer.receive(edit self, now: Duration, source: Endpoint, packet: Packet) 
 
   if not @setup.is_addressed(source, packet) { return :ignored(:wrong_node) }
 
-  // The partner has lost the path, and started over.
+  // The partner has lost the path or moved, and started over, perhaps several times.
   if packet.round > @round.number and packet.body is :offer(_) { @begin_round(now, packet.round) }
 
   if packet.round != @round.number { return :ignored(:other_round) }
@@ -432,6 +437,16 @@ pub fn Peer.resume(edit self, now: Duration) {
   }
 
   if edit @round.stage is :checking(checking) { checking.checklist.recheck(now) }
+}
+
+// The peer has a new local address, where nothing that it has checked holds any more.
+pub fn Peer.move(edit self, now: Duration, local: Endpoint) {
+  claim identical(@setup, Setup { ..old @setup, local })
+  claim @round == Round { number: old @round.number + 1, began: now, began_on_moving: true }
+
+  @setup.local = local
+  @begin_round(now, @round.number + 1)
+  @round.began_on_moving = true
 }
 
 // Returns a packet of application data, or none if there's no path for it yet.

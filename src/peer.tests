@@ -288,3 +288,28 @@ test "the partner's word counts only if its check came by the path that it speak
   _ = peer.receive(0s, at(sam_public), through_sam(body))
   expect peer.standing(best()) == :answered
 }
+
+test "a peer that moves starts over at any stage, and offers its new address" {
+  var peer = each(new_ann(), swapping_ann(), checking_ann(), connected_ann())
+  peer.move(1s, at("10.64.0.5:5000"))
+  expect peer.send_data() is none
+  expect peer.receive(1s, at(bob_local), from_bob(:application_data(best()), each(1, 2)))
+    is :ignored(_)
+  expect peer.tick(1s).map(sent => (sent.packet.round, sent.packet.body))
+    == [(2, Body.where_am_i), (2, :where_am_i)]
+
+  for neighbor in [tom, sam] { peer.hear_address(1s, neighbor) }
+  expect peer.round.stage is :swapping(swapping) and swapping.own.local == at("10.64.0.5:5000")
+}
+
+test "the pace holds across a move" {
+  var peer = checking_ann()
+  expect peer.tick(0s).size == 1
+  peer.move(1ms, at(ann_local))
+  for neighbor in [tom, sam] { peer.hear_address(1ms, neighbor) }
+  for body in [bobs_offer(), :got_offer] {
+    _ = peer.receive(1ms, at(sam_public), through_sam(body, round: 2))
+  }
+
+  expect peer.tick(49ms).is_empty() and peer.tick(50ms).size == 1
+}

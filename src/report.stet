@@ -51,10 +51,18 @@ fn Report.name(self, role: Role) -> Str { @scenario.name(role) }
 
 fn Report.last_round(self) -> Int { max(@peers[0].round.number, @peers[1].round.number) }
 
-// A peer never skips a round, because its partner can't finish one without it.
-fn Report.round(self, role: Role, number: Int) -> read Round? {
+// The peer's first round with this number or a later one. It skips rounds if its partner moves on
+// without it.
+fn Report.round_from(self, role: Role, number: Int) -> read Round? {
   peer = @peers[Int(role)]
-  if number == peer.round.number { peer.round } else { peer.past_rounds.get(number - 1) }
+  if number > peer.round.number { return none }
+  peer.past_rounds.get(peer.past_rounds.partition_point(round => round.number < number))
+    else peer.round
+}
+
+fn Report.round(self, role: Role, number: Int) -> read Round? {
+  round = try @round_from(role, number)
+  if round.number == number { round } else { none }
 }
 
 fn Report.checklist(self, role: Role, number: Int) -> read Checklist? {
@@ -106,10 +114,9 @@ fn Report.use_lines(self, number: Int) -> List<Text> {
     checklist = @checklist(role, number) else panic("a path is checked before it's used")
     if checklist.trials.first_where(trial => trial.path == path)?.failed is some(failed) {
       lines.push("  {@name(role)} lost the path, and {@failure_text(role, number, path, failed)}.")
-    } else if @round(role, number + 1) is some(next) {
-      lines.push(
-        "  {@name(role)} left the path at {moment(next.began)}, on a new offer from {@name(role.other())}."
-      )
+    } else if @round_from(role, number + 1) is some(next) {
+      cause = if next.began_on_moving { "moving" } else { "a new offer from {@name(role.other())}" }
+      lines.push("  {@name(role)} left the path at {moment(next.began)}, on {cause}.")
     }
   }
 
@@ -141,9 +148,11 @@ fn Report.known_paths(self, number: Int) -> List<Path> {
 
 fn Report.offer_lines(self, role: Role, number: Int) -> List<Text> {
   name = @name(role)
-  round = @round(role, number) else return ["  {name} hadn't joined it when the call ended."]
+  round = @round_from(role, number) else return ["  {name} hadn't joined it when the call ended."]
+  if round.number != number { return ["  {name} never joined it."] }
+  ended = if number == @peers[Int(role)].round.number { "call" } else { "round" }
   offer: Offer = match round.stage {
-    :asking(_) => return ["  {name} was still asking its neighbors when the call ended."]
+    :asking(_) => return ["  {name} was still asking its neighbors when the {ended} ended."]
     :swapping(swapping) => swapping.own.value
     :checking(checking) => if role == :caller {
       checking.offers.caller
@@ -258,6 +267,10 @@ fn Report.change_text(self, change: Change) -> Text {
     :outage(outage) => {
       went_down = "{layout.name(outage.device)} went down"
       if outage.until is some(until) { "{went_down} until {moment(until)}" } else { went_down }
+    }
+    :move(move) => {
+      moved = "{@name(move.role)} moved to {move.endpoint}"
+      if move.behind is some(id) { "{moved} behind {layout.router(id).name}" } else { moved }
     }
   }
 }

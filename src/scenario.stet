@@ -14,11 +14,15 @@ pub data Silence { from: Duration, until: Duration }
 // A router or a neighbor is down from `from` until just before `until`, or else for good.
 pub data Outage { device: Device, from: Duration, until: Duration? }
 
-pub type Change = outage(Outage)
+// A peer takes another local address. `behind` is none if that's on the internet.
+pub data Move { role: Role, at: Duration, endpoint: Endpoint, behind: RouterId? }
+
+pub type Change = outage(Outage) | move(Move)
 
 pub fn Change.at(self) -> Duration {
   match self {
     :outage(outage) => outage.from
+    :move(move) => move.at
   }
 }
 
@@ -26,7 +30,7 @@ pub data Call {
   lasts: Duration,
   data_every: Duration,
   silences: List<Silence>,
-  changes: List<Change> = [],  // in the order of the file
+  changes: List<Change> = [],  // the outages and then the moves, each in the file's order
 }
 
 // The layout's nodes are the caller, the callee, and then the neighbors.
@@ -75,12 +79,14 @@ data SilenceEntry { from: Span, until: Span }
   where from.value < until.value, "must end after it begins"
 
 data OutageEntry { name: Name, from: Span, until: Span? }
+data MoveEntry { name: Name, at: Span, address: Endpoint, behind: Name? }
 
 data CallEntry {
   lasts: Period,
   data_every: Period = Span { value: 100ms },
   silences: List<SilenceEntry> = [],
   outages: List<OutageEntry> = [],
+  moves: List<MoveEntry> = [],
 }
 
 data TimingEntry {
@@ -154,6 +160,7 @@ pub fn parse(text: [u8]) -> Scenario {
   silences =
     file.call.silences.map(entry => Silence { from: entry.from.value, until: entry.until.value })
   for entry in file.call.outages { builder.add_outage(entry) }
+  for entry in file.call.moves { builder.add_move(entry) }
   call = Call {
     lasts: file.call.lasts.value,
     data_every: file.call.data_every.value,
@@ -172,6 +179,7 @@ data Builder {
   neighbors: Map<Text, NodeId> = Map(),
   owners: Map<(RouterId?, Addr), Text> = Map(),
   changes: List<Change> = [],
+  move_times: Set<(Role, Duration)> = Set(),
 }
 
 fn Builder.add_router(edit self, entry: RouterEntry) {
@@ -206,12 +214,17 @@ fn Builder.reserve(edit self, name: Str, address: Addr, router_name: Str?) -> Ro
     }
   }
 
-  if @owners.get((behind, address)) is some(owner) {
+  @assign(name, address, behind)
+  behind
+}
+
+// An address on a network has one owner for the whole call, even if that's only there for a while.
+fn Builder.assign(edit self, name: Str, address: Addr, behind: RouterId?) {
+  if @owners.get((behind, address)) is some(owner) and owner != name {
     fail Invalid { message: "{owner} and {name} both have {address}, on the same network" }
   }
 
   @owners[(behind, address)] = name
-  behind
 }
 
 fn Builder.neighbors_of(self, entry: PeerEntry) -> Map<NodeId, Endpoint> {
@@ -236,8 +249,29 @@ fn Builder.add_outage(edit self, entry: OutageEntry) {
 
   outage = Outage { device, from: entry.from.value, until: entry.until?.value }
   if outage.until is some(until) and until <= outage.from {
-    fail Invalid { message: "{entry.name}'s outage from {entry.from} must end after it begins" }
+    fail Invalid { message: "{entry.name}'s outage from {outage.from} must end after it begins" }
   }
 
   @changes.push(:outage(outage))
+}
+
+fn Builder.add_move(edit self, entry: MoveEntry) {
+  name = entry.name
+  role = Role.all.first_where(role => @layout.nodes[Int(role)].name == name)
+    else fail Invalid { message: "{name} moves, but isn't the caller or the callee" }
+  at = entry.at.value
+  if at == 0s {
+    fail Invalid { message: "{name} moves at 0s, but a move must come later" }
+  }
+
+  if not @move_times.add((role, at)) { fail Invalid { message: "{name} moves twice at {at}" } }
+
+  var behind: RouterId? = none
+  if entry.behind is some(outer) {
+    behind = @routers.get(outer)
+      else fail Invalid { message: "{name} moves behind {outer}, but no such router is listed" }
+  }
+
+  @assign(name, entry.address.address, behind)
+  @changes.push(:move(Move { role, at, endpoint: entry.address, behind }))
 }

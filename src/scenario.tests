@@ -60,3 +60,28 @@ test outage_complaint {
   `"name": "sam", "from": "2s", "until": "2s"`      => "sam's outage from 2s must end after it begins"
   `"name": "sam", "from": "2s", "until": "1s"`      => "sam's outage from 2s must end after it begins"
 }
+
+// Bob goes out on the internet after the call's end, and then there's one more move.
+fn move_complaint(name: Str, time: Str, address: Str, behind: Str) -> Text {
+  place = if behind.is_empty() { "" } else { ", \"behind\": \"{behind}\"" }
+  move = "\{\"name\": \"{name}\", \"at\": \"{time}\", \"address\": \"{address}\"{place}}"
+  complaint(
+    `"1m"`,
+    `"1m", "moves": [{"name": "bob", "at": "2m", "address": "1.1.1.1:1"}, ` + move + "]",
+  )
+}
+
+test move_complaint {
+  "ann", "2m", "10.0.0.7:1", "ann-home" => "accepted"
+  "bob", "1s", "10.0.0.7:1", "bob-home" => "accepted"
+  "bob", "1s", "1.1.1.1:1", ""          => "accepted"
+  "sam", "1s", "2.2.2.2:1", ""          => "sam moves, but isn't the caller or the callee"
+  "ann-home", "1s", "2.2.2.2:1", ""     => "ann-home moves, but isn't the caller or the callee"
+  "ann", "0s", "2.2.2.2:1", ""          => "ann moves at 0s, but a move must come later"
+  "ann", "1s", "2.2.2.2:1", "sam"       => "ann moves behind sam, but no such router is listed"
+  "bob", "120s", "1.1.1.1:1", ""        => "bob moves twice at 120s"
+  "ann", "1s", "1.1.1.1:2", ""          => "bob and ann both have 1.1.1.1, on the same network"
+  "ann", "3m", "10.0.0.7:1", "bob-home" => "bob and ann both have 10.0.0.7, on the same network"
+  "ann", "1s", "192.0.2.1:1", ""        => "sam and ann both have 192.0.2.1, on the same network"
+  "ann", "1s", "203.0.113.1:1", ""      => "ann-home and ann both have 203.0.113.1, on the same network"
+}

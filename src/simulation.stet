@@ -117,6 +117,11 @@ fn World.apply(edit self, change: Change, call: Call) {
       @network.take_down(outage.device, outage.until else call.lasts)
       if outage.device is :node(id) { @neighbors[Int(id) - 2] = Neighbor(id) }
     }
+    :move(move) => {
+      edit peer = @peers[Int(move.role)]
+      @network.move(peer.setup.id, move.endpoint, move.behind)
+      peer.move(@now, move.endpoint)
+    }
   }
 }
 
