@@ -16,14 +16,18 @@ pub type Audit {
   timing: Timing,
   offers: Map<(Int, Int), Offer> = Map(),
   last_check: Map<Int, Duration> = Map(),
+  asked: Map<Attempt, Duration> = Map(),  // when the first check was sent
   unanswered: Map<Attempt, Int> = Map(),
   arrived: Set<Attempt> = Set(),
-  succeeded: Set<Attempt> = Set(),
   revealed: Set<Attempt> = Set(),
   timeouts: Map<Attempt, Duration> = Map(),  // when the last try is no longer awaited
   refusals: Map<Attempt, Duration> = Map(),  // when an answer first showed that it can't work
   used: Map<Int, Route> = Map(),
   connected: Set<(Int, Int)> = Set(),  // by peer and round
+  moved: [Duration; 2] = [0s, 0s],     // when each peer took its present place
+
+  // For each peer, its own and its partner's attempts that were begun and answered since it moved.
+  succeeded: [Set<Attempt>; 2] = [Set(), Set()],
 }
 
 pub fn Audit.new(timing: Timing) -> Audit { Audit { timing } }
@@ -45,6 +49,11 @@ fn route_taken(hop: Hop, source: Endpoint) -> Route {
 
 pub fn Audit.observe(edit self, now: Duration, event: Event) {
   if event is :connected(role, round) { @connected.add((Int(role), round)) }
+  if event is :changed(:move(move)) {
+    @moved[Int(move.role)] = now
+    @succeeded[Int(move.role)] = Set()
+  }
+
   if event is :sent(hop) and Int(hop.from) < 2 {
     @on_sent(now, Int(hop.from), hop.datagram.packet.round, hop.datagram.packet.body)
   }
@@ -65,6 +74,7 @@ fn Audit.on_sent(edit self, now: Duration, peer: Int, round: Int, body: Body) {
     @last_check[peer] = now
 
     attempt = Attempt { peer, round, route: route_of(check.path) }
+    _ = @asked.get_or_insert(attempt, now)
     @unanswered.increment(attempt)
     if @unanswered.get(attempt) == @timing.tries {
       _ = @timeouts.get_or_insert(attempt, now + @timing.retry)
@@ -75,7 +85,7 @@ fn Audit.on_sent(edit self, now: Duration, peer: Int, round: Int, body: Body) {
   if body is :application_data(_) { expect @connected.has((peer, round)) }
 
   route = route_of(chosen_path(body) else return)
-  @expect_checked_both_ways(round, route)
+  @expect_checked_both_ways(peer, round, route)
   expect @used.get_or_insert(round, route) == route
   if route is :relay(_) { expect not @has_direct_pair_left(now, peer, round) }
 }
@@ -103,7 +113,10 @@ fn Audit.on_received(edit self, now: Duration, peer: Int, round: Int, body: Body
     attempt = Attempt { peer, round, route: route_of(answer.path) }
     @note_revealed(now, Attempt { peer, round, route: taken }, attempt.route)
     if attempt.route == taken and @arrived.has(attempt) {
-      @succeeded.add(attempt)
+      for side in 0..2 {
+        if @asked[attempt] >= @moved[side] { @succeeded[side].add(attempt) }
+      }
+
       @unanswered[attempt] = 0
       if @timeouts.get(attempt) is some(end) and now <= end { _ = @timeouts.swap_remove(attempt) }
     }
@@ -113,7 +126,7 @@ fn Audit.on_received(edit self, now: Duration, peer: Int, round: Int, body: Body
     }
   }
 
-  if body is :application_data(_) { @expect_checked_both_ways(round, taken) }
+  if body is :application_data(_) { @expect_checked_both_ways(peer, round, taken) }
 }
 
 // The wire doesn't show the moment of a choice. But while a direct pair is left, the relay can't
@@ -130,8 +143,8 @@ fn Audit.unoffered_ends(self, round: Int, route: Route) -> Int {
   [(0, callers), (1, callees)].count(((peer, end)) => not @addresses_offered(peer, round).has(end))
 }
 
-fn Audit.expect_checked_both_ways(self, round: Int, route: Route) {
-  for peer in 0..2 { expect @succeeded.has(Attempt { peer, round, route }) }
+fn Audit.expect_checked_both_ways(self, user: Int, round: Int, route: Route) {
+  for peer in 0..2 { expect @succeeded[user].has(Attempt { peer, round, route }) }
 }
 
 fn Audit.has_failed(self, now: Duration, attempt: Attempt) -> Bool {

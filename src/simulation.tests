@@ -3,9 +3,9 @@ import ./audit { Audit }
 import ./candidates { Path }
 import ./journal { Journal }
 import ./report { Report }
-import ./network { Link, NodeSite, RouterId, RouterSite }
+import ./network { Device, Layout, Link, NodeSite, RouterId, RouterSite }
 import ./router { Behavior, Filtering, Mapping }
-import ./scenario { Outage }
+import ./scenario { Move, Outage }
 import ./samples { ann_public, at, between, bob_public, sam }
 
 const two_homes_file: Str = embed "../examples/two-homes.json"
@@ -539,4 +539,201 @@ test "an offer has the first neighbor's report of each IP address, and no other"
   })
 
   expect offered.size >= 2
+}
+
+// Adds outages and moves that all begin within `span`, often at one moment or just apart. Outages
+// that end do so within another `span`.
+fn add_changes(edit rng: random.Rng, edit plan: Scenario, span: Duration) {
+  routers = List.filled_by(plan.layout.routers.size, id => Device.router(RouterId(id)))
+  devices = routers + List.filled_by(plan.layout.nodes.size - 2, id => Device.node(NodeId(id + 2)))
+  places: List<RouterId?> = [none, RouterId(0), RouterId(1), RouterId(2)]
+  var time = 0s, moves = Set<(Role, Duration)>()
+  for _ in 0..rng.between(1, 8) {
+    time = if rng.chance(0.5) { time + rng.below(10) * 10ms } else { rng.below(span.ms()) * 1ms }
+    if time >= span { continue }
+    role = pick(edit rng, Role.all)
+    if rng.chance(0.5) {
+      length = pick(edit rng, [1ms, 300ms, span / 4, span])
+      until: Duration? = if rng.chance(0.15) { none } else { time + length }
+      plan.call.changes.push(:outage(Outage { device: pick(edit rng, devices), from: time, until }))
+    } else if time > 0s and moves.add((role, time)) {
+      site = plan.layout.nodes[Int(role)]
+      endpoint = at("10.9.{Int(role)}.{rng.below(2)}:{5000 + rng.below(2)}")
+      plan.call.changes.push(
+        :move(
+          if rng.chance(0.2) {
+            Move { role, at: time, endpoint: site.endpoint, behind: site.behind }
+          } else {
+            Move { role, at: time, endpoint, behind: pick(edit rng, places) }
+          }
+        )
+      )
+    }
+  }
+}
+
+// A call whose network changes, on a line that may be slow or lossy.
+fn changing_call(edit rng: random.Rng) -> Scenario {
+  var plan = random_town(edit rng, [400ms, 30s, 30s])
+  plan.call.lasts = 20s
+  plan.call.data_every = 200ms
+  plan.link = Link {
+    latency: pick(edit rng, [0s, 20ms, 200ms]),
+    jitter: pick(edit rng, [0s, 0s, 300ms]),
+    loss_percent: rng.below(2) * 10,
+  }
+
+  tries = rng.between(1, 7)
+  for edit setup in plan.peers {
+    setup.timing.tries = tries
+    setup.timing.keepalive = 2s
+  }
+
+  add_changes(edit rng, edit plan, 12s)
+  plan
+}
+
+test "the rules hold whatever changes, and a move needs new checks" (seed: Int) {
+  var rng = random.new(seed)
+  for _ in 0..5 { _ = audited(changing_call(edit rng)) }
+}
+
+// Where everything is at that time, by the scenario alone.
+fn layout_at(plan: Scenario, now: Duration) -> Layout {
+  var layout = copy plan.layout
+  for change in plan.call.changes.sorted_by(change => change.at()) {
+    :move(move) = change else continue
+    if move.at > now { break }
+    layout.nodes[Int(move.role)].endpoint = move.endpoint
+    layout.nodes[Int(move.role)].behind = move.behind
+  }
+
+  layout
+}
+
+// Whether the device was down at any time from `first` to `last`.
+fn was_down(plan: Scenario, device: Device, first: Duration, last: Duration) -> Bool {
+  plan.call.changes.any(change => {
+    :outage(outage) = change else return false
+    outage.device == device
+      and outage.from <= last
+      and (outage.until is none or outage.until is some(until) and first < until)
+  })
+}
+
+// The routers between a node and the internet, innermost first.
+fn routers_above(layout: Layout, node: NodeId) -> List<RouterId> {
+  var routers = List<RouterId>(), behind = layout.node(node).behind
+  while behind is some(id) {
+    routers.push(id)
+    behind = layout.router(id).behind
+  }
+
+  routers
+}
+
+test "nothing gets through a device that's down, or by what it knew before" (seed: Int) {
+  var rng = random.new(seed)
+  for _ in 0..5 {
+    var plan = changing_call(edit rng)
+    plan.link.jitter = 0s  // So a packet's arrival tells when it was sent.
+
+    // When each node was last heard by each other, and last sent anything from behind each router.
+    var heard = Map<(NodeId, NodeId), Duration>(), opened = Map<(RouterId, NodeId), Duration>()
+    _ = run(plan, (now, event) => {
+      if event is :sent(hop) {
+        for id in routers_above(layout_at(plan, now), hop.from) { opened[(id, hop.from)] = now }
+        packet = hop.datagram.packet
+        expect not was_down(plan, :node(hop.from), now, now)
+        if packet.sender != hop.from {
+          expect not was_down(plan, :node(hop.from), heard[(hop.from, packet.recipient)], now)
+        }
+      }
+
+      :ended(hop, fate) = event else return
+      if fate is :dropped(:down(device)) { expect was_down(plan, device, now, now) }
+      (:handled(by, _) | :ignored(by, _)) = fate else return
+      heard[(by, hop.datagram.packet.sender)] = now
+      expect not was_down(plan, :node(by), now, now)
+
+      sent = now - plan.link.latency
+      outward = routers_above(layout_at(plan, sent), hop.from)
+      inward = routers_above(layout_at(plan, now), by)
+      for id in outward {
+        if not inward.has(id) { expect not was_down(plan, :router(id), sent, sent) }
+      }
+
+      for id in inward {
+        if not outward.has(id) {
+          expect not was_down(plan, :router(id), opened[(id, by)], now)
+        }
+      }
+    })
+  }
+}
+
+// A call that begins on the network as the changes have left it.
+fn new_call_after(plan: Scenario) -> Scenario {
+  var fresh = Scenario { ..plan, layout: layout_at(plan, plan.call.lasts) }
+  for index in 0..2 {
+    fresh.peers[index].local = fresh.layout.nodes[index].endpoint
+  }
+
+  fresh.call.changes = plan.call.changes.filter_map(change => {
+    :outage(outage) = change else return none
+    if outage.until is none { Change.outage(Outage { ..outage, from: 0s }) } else { none }
+  })
+
+  fresh
+}
+
+test "once the changes are over, data flows again if it would in a new call" (seed: Int) {
+  var rng = random.new(seed)
+  for _ in 0..5 {
+    var plan = random_town(edit rng, [30s, 2m])
+    plan.link.jitter = pick(edit rng, [0s, 30ms])
+    plan.call.lasts = 100s
+    add_changes(edit rng, edit plan, 24s)
+    if rng.chance(0.3) { plan.call.silences = [Silence { from: 5s, until: 60s }] }
+    if first_connection(new_call_after(plan)) is none { continue }
+
+    // By 40s after the last change, a keepalive has come round and two rounds have had time.
+    var delivered = 0
+    _ = run(plan, (now, event) => {
+      if now < 90s { return }
+      expect event is not :held_back(_)
+      if event is :ended(hop, fate) and hop.datagram.packet.body is :application_data(_) {
+        expect fate is :handled(_, _)
+        delivered += 1
+      }
+    })
+
+    expect delivered >= 38
+  }
+}
+
+test "each change's time is that of the first data after it, both ways" (seed: Int) {
+  var rng = random.new(seed), plan = changing_call(edit rng), journal = Journal {}
+  var accepted = List<(NodeId, Duration, Duration)>(), sent = Set<(NodeId, Duration)>()
+  peers = run(plan, (now, event) => {
+    journal.record(now, event)
+    if event is :sent(hop) and hop.from == hop.datagram.packet.sender { sent.add((hop.from, now)) }
+    :ended(hop, :handled(by, _)) = event else return
+    packet = hop.datagram.packet
+    if packet.body is :application_data(_) and by == packet.recipient {
+      expect sent.has((packet.sender, hop.set_out))
+      accepted.push((by, hop.set_out, now))
+    }
+  })
+
+  expected = plan.call.changes.map(change => change.at()).sorted().map(time => {
+    firsts = [samples.ann, samples.bob].filter_map(
+      peer => accepted.first_where(((by, set_out, _)) => by == peer and set_out >= time)?.2
+    )
+    [anns, bobs] = firsts else return "never crossed both ways after that."
+    "had crossed both ways {max(anns, bobs).round_down(1ms) - time} later."
+  })
+
+  lines = Report { scenario: plan, peers, journal }.text().lines()
+  expect lines.filter_map(line => line.cut_text(". Data ").1).map(end => "{end}") == expected
 }
