@@ -12,6 +12,11 @@ pub type LoggedPeer {
   pub readonly sent: List<Packet> = [],
   pub readonly heard: List<Arrival> = [],
   pub readonly accepted: List<Packet> = [],
+
+  // How far the rounds and the logs had got when the peer last moved.
+  pub readonly rounds_before_move: Int = 0,
+  pub readonly sent_before_move: Size = 0,
+  pub readonly accepted_before_move: Size = 0,
 }
   claim every arrival in @heard { arrival.role == @peer.setup.role }
   claim every packet in @sent { packet.round <= @peer.round.number }
@@ -57,6 +62,24 @@ pub type LoggedPeer {
       @heard_answer(packet.round, path) and @heard_success(packet.round, path)
     }
   }
+
+  // No round has packets from both before and after a move.
+  claim @rounds_before_move < @peer.round.number
+  claim @sent_before_move <= @sent.size and @accepted_before_move <= @accepted.size
+  claim every at, packet in @sent {
+    (at < @sent_before_move) == (packet.round <= @rounds_before_move)
+  }
+  claim every at, packet in @accepted {
+    if at >= @accepted_before_move { packet.round > @rounds_before_move }
+  }
+
+pub spec fn LoggedPeer.sent_since_move(self, packet: Packet) -> Bool {
+  @sent[@sent_before_move..].has(packet)
+}
+
+pub spec fn LoggedPeer.accepted_since_move(self, packet: Packet) -> Bool {
+  @accepted[@accepted_before_move..].has(packet)
+}
 
 pub spec fn LoggedPeer.heard_check(self, round: Int, path: Path) -> Bool {
   @heard.any(arrival => arrival.packet.round == round and arrival.is_check_of(path))
@@ -134,6 +157,13 @@ pub fn LoggedPeer.receive(edit self, now: Duration, source: Endpoint, packet: Pa
 
 pub fn LoggedPeer.resume(edit self, now: Duration) { @peer.resume(now) }
 
+pub fn LoggedPeer.move(edit self, now: Duration, local: Endpoint) {
+  @rounds_before_move = @peer.round.number
+  @sent_before_move = @sent.size
+  @accepted_before_move = @accepted.size
+  @peer.move(now, local)
+}
+
 pub fn LoggedPeer.send_data(edit self) {
   if @peer.send_data() is some(datagram) { @sent.push(datagram.packet) }
 }
@@ -172,6 +202,23 @@ pub proof fn data_needs_checks_both_ways(a: LoggedPeer, b: LoggedPeer, packet: P
 
   claim b.heard_check(packet.round, path) and a.heard_answer(packet.round, path)
   claim a.heard_check(packet.round, path) and b.heard_answer(packet.round, path)
+}
+
+// If a peer has sent or accepted data since it last moved, then the partner has had both its check
+// of that path and its answer to the partner's check, and it sent both from its new place.
+pub proof fn a_move_needs_new_checks(a: LoggedPeer, b: LoggedPeer, packet: Packet, path: Path) {
+  require are_partners(a, b)
+  require a.sent_since_move(packet) or a.accepted_since_move(packet)
+  require packet.body == :application_data(path)
+
+  claim b.heard.any(arrival => arrival.is_check_of(path) and a.sent_since_move(arrival.packet))
+  claim b.heard.any(arrival => arrival.is_answer_on(path) and a.sent_since_move(arrival.packet))
+
+  // The partner's answer to that check came back, and can't be one from an earlier place.
+  claim a.heard_answer(packet.round, path)
+  claim a.sent[..a.sent_before_move].all(earlier => earlier.round < packet.round)
+
+  data_needs_checks_both_ways(a, b, packet, path)
 }
 
 // All of a round's data takes one path, whichever peer sends it.

@@ -69,6 +69,13 @@ pub fn Network.new(take layout: Layout, link: Link, seed: Int) -> Network {
 
 // Begins an outage, which may overlap one that's under way.
 pub fn Network.take_down(edit self, device: Device, until: Duration) {
+  claim if device is :router(id) { @routers[Int(id)].is_blank() }
+  claim every other: Device {
+    every now: Duration {
+      @is_down(now, other) == ((old self).is_down(now, other) or (other == device and now < until))
+    }
+  }
+
   edit latest = @down_until.get_or_insert(device, until)
   latest = max(latest, until)
   if device is :router(id) { @routers[Int(id)].forget() }
@@ -96,6 +103,11 @@ pub fn Network.depart(
   destination: Endpoint,
   edit expired: List<ExpiredOpening>,
 ) -> Flight {
+  // A router that's down makes no opening, so it's still blank when it comes back.
+  claim every at, was in old @routers {
+    if (old self).is_down(now, :router(RouterId(at))) { identical(@routers[at], was) }
+  }
+
   var source = @layout.node(sender).endpoint, behind = @layout.node(sender).behind
   loop {
     if @devices.get((behind, destination.address)) is some(target) {
@@ -119,6 +131,8 @@ pub fn Network.depart(
 // Takes a packet in through routers, as they are when it arrives, and returns the node that gets
 // it.
 pub fn Network.arrive(self, flight: Flight) -> NodeId {
+  claim if succeeds { not @is_down(flight.arrives, :node(result)) }
+
   var destination = flight.destination, target = flight.target, behind = flight.behind
   loop {
     if @is_down(flight.arrives, target) { fail Drop.down(target) }

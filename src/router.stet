@@ -47,6 +47,9 @@ pub type Router {
 
 pub fn Router.new(address: Addr, behavior: Behavior) -> Router { Router { address, behavior } }
 
+// It knows no more than a new router does, apart from the port that it will hand out next.
+pub spec fn Router.is_blank(self) -> Bool { @openings.is_empty() and @ports.is_empty() }
+
 // Translates a packet on its way out, and makes or renews its opening.
 pub fn Router.send_out(
   edit self,
@@ -79,6 +82,8 @@ pub fn Router.send_out(
 
 // Returns the inside endpoint that a packet for this outside port goes on to.
 pub fn Router.let_in(self, now: Duration, source: Endpoint, port: u16) -> Endpoint {
+  claim if @is_blank() { fails }
+
   opening = @openings.get(port) else fail Refusal.no_opening
   if @expiry(now, port) is some(expiry) { fail Refusal.expired(expiry) }
   is_expected = match @behavior.filtering {
@@ -93,6 +98,8 @@ pub fn Router.let_in(self, now: Duration, source: Endpoint, port: u16) -> Endpoi
 
 // Drops every opening, even those that have expired, but goes on from the same port.
 pub fn Router.forget(edit self) {
+  claim @is_blank() and @next_port == old @next_port
+
   @openings = Map()
   @ports = Map()
 }
