@@ -59,3 +59,24 @@ assert "  962. Chosen: relay through n0" in many_pairs, many_pairs[-1000:]
 
 ages = report(1, "shared", {"lasts": "36000y", "data_every": "30000y"}, timing={"keepalive": "36000y"})
 assert "Data from ann: 0 delivered, 1 lost" in ages, ages
+
+# Ann moves every 10s for a day, and Bob's router and the neighbor restart in between. Bob only
+# notices a restart at his keepalive, so the call goes on for another minute.
+moves = [
+    {"name": "ann", "at": f"{t}s", "address": f"10.0.1.{t // 10 % 200}:1", "behind": "ann-home"}
+    for t in range(10, 86_400, 10)
+]
+outages = [
+    {"name": name, "from": f"{t}s", "until": f"{t + 1}s"}
+    for name in ["bob-home", "n0"]
+    for t in range(5, 86_390, 10)
+]
+restless = report(1, "shared", {"lasts": "1441m", "moves": moves[::-1], "outages": outages})
+assert restless.count("Data had crossed both ways") == len(moves) + len(outages), restless[-1000:]
+
+# She moves too fast to make an offer, so Bob skips all of those rounds but the last, and the first,
+# which he begins when his own checks fail.
+moves = [{"name": "ann", "at": f"{t}ms", "address": "1.1.1.1:1"} for t in range(5000, 105_000)]
+hurried = report(1, "shared", {"lasts": "2m", "moves": moves})
+assert hurried.count("bob never joined it.") == len(moves) - 2, hurried[-1000:]
+assert hurried.count("Data had crossed both ways") == len(moves), hurried[-1000:]
