@@ -3,8 +3,9 @@
 Simulates a call between two peers behind address-translating routers. You describe the routers. The
 peers ask their neighbors what address they appear to have, swap candidates, run paced checks from
 both sides, and fall back on a mutual neighbor as a relay. The command prints the chosen path, why
-better ones failed, and how the peers recovered when an opening expired. Time and the network are
-simulated, so nothing is really sent and a day-long call takes seconds.
+better ones failed, and how the peers recovered when an opening expired, a peer moved, or a router or
+neighbor went down. Time and the network are simulated, so nothing is really sent and a day-long call
+takes seconds.
 
 ## Running it
 
@@ -13,6 +14,8 @@ simulated, so nothing is really sent and a day-long call takes seconds.
     tmp/main examples/relay.json             # a router that forces the relay
     tmp/main examples/expiry.json            # an opening expires, and the peers start over
     tmp/main examples/relay-expiry.json      # a relayed path outlives its opening
+    tmp/main examples/router-restart.json    # a router is down for five seconds
+    tmp/main examples/leaving-home.json      # a peer moves to a mobile network, and back
     tmp/main --trace examples/relay.json     # every packet, and then the report
 
 Each example's report is beside it, in a .txt file. This is from examples/expiry.txt:
@@ -48,11 +51,60 @@ written like `"250ms"`, `"30s"` or `"2m"`.
 | `call` | `lasts` | | How long to simulate |
 | | `data_every` | `100ms` | How often each application has a packet to send |
 | | `silences` | none | Periods with no data, as in `[{"from": "18s", "until": "30s"}]` |
+| | `outages`, `moves` | none | Changes to the network, as described below |
 | `timing` | `pace` | `50ms` | The least time between two checks from one peer |
 | | `retry`, `tries` | `250ms`, `7` | How long to wait for an answer, and how many times to ask |
 | | `keepalive` | `15s` | The time between checks of the path in use |
 | `network` | `latency`, `jitter` | `20ms`, `0s` | Each hop between nodes takes `latency`, and up to `jitter` more |
 | | `loss_percent`, `seed` | `0`, `1` | The chance of losing a packet on each hop, and the seed for loss and jitter |
+
+## Changing the network during a call
+
+    "call": {
+      "lasts": "50s",
+      "outages": [{ "name": "sam", "from": "10s", "until": "15s" }],
+      "moves": [{ "name": "ann", "at": "20s", "address": "10.64.0.5:5000", "behind": "mobile" }]
+    }
+
+The lists may be in any order. A change takes effect before anything else at its moment. One at or
+after the call's end does nothing, and isn't reported.
+
+**An outage** takes a router or a neighbor down from `from` until just before `until`, or for good if
+that's left out. Outages may overlap.
+- Any packet that reaches it, going out or in, is `stopped at sam, which was down`. Devices behind a
+  router still reach each other.
+- A router forgets its openings, which isn't an expiry, and later hands out ports from where it left
+  off. A neighbor forgets where it heard from the peers.
+- The peers aren't told. They notice by their usual checks.
+
+**A move** gives a peer that local address behind that router, or on the internet if `behind` is left
+out.
+- The peer begins its next round at once, whatever it was doing, even if it moved to where it already
+  was. The pace still holds.
+- Its partner learns only by the new offer, or by its own checks failing, and may skip rounds to
+  catch up.
+- The old address is then nobody's. A packet that still arrives there, already on its way or through
+  an old opening, `found nobody at` that address. Routers keep their openings, and packets that the
+  peer had sent go on.
+
+These are refused, with exit code 2:
+- an outage of anything but a router or a neighbor, or one that doesn't end after it begins
+- a move of anything but a peer, at 0s, or behind an unknown router
+- two moves of one peer at one moment
+- a move to an IP address that another device has on that network at any time
+
+The report says that `ann left the path at 20s, on moving`, that `bob never joined` a round that he
+skipped, or that `ann was still asking its neighbors when the round ended`. Before the summary, it
+lists each change that happened. This is from examples/leaving-home.txt:
+
+    Changes
+      At 20s, ann moved to 10.64.0.5:5000 behind mobile. Data had crossed both ways 2.44s later.
+      At 40s, ann moved to 192.168.1.10:5000 behind ann-home. Data had crossed both ways 2.32s later.
+
+They're in time order. At one moment outages come first, and each list keeps its order. The time is
+how long it took until each peer had accepted data that the other sent at or after the change, in any
+round, so it includes any silence. If that didn't happen before the call ended, the line says `Data
+never crossed both ways after that.`
 
 ## What the peers do
 
@@ -82,6 +134,9 @@ packets, but doesn't make them up or alter them (src/agreement.stet):
   path and its answer came back over it.
 - All of a round's data takes one path, whichever peer sends it.
 - In each round, both peers check from the same two offers.
+- After a peer moves, it sends or accepts data on a path only in a later round. The partner has by
+  then had its check of that path and its answer on it, both sent since the move, and it has had the
+  partner's answer.
 
 Proved of each node, whatever packets it gets and whenever they come (src/evidence.stet defines what
 a packet shows):
@@ -106,12 +161,20 @@ a packet shows):
 - **Keeping.** When it's woken, a peer checks its chosen path if that's due and the pace allows, and
   begins a new round if the tries have run out. No packet but an answer on that path puts the next
   check off, and then by one `keepalive`. A round ends only if the chosen path or every path has
-  failed, or the partner's offer begins a later one.
+  failed, the partner's offer begins a later one, or the peer moves.
+- **Moving.** When a peer is told that it has moved, it takes the new local address and begins its
+  next round at once. The rule on pace holds across a move.
 - **Resuming.** When a peer is told that data has resumed, a check of its path in use falls due at
   once, and no packet puts it off while that path lasts. Nothing changes if it has no path in use, or
   has sent a check of it and had no answer since. The rules on failures and pace cover that check too.
 - **Neighbors.** A neighbor tells a peer the address that it saw, and relays packets unchanged to
   wherever it last heard from the recipient.
+
+Proved of the simulated network:
+- A router that's taken down is left with no openings, makes none while it's down, and lets nothing
+  in while it has none. Its next port stays as it was.
+- A neighbor that's down is handed no packet. An outage doesn't shorten another, or affect any other
+  device.
 
 Where the proofs stop:
 - They take the time and each packet's source as the simulation gives them, and say nothing of a
@@ -132,9 +195,13 @@ Only tested:
 - That the path to fall back on stays open while better pairs are tried. On generated networks that
   lose nothing, the first round has to connect, even with many pairs and a slow pace.
 - That the peers recover from an expiry, on generated networks that lose nothing.
+- That each change is applied at its time, that nothing gets out through a router that's down, and
+  that a neighbor forgets. On generated networks, each delivered packet is compared with the outages.
+- That data flows again once the changes are over, if a new call would connect. That's on generated
+  networks that lose nothing, with default timing and openings of 30s or more.
 - That the rules hold in the whole simulation. An audit of the packets on the wire tests the rules
   on data, relays and pacing, and compares each failure that a peer records with what happened. It
-  runs on generated networks with nested routers, loss, reordering and short openings.
-- The simulated routers and network, reading a scenario, the report, and that a seed repeats a run.
+  runs on generated networks with nested routers, loss, reordering, short openings, outages and moves.
+- The rest of the simulated routers and network, reading a scenario, the report, and that a seed repeats a run.
 
 Checked at run time: a scenario's names, addresses and limits, as it's read.

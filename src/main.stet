@@ -11,7 +11,8 @@ import ./simulation
 import ./wording
 
 // Simulates a call between two peers behind address-translating routers. Prints the path that they
-// chose, why better ones failed, and how they recovered when an opening expired.
+// chose, why better ones failed, and how they recovered when an opening expired or the network
+// changed.
 data Options {
   scenario: cli.FileOrDash,  // a JSON file, or - for standard input
   seed: Int?,                // use this seed for loss and jitter, and not the file's
