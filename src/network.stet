@@ -91,7 +91,8 @@ pub fn Network.move(edit self, id: NodeId, endpoint: Endpoint, behind: RouterId?
 }
 
 fn Network.is_down(self, now: Duration, device: Device) -> Bool {
-  @down_until.get(device) is some(until) and now < until
+  // Most calls have no outage, and needn't hash a device for each packet.
+  not @down_until.is_empty() and @down_until.get(device) is some(until) and now < until
 }
 
 // Takes a packet out through routers until it's on a network that has its destination. Any expired
