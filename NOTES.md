@@ -1,7 +1,11 @@
 # Notes
 
 ## Open questions about the spec
-None.
+- Should `patience` also let a call be relayed sooner? SPEC.md allows a relay only after every known
+  direct pair has failed, so it doesn't: that wait is for rule 3, and not for rank alone.
+- Should spare relays be checked once `patience` has run out? They aren't, since the callee would have
+  to check them too, and it's to follow as before. So if the best relay is dead, the next can't be used
+  until that one has timed out.
 
 ## Rules that must always hold
 1. My data is only sent, and only accepted, on a path where a check has succeeded in both directions.
@@ -25,6 +29,9 @@ None.
     place.
 15. Once the changes are over, we get a path again if a new call would, on a network that loses nothing
     and has ordinary openings and timing.
+16. Once my patience has run out, I'm not kept waiting for a path just because it ranks higher. Rules 1
+    and 3 still hold.
+17. Until then, and without `patience`, I pass over no path that hasn't failed.
 
 ## Other rules that a user would notice
 - A scenario has one call. Both peers begin at time 0, and neither can be the other's neighbor.
@@ -37,6 +44,15 @@ None.
   that the best relay saw, and it lasts only a few paces, it may expire before its pairs are tried.
 - A failure is final for its round, and a working path isn't traded for a better one found later.
 - A path times out one `retry` after its last try, even if it's chosen in the meantime.
+- The caller's checks begin, and its patience with them, when the swap of offers is complete, even if
+  the pace holds back the first one.
+- Patience runs out after the packets that arrive at that moment, and before the checks that are sent
+  at it. So with no latency, such a check and its answer come after it.
+- Once patience has run out, the first packet that makes a path usable settles the choice, even if
+  another at the same moment would have made a better one usable.
+- The account of a path that was passed over includes checks that were still on their way at the
+  choice. As for a timeout, it only goes back to the last answer that got through, even a late one.
+- A `patience` of `null` is refused, like a `pace` of `null`.
 - A pair that's revealed after a peer has made its choice isn't tried in that round.
 - A pair also fails, without waiting to time out, if its check or answer shows another address, or
   the partner says that it won't use the pair.
