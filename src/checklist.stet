@@ -9,6 +9,9 @@ pub data Timing {
   retry: Duration,      // how long to wait for an answer
   tries: Tries,         // how many checks in a row may go unanswered
   keepalive: Duration,  // the time between checks of the path in use
+
+  // How long the caller waits for better paths, if not until they've all failed.
+  patience: Duration? = none,
 }
 
 // How far a peer has got with a path. Every check and every answer carries its sender's.
@@ -69,8 +72,13 @@ fn Trial.hear(edit self, now: Duration, peer: Standing) {
 pub type Checklist {
   pub readonly role: Role,
   pub readonly timing: Timing,
+  pub readonly began: Duration,
   pub readonly trials: List<Trial> = [],  // best first
   pub readonly chosen: Size? = none,      // No trial is added once this is set.
+
+  // The caller's patience ran out before it had chosen. The time alone can't tell, since that
+  // moment's packets and timeouts come first.
+  pub readonly is_impatient: Bool = false,
 
   // How much of the pace other paths have had since the fallback was last checked.
   fallback_wait: Duration = 0s,
@@ -95,8 +103,8 @@ pub type Checklist {
     }
   }
 
-  // The caller passes over a path only if it has failed.
-  claim if @role == :caller and @chosen is some(at) {
+  // While it has patience, the caller passes over a path only if it has failed.
+  claim if @role == :caller and not @is_impatient and @chosen is some(at) {
     every i in 0..at { @trials[i].failed is not none }
   }
 
@@ -261,13 +269,13 @@ pub proof fn peers_rank_alike(
   claim c < d
 }
 
-pub fn Checklist.new(role: Role, offers: Offers, timing: Timing) -> Checklist {
+pub fn Checklist.new(role: Role, offers: Offers, timing: Timing, now: Duration) -> Checklist {
   claim result.role == role and result.timing == timing and result.chosen is none
   claim every path in offers.paths() { result.trials.any(trial => trial.path == path) }
   claim every trial in result.trials { trial == Trial { path: trial.path } }
   claim every trial in result.trials { offers.paths().has(trial.path) }
 
-  var checklist = Checklist { role, timing }
+  var checklist = Checklist { role, timing, began: now }
   for path in offers.paths() { checklist.learn(path) }
   checklist
 }
@@ -446,12 +454,13 @@ fn Checklist.find_open(self, path: Path) -> Size? {
   if @trials[at].is_live() and (@chosen is none or @chosen == at) { at } else { none }
 }
 
-// The caller takes the best path that's left, once it works. The callee follows, but it too holds
-// off a relay while it has a direct pair left.
+// The caller takes the best path that's left once it works, or the best that works once it's out of
+// patience. The callee follows. Both hold off a relay while they have a direct pair left.
 fn Checklist.choose(edit self, now: Duration) {
   if @chosen is not none { return }
   best = @trials.find_where(trial => trial.is_live()) else return
   at = match @role {
+    :caller if @is_impatient => @trials.find_where(trial => trial.works()) else return
     :caller => best
     :callee => @trials.find_where(trial => trial.is_peer_choice) else return
   }
@@ -473,7 +482,13 @@ fn Checklist.active(self) -> (Size, Size) {
   (0, relay + 1)
 }
 
-// Gives up on each path whose last try has gone unanswered.
+// When the caller's patience runs out, if that's still to come and could affect its choice.
+fn Checklist.patience_ends(self) -> Duration? {
+  if @role == :callee or @is_impatient or @chosen is not none { return none }
+  @began + try @timing.patience
+}
+
+// Gives up on each path whose last try has gone unanswered, and then lets patience run out.
 pub fn Checklist.time_out(edit self, now: Duration) {
   // No path is given up early.
   claim every at, was in old @trials {
@@ -502,6 +517,7 @@ pub fn Checklist.time_out(edit self, now: Duration) {
     }
   }
 
+  if @patience_ends() is some(end) and end <= now { @is_impatient = true }
   @choose(now)
 }
 
@@ -581,7 +597,8 @@ fn Checklist.take_turn(edit self, now: Duration, next: Size) -> Size {
   next
 }
 
-// When the next check or timeout is due, given that no check may be sent before `next_slot`.
+// When the next check, timeout or end of patience is due, given that no check may be sent before
+// `next_slot`.
 pub fn Checklist.next_deadline(self, next_slot: Duration) -> Duration? {
   claim if @choice() is some(path) and @is_open(path) {
     trial = @trial(path)
@@ -589,7 +606,7 @@ pub fn Checklist.next_deadline(self, next_slot: Duration) -> Duration? {
   }
 
   (from, to) = @active()
-  var earliest: Duration? = none
+  var earliest = @patience_ends()
   for trial in @trials[from..to] {
     if not trial.is_live() { continue }
     due = if trial.unanswered >= @timing.tries { trial.due } else { max(trial.due, next_slot) }

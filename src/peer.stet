@@ -483,7 +483,7 @@ fn Peer.advance(edit self, now: Duration) {
     // time.
     :swapping(swapping) => if swapping.is_acknowledged and swapping.theirs is some(theirs) {
       offers = Offers.held_by(@setup.role, swapping.own.value, theirs.value)
-      checklist = Checklist(@setup.role, offers, @setup.timing)
+      checklist = Checklist(@setup.role, offers, @setup.timing, now)
       @round.stage = :checking(Checking { checklist, offers })
     }
     :checking(checking) => if checking.checklist.is_exhausted() {
