@@ -75,6 +75,7 @@ pub type Checklist {
   pub readonly began: Duration,
   pub readonly trials: List<Trial> = [],  // best first
   pub readonly chosen: Size? = none,      // No trial is added once this is set.
+  pub readonly chosen_at: Duration = 0s,
 
   // The caller's patience ran out before it had chosen. The time alone can't tell, since that
   // moment's packets and timeouts come first.
@@ -468,6 +469,7 @@ fn Checklist.choose(edit self, now: Duration) {
   if not @trials[at].works() { return }
   if @trials[at].path is :relay(_) and @trials[best].path is :direct(_) { return }
   @chosen = at
+  @chosen_at = now
 
   // The next check tells the peer. After the last try, `due` is the timeout, so it has to stay.
   if @trials[at].unanswered < @timing.tries { @trials[at].due = now }

@@ -28,7 +28,15 @@ fn run_changed(before: Str, after: Str, options: Str = "-") -> CommandResult {
 }
 
 test "each example prints its report" with scenarios {
-  name = each("two-homes", "relay", "expiry", "relay-expiry", "router-restart", "leaving-home")
+  name = each(
+    "two-homes",
+    "relay",
+    "expiry",
+    "relay-expiry",
+    "router-restart",
+    "leaving-home",
+    "patience",
+  )
   with_tool(() => {
     expect run_command("-", input: example("{name}.json"))
       == CommandResult { stdout: example("{name}.txt") }
@@ -56,6 +64,40 @@ test "a silence changes nothing if it kept no data back, or a check is under way
 
 test "the report says what each outage cost" with scenarios {
   expect_case(each("relay-dies", "overlapping-outages", "long-outage"))
+}
+
+test "a caller that's out of patience takes the best path that it can use" with scenarios {
+  expect_case(each("zero-patience", "patience-many-pairs", "patience-after-move"))
+}
+
+test "patience runs out after the packets and timeouts of that moment" with scenarios {
+  expect_case(each("patience-on-timeout", "patience-before-answer", "patience-on-answer"))
+}
+
+// Runs an example with this JSON as its patience.
+fn run_with_patience(name: Str, patience: Str) -> CommandResult {
+  timing = `"timing": {"patience": ` + patience + `}, "call"`
+  run_command("-", input: example("{name}.json").replace(`"call"`, timing))
+}
+
+test "patience changes nothing if it lasts, or if only a relay works" with scenarios {
+  (name, patience) = each(("two-homes", `"1850ms"`), ("two-homes", `"36000y"`), ("relay", `"0s"`))
+  with_tool(() => {
+    expect run_with_patience(name, patience) == CommandResult { stdout: example("{name}.txt") }
+  })
+}
+
+test "a patience that isn't a length of time exits with 2" with scenarios {
+  (patience, why) = each(
+    (`"-1s"`, "must be a length of time, such as 250ms, 30s or 2m"),
+    (`"soon"`, "must be a length of time, such as 250ms, 30s or 2m"),
+    ("800", "must be a string"),
+    ("null", "is null"),
+  )
+  with_tool(() => {
+    expect run_with_patience("two-homes", patience)
+      == CommandResult { exit_code: 2, stderr: "way-through: \"timing.patience\": {why}\n" }
+  })
 }
 
 // The report of the example of two homes, with more fields in its call.

@@ -200,8 +200,12 @@ fn Report.trial_text(self, role: Role, number: Int, path: Path) -> Text {
     return "chose it, and hadn't heard that {@name(role.other())} agreed"
   }
 
-  if checklist.chosen is not none { return "stopped checking it once a path was chosen" }
-  "hadn't settled it when the round ended"
+  if checklist.chosen is none { return "hadn't settled it when the round ended" }
+  if role == :callee { return "stopped checking it once a path was chosen" }
+
+  passed = "passed it over at {moment(checklist.chosen_at)}"
+  account = @account(role, number, :check(path)) else return passed
+  "{passed}: {account}"
 }
 
 fn Report.failure_text(self, role: Role, number: Int, path: Path, failed: Failed) -> Text {
@@ -230,8 +234,13 @@ fn diversion_text(role: Role, meant: Pair, taken: Pair) -> Text {
 }
 
 fn Report.setbacks_text(self, role: Role, round: Int, topic: Topic) -> Text {
+  @account(role, round, topic) else "no answer came in time"
+}
+
+// What went wrong with a peer's requests on a topic, if anything is known to have.
+fn Report.account(self, role: Role, round: Int, topic: Topic) -> Text? {
   exchange = Exchange { asker: @peers[Int(role)].setup.id, round, topic }
-  setbacks = @journal.setbacks.get(exchange) else return "no answer came in time"
+  setbacks = try @journal.setbacks.get(exchange)
   request = match topic {
     :question(_) => "question"
     :offer => "offer"

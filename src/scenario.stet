@@ -94,7 +94,10 @@ data TimingEntry {
   retry: Period = Span { value: 250ms },
   tries: Tries = 7,
   keepalive: Period = Span { value: 15s },
+  patience: Span? = none,
 }
+
+TimingEntry is Json { null_is_none = false }
 
 data NetworkEntry {
   latency: Span = Span { value: 20ms },
@@ -131,6 +134,7 @@ pub fn parse(text: [u8]) -> Scenario {
     retry: file.timing.retry.value,
     tries: file.timing.tries,
     keepalive: file.timing.keepalive.value,
+    patience: file.timing.patience?.value,
   }
 
   peers = [

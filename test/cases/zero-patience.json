@@ -1,0 +1,8 @@
+{
+  "routers": [{ "name": "bob-home", "address": "198.51.100.1", "opening_lasts": "30s" }],
+  "neighbors": [{ "name": "sam", "address": "192.0.2.1:3478" }],
+  "caller": { "name": "ann", "address": "203.0.113.5:5000", "neighbors": ["sam"] },
+  "callee": { "name": "bob", "address": "10.0.0.7:5000", "behind": "bob-home", "neighbors": ["sam"] },
+  "call": { "lasts": "3s" },
+  "timing": { "patience": "0s" }
+}
