@@ -12,6 +12,8 @@ type Route = direct(Endpoint, Endpoint) | relay(NodeId)
 // One peer's checks of one route, in one round. Peer 0 is the caller, and peer 1 the callee.
 data Attempt { peer: Int, round: Int, route: Route }
 
+type News = offer | acknowledgment | own_success(Route) | partners_success(Route)
+
 pub type Audit {
   timing: Timing,
   offers: Map<(Int, Int), Offer> = Map(),
@@ -28,6 +30,9 @@ pub type Audit {
 
   // For each peer, its own and its partner's attempts that were begun and answered since it moved.
   succeeded: [Set<Attempt>; 2] = [Set(), Set()],
+
+  // When the caller first heard each thing, by round.
+  news: Map<(Int, News), Duration> = Map(),
 }
 
 pub fn Audit.new(timing: Timing) -> Audit { Audit { timing } }
@@ -101,6 +106,10 @@ fn chosen_path(body: Body) -> Path? {
 }
 
 fn Audit.on_received(edit self, now: Duration, peer: Int, round: Int, body: Body, taken: Route) {
+  if peer == 0 {
+    for news in news_in(body, taken) { _ = @news.get_or_insert((round, news), now) }
+  }
+
   if body is :check(check) {
     meant = route_of(check.path)
     @note_revealed(now, Attempt { peer, round, route: taken }, meant)
@@ -127,6 +136,38 @@ fn Audit.on_received(edit self, now: Duration, peer: Int, round: Int, body: Body
   }
 
   if body is :application_data(_) { @expect_checked_both_ways(peer, round, taken) }
+}
+
+fn news_in(body: Body, taken: Route) -> List<News> {
+  var news = List<News>()
+  if body is :offer(_) { news.push(:offer) }
+  if body is :got_offer | :check(_) { news.push(:acknowledgment) }
+  if body is :check(check) and route_of(check.path) == taken and check.standing == :answered {
+    news.push(:partners_success(taken))
+  }
+
+  if body is :answer(answer)
+      and route_of(answer.path) == taken
+      and answer.arrived_by == answer.path {
+    news.push(:own_success(taken))
+    if answer.standing == :answered { news.push(:partners_success(taken)) }
+  }
+
+  news
+}
+
+fn Audit.heard_both(self, round: Int, one: News, other: News) -> Duration? {
+  max(try @news.get((round, one)), try @news.get((round, other)))
+}
+
+// When the caller's patience ran out in that round, or would have.
+pub fn Audit.patience_end(self, round: Int) -> Duration? {
+  (try @heard_both(round, :offer, :acknowledgment)) + (try @timing.patience)
+}
+
+// When the caller knew that both peers' checks of the path had been answered.
+pub fn Audit.checked_at(self, round: Int, path: Path) -> Duration? {
+  @heard_both(round, :own_success(route_of(path)), :partners_success(route_of(path)))
 }
 
 // The wire doesn't show the moment of a choice. But while a direct pair is left, the relay can't

@@ -1,6 +1,8 @@
 import random
+import time
 import ./audit { Audit }
 import ./candidates { Path }
+import ./checklist { Checklist }
 import ./journal { Journal }
 import ./report { Report }
 import ./network { Device, Layout, Link, NodeSite, RouterId, RouterSite }
@@ -39,7 +41,44 @@ fn audited(plan: Scenario) -> [Peer; 2] {
     }
   }
 
+  rounds = peers[0].past_rounds + [peers[0].round]
+  for index, round in rounds {
+    :checking(checking) = round.stage else continue
+    ended = rounds.get(index + 1)?.began else plan.call.lasts
+    expect_no_haste(audit, round.number, checking.checklist)
+    expect_no_delay(audit, round.number, checking.checklist, ended)
+  }
+
   peers
+}
+
+// The caller passed over no path that hadn't failed, unless its patience had run out and it
+// couldn't use that path yet.
+fn expect_no_haste(audit: Audit, round: Int, checklist: Checklist) {
+  chosen = checklist.chosen else return
+  for trial in checklist.trials[..chosen] {
+    if trial.failed is some(failed) {
+      expect failed.at <= checklist.chosen_at
+    } else {
+      expect audit.patience_end(round) is some(end) and end <= checklist.chosen_at
+      if audit.checked_at(round, trial.path) is some(time) { expect time >= checklist.chosen_at }
+    }
+  }
+}
+
+// Once its patience had run out, the caller chose as soon as it could use any path.
+fn expect_no_delay(audit: Audit, round: Int, checklist: Checklist, ended: Duration) {
+  end = audit.patience_end(round) else return
+  pairs_failed = checklist.trials
+    .filter(trial => trial.path is :direct(_))
+    .map(trial => trial.failed?.at else ended)
+  for trial in checklist.trials {
+    var usable = max(end, audit.checked_at(round, trial.path) else continue)
+    if trial.path is :relay(_) { usable = max(usable, pairs_failed.max() else usable) }
+    if usable < (trial.failed?.at else ended) {
+      expect checklist.chosen is not none and checklist.chosen_at <= usable
+    }
+  }
 }
 
 fn report_of(plan: Scenario) -> Text {
@@ -282,6 +321,12 @@ fn random_town(edit rng: random.Rng, lifetimes: [Duration]) -> Scenario {
   plan
 }
 
+// It's often a multiple of the latency or the pace, and so runs out as something else happens.
+fn add_patience(edit rng: random.Rng, edit plan: Scenario) {
+  patience = rng.below(12) * pick(edit rng, [0s, 10ms, 50ms, 200ms])
+  for edit setup in plan.peers { setup.timing.patience = patience }
+}
+
 test "with no jitter, packets arrive in the order that they were sent" (seed: Int) {
   var rng = random.new(seed), sent = List<Hop>(), next = 0
   _ = run(random_town(edit rng, [30s]), (_, event) => {
@@ -391,6 +436,8 @@ test "with a mutual neighbor and no loss, one round is enough, however long it t
       setup.timing.tries = tries
     }
 
+    expect first_connection(plan) == 1
+    add_patience(edit rng, edit plan)
     expect first_connection(plan) == 1
   }
 }
@@ -687,7 +734,7 @@ fn new_call_after(plan: Scenario) -> Scenario {
   fresh
 }
 
-test "once the changes are over, data flows again if it would in a new call" (seed: Int) {
+fn expect_recovery(seed: Int, has_patience: Bool) {
   var rng = random.new(seed)
   for _ in 0..5 {
     var plan = random_town(edit rng, [30s, 2m])
@@ -695,6 +742,7 @@ test "once the changes are over, data flows again if it would in a new call" (se
     plan.call.lasts = 100s
     add_changes(edit rng, edit plan, 24s)
     if rng.chance(0.3) { plan.call.silences = [Silence { from: 5s, until: 60s }] }
+    if has_patience { add_patience(edit rng, edit plan) }
     if first_connection(new_call_after(plan)) is none { continue }
 
     // By 40s after the last change, a keepalive has come round and two rounds have had time.
@@ -710,6 +758,14 @@ test "once the changes are over, data flows again if it would in a new call" (se
 
     expect delivered >= 38
   }
+}
+
+test "once the changes are over, data flows again if it would in a new call" (seed: Int) {
+  expect_recovery(seed, has_patience: false)
+}
+
+test "a caller with little patience recovers from the changes too" (seed: Int) {
+  expect_recovery(seed, has_patience: true)
 }
 
 test "each change's time is that of the first data after it, both ways" (seed: Int) {
@@ -736,4 +792,36 @@ test "each change's time is that of the first data after it, both ways" (seed: I
 
   lines = Report { scenario: plan, peers, journal }.text().lines()
   expect lines.filter_map(line => line.cut_text(". Data ").1).map(end => "{end}") == expected
+}
+
+test "the rules hold with any patience, and the choice is neither early nor late" (seed: Int) {
+  var rng = random.new(seed)
+  for _ in 0..5 {
+    var plan = changing_call(edit rng)
+    add_patience(edit rng, edit plan)
+    _ = audited(plan)
+  }
+}
+
+fn events_before(plan: Scenario, end: Duration) -> List<(Duration, Event)> {
+  var events = List<(Duration, Event)>()
+  _ = run(plan, (now, event) => if now < end { events.push((now, event)) })
+  events
+}
+
+test "patience changes nothing until the report says that a path was passed over" (seed: Int) {
+  var rng = random.new(seed)
+  for _ in 0..3 {
+    plain = changing_call(edit rng)
+    var plan = copy plain
+    add_patience(edit rng, edit plan)
+    if report_of(plan).cut_text("ann passed it over at ").1 is some(rest) {
+      word = rest.words().first() else panic("a time follows")
+      first = time.parse_duration(word.trim_suffix(":").trim_suffix(".")) else panic("it's a time")
+      expect events_before(plan, first) == events_before(plain, first)
+    } else {
+      expect events_before(plan, plan.call.lasts) == events_before(plain, plan.call.lasts)
+      expect report_of(plan) == report_of(plain)
+    }
+  }
 }
