@@ -109,6 +109,20 @@ pub type Checklist {
     every i in 0..at { @trials[i].failed is not none }
   }
 
+  // Even out of patience, it passes over none that works.
+  claim if @role == :caller and @chosen is some(at) {
+    every i in 0..at { not @trials[i].is_working() }
+  }
+
+  // Out of patience, it chooses in the very call that gives it a path to use.
+  claim every method {
+    if not (old self).is_kept_waiting() { not @is_kept_waiting() }
+  }
+
+  // Only a caller that was given a patience can run out of it, and no packet makes it.
+  claim if @is_impatient { @role == :caller and @timing.patience is not none }
+  claim every method except [time_out] { @is_impatient == old @is_impatient }
+
   // The callee only chooses what the caller has chosen.
   claim if @role == :callee and @chosen is some(at) { @trials[at].is_peer_choice }
 
@@ -134,7 +148,9 @@ pub type Checklist {
     if (old @chosen) is some(at) { @chosen == at and @trials[at].path == (old @trials)[at].path }
   }
 
-  claim every method { @role == old @role and @timing == old @timing }
+  claim every method {
+    @role == old @role and @timing == old @timing and @began == old @began
+  }
 
   // Nothing that has been found out about a path is ever taken back.
   claim every method {
@@ -247,6 +263,26 @@ pub spec fn Checklist.has_open_path(self) -> Bool {
 
 pub spec fn Checklist.choice(self) -> Path? { @trials[try @chosen].path }
 
+// It hasn't failed, and both peers' checks of it have been answered.
+pub spec fn Trial.is_working(self) -> Bool {
+  @failed is none and @is_answered and @is_peer_answered
+}
+
+// The caller is out of patience and could use some path, yet it hasn't chosen.
+pub spec fn Checklist.is_kept_waiting(self) -> Bool {
+  is_direct_left = @trials.any(trial => trial.path is :direct(_) and trial.failed is none)
+  @is_impatient
+    and @chosen is none
+    and @trials.any(
+      trial => trial.is_working() and (trial.path is :direct(_) or not is_direct_left)
+    )
+}
+
+// The caller has yet to choose, and has been checking for all of its patience.
+pub spec fn Checklist.has_waited_enough(self, now: Duration) -> Bool {
+  @role == :caller and @chosen is none and @timing.patience is some(wait) and @began + wait <= now
+}
+
 // The findings on every path but `changed` are as they were.
 spec fn Checklist.changes_only(self, before: Checklist, changed: Path) -> Bool {
   every path: Path {
@@ -272,6 +308,7 @@ pub proof fn peers_rank_alike(
 
 pub fn Checklist.new(role: Role, offers: Offers, timing: Timing, now: Duration) -> Checklist {
   claim result.role == role and result.timing == timing and result.chosen is none
+  claim result.began == now and not result.is_impatient
   claim every path in offers.paths() { result.trials.any(trial => trial.path == path) }
   claim every trial in result.trials { trial == Trial { path: trial.path } }
   claim every trial in result.trials { offers.paths().has(trial.path) }
@@ -492,6 +529,8 @@ fn Checklist.patience_ends(self) -> Duration? {
 
 // Gives up on each path whose last try has gone unanswered, and then lets patience run out.
 pub fn Checklist.time_out(edit self, now: Duration) {
+  claim @is_impatient == (old @is_impatient or (old self).has_waited_enough(now))
+
   // No path is given up early.
   claim every at, was in old @trials {
     if was.unanswered < @timing.tries or now < was.due { @trials[at].failed == was.failed }
@@ -605,6 +644,12 @@ pub fn Checklist.next_deadline(self, next_slot: Duration) -> Duration? {
   claim if @choice() is some(path) and @is_open(path) {
     trial = @trial(path)
     result is some(deadline) and deadline <= max(trial.due, next_slot)
+  }
+
+  claim every now: Duration {
+    if not @is_impatient and @has_waited_enough(now) {
+      result is some(deadline) and deadline <= now
+    }
   }
 
   (from, to) = @active()

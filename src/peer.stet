@@ -41,6 +41,9 @@ pub type Checking { pub readonly offers: Offers, pub readonly checklist: Checkli
     is_ranked_as_offered(@checklist.role, @offers, trial.path)
   }
 
+  // Once its patience has run out, the caller has chosen if there's any path that it can use.
+  claim not @checklist.is_kept_waiting()
+
 pub type Stage = asking(Asking) | swapping(Swapping) | checking(Checking)
 
 pub data Round {
@@ -91,6 +94,14 @@ pub type Peer {
     every path: Path { @outcome(old self).trial(path) == (old @round).trial(path) }
   }
 
+  // Only the clock ends patience, and it counts from one moment in each round.
+  claim every method except [tick] {
+    @outcome(old self).is_impatient() == (old @round).is_impatient()
+  }
+  claim every method {
+    if (old @round).checks_began() is some(began) { @outcome(old self).checks_began() == began }
+  }
+
   // A peer makes one offer in a round, and only a packet can give it the partner's.
   claim every method {
     if (old @round).own_offer() is some(own) { @outcome(old self).own_offer() == own }
@@ -133,6 +144,18 @@ pub spec fn Round.choice(self) -> Path? {
 
 pub spec fn Round.is_open(self, path: Path) -> Bool {
   @stage is :checking(checking) and checking.checklist.is_open(path)
+}
+
+pub spec fn Round.checks_began(self) -> Duration? {
+  if @stage is :checking(checking) { checking.checklist.began } else { none }
+}
+
+pub spec fn Round.is_impatient(self) -> Bool {
+  @stage is :checking(checking) and checking.checklist.is_impatient
+}
+
+pub spec fn Round.has_waited_enough(self, now: Duration) -> Bool {
+  @stage is :checking(checking) and checking.checklist.has_waited_enough(now)
 }
 
 // It's checking, and the chosen path has failed, or every path has.
@@ -190,6 +213,12 @@ pub fn Peer.new(take setup: Setup) -> Peer {
 pub fn Peer.next_deadline(self) -> Duration? {
   claim if @round.choice() is some(path) and @round.is_open(path) {
     result is some(deadline) and deadline <= max(@round.trial(path).due, @next_slot)
+  }
+
+  claim every now: Duration {
+    if not @round.is_impatient() and @round.has_waited_enough(now) {
+      result is some(deadline) and deadline <= now
+    }
   }
 
   match @round.stage {
@@ -257,6 +286,14 @@ pub fn Peer.tick(edit self, now: Duration) -> List<Datagram> {
   claim every sent in result {
     if sent.packet.body is :offer(offer) { @round.own_offer() == offer.value }
   }
+
+  // Patience counts from when the checks begin, and runs out just when its time is up.
+  claim if @outcome(old self).checks_began() is some(began) {
+    began == ((old @round).checks_began() else now)
+  }
+
+  claim @outcome(old self).is_impatient()
+    == ((old @round).is_impatient() or (old @round).has_waited_enough(now))
 
   // A new round begins just when this one is lost.
   claim (@round.number != old @round.number) == @outcome(old self).is_lost()
@@ -351,6 +388,11 @@ pub fn Peer.receive(edit self, now: Duration, source: Endpoint, packet: Packet) 
 
   claim if @outcome(old self).their_offer() != (old @round).their_offer() {
     is_current and packet.body is :offer(offer) and @outcome(old self).their_offer() == offer.value
+  }
+
+  // Patience counts from the packet that completes the swap.
+  claim if @outcome(old self).checks_began() is some(began) {
+    began == ((old @round).checks_began() else now)
   }
 
   // A round ends only once it's lost, or the partner has begun a later one.
