@@ -80,3 +80,19 @@ moves = [{"name": "ann", "at": f"{t}ms", "address": "1.1.1.1:1"} for t in range(
 hurried = report(1, "shared", {"lasts": "2m", "moves": moves})
 assert hurried.count("bob never joined it.") == len(moves) - 2, hurried[-1000:]
 assert hurried.count("Data had crossed both ways") == len(moves), hurried[-1000:]
+
+# Only the last of 31 * 31 direct pairs works, and no patience is left for the others. If none
+# works, the relay still waits for them all.
+at_once = {"patience": "0s"}
+impatient = report(1, "shared", {"lasts": "10m"}, inner_routers=29, timing=at_once)
+assert "  961. Chosen: ann 203.0.113.1:40000 (observed)" in impatient, impatient[-1000:]
+assert "ann passed it over" in impatient and "timed out" not in impatient, impatient[-1000:]
+assert report(1, "per_endpoint", {"lasts": "10m"}, inner_routers=29, timing=at_once) == many_pairs
+
+# Ann moves every 10s for a day, and her patience starts afresh each time.
+moves = [
+    {"name": "ann", "at": f"{t}s", "address": "10.0.0.1:1", "behind": "ann-home"}
+    for t in range(10, 86_400, 10)
+]
+roaming = report(1, "shared", {"lasts": "24h", "moves": moves}, timing={"patience": "800ms"})
+assert roaming.count("ann passed it over") == 2 * (len(moves) + 1), roaming[-1000:]
