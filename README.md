@@ -16,6 +16,7 @@ takes seconds.
     tmp/main examples/relay-expiry.json      # a relayed path outlives its opening
     tmp/main examples/router-restart.json    # a router is down for five seconds
     tmp/main examples/leaving-home.json      # a peer moves to a mobile network, and back
+    tmp/main examples/patience.json          # the caller stops waiting for better paths
     tmp/main --trace examples/relay.json     # every packet, and then the report
 
 Each example's report is beside it, in a .txt file. This is from examples/expiry.txt:
@@ -55,8 +56,31 @@ written like `"250ms"`, `"30s"` or `"2m"`.
 | `timing` | `pace` | `50ms` | The least time between two checks from one peer |
 | | `retry`, `tries` | `250ms`, `7` | How long to wait for an answer, and how many times to ask |
 | | `keepalive` | `15s` | The time between checks of the path in use |
+| | `patience` | no limit | How long the caller waits for better paths, as described below |
 | `network` | `latency`, `jitter` | `20ms`, `0s` | Each hop between nodes takes `latency`, and up to `jitter` more |
 | | `loss_percent`, `seed` | `0`, `1` | The chance of losing a packet on each hop, and the seed for loss and jitter |
+
+## Choosing sooner
+
+    "timing": { "patience": "800ms" }
+
+Ordinarily the caller waits for every better path to fail, so two homes are silent for two seconds
+though their path works much sooner. `patience` limits that wait, and may be `0s`. Unlike fewer
+`tries`, it doesn't make the path in use easier to lose.
+- It counts from when the caller begins its checks, afresh in each round. Until it runs out, nothing
+  changes. It runs out after any packets and timeouts at that very moment.
+- From then on the caller takes the best path that it can use, at once or as soon as there is one. The
+  callee follows, and the choice is final for the round, even if a better path would have worked.
+- A path still needs both peers' checks answered. A relay still waits for every direct pair to fail,
+  and is only checked once the better relays have failed, so a relayed call starts no sooner.
+
+With the setting above, both homes use their path from 960ms and not 2.01s. For each better path that
+hadn't failed, the report gives the time of the choice, and what became of the caller's checks if
+anything is known to have gone wrong with them. This is from examples/patience.txt:
+
+      1. Not used: ann 192.168.1.10:5000 (local) <-> bob 10.0.0.7:5000 (local)
+           ann passed it over at 920ms: 4 checks found nobody at 10.0.0.7:5000.
+           bob stopped checking it once a path was chosen.
 
 ## Changing the network during a call
 
@@ -116,7 +140,8 @@ never crossed both ways after that.`
    adds a *discovered* candidate. Local ranks above observed, and observed above discovered. A pair
    is judged by its worse end first, and relays come last.
 4. **Choose.** The caller takes the best path that hasn't failed, once both peers' checks of it have
-   been answered. The callee follows.
+   been answered. If its `patience` runs out first, it takes the best that it can use. The callee
+   follows.
 5. **Keep.** Each checks the path once in each `keepalive`. It also checks it when its application
    first has data after a silence, unless its last check is still unanswered. That check goes ahead
    of the data, or as soon as the pace allows, and the data doesn't wait for the answer. If either
@@ -155,8 +180,13 @@ a packet shows):
 - **Failures.** A path fails only if its answer shows another address, the partner says that it
   won't use it, or `tries` checks in a row were sent on it and the last went unanswered for a whole
   `retry`.
-- **Choosing.** The caller never passes over a path that hasn't failed, the callee chooses only a
-  path that the caller has said it chose, and neither changes its choice within a round.
+- **Choosing.** The caller passes over a path that hasn't failed only once its patience has run out,
+  and never one that it knows to be checked both ways. The callee chooses only a path that the caller
+  has said it chose, and neither changes its choice within a round.
+- **Patience.** A caller that hasn't chosen asks to be woken by the time that `patience` has passed
+  since it began this round's checks. Its patience runs out when it's first woken at or after that
+  time, and in no other way. From then on it's never without a choice while it has a path that's
+  checked both ways and hasn't failed, unless that's a relay and a direct pair is left.
 - **Pace.** A peer's checks are at least one `pace` apart.
 - **Keeping.** When it's woken, a peer checks its chosen path if that's due and the pace allows, and
   begins a new round if the tries have run out. No packet but an answer on that path puts the next
@@ -189,6 +219,9 @@ Only tested:
   first one's port.
 - That a peer is told when its data resumes, and is woken to send that check ahead of the data or
   within one `pace`.
+- That the caller is woken as its patience runs out, after that moment's packets and timeouts, and
+  that nothing changes until it passes a path over. On generated networks, the time of each choice is
+  compared with the packets that the caller had heard.
 - That the peers do connect: mutual neighbors become relays, and paths are checked and time out
   before the choice. All 81 pairings of router kinds are compared with a table, worked out by hand,
   of which can meet directly, with one neighbor and with several.
