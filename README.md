@@ -159,9 +159,8 @@ packets, but doesn't make them up or alter them (src/agreement.stet):
   path and its answer came back over it.
 - All of a round's data takes one path, whichever peer sends it.
 - In each round, both peers check from the same two offers.
-- After a peer moves, it sends or accepts data on a path only in a later round. The partner has by
-  then had its check of that path and its answer on it, both sent since the move, and it has had the
-  partner's answer.
+- After a peer moves, it neither sends nor accepts data until a path has been checked both ways from
+  its new place.
 
 Proved of each node, whatever packets it gets and whenever they come (src/evidence.stet defines what
 a packet shows):
@@ -172,25 +171,26 @@ a packet shows):
   address in those answers. Its observed addresses all come from them, and no two share an IP address.
 - **Ranking.** The ranking has no ties, and any two paths that both peers list are in the same order
   in both lists. Pairs rank by the kind of their worse end and then their better one, and relays
-  come last.
+  come last. In a pair that a check revealed, it isn't proved that both peers give each end the same
+  kind (local, observed or discovered), on which its rank depends.
 - **Relays.** A peer chooses a relay only when every direct pair on its list has failed. The list
-  has every pair of offered addresses, and none is dropped. Until the choice, it gains each pair
-  that the partner's check of it arrives over, and each that a check or an answer reveals with more
-  discovered ends than the pair that was meant.
+  has every pair of offered addresses, and none is dropped. Until the choice, the list also gains
+  the pair that each check or answer really took. The exception is a packet that was meant for another
+  pair with at least as many discovered ends.
 - **Failures.** A path fails only if its answer shows another address, the partner says that it
   won't use it, or `tries` checks in a row were sent on it and the last went unanswered for a whole
   `retry`.
 - **Choosing.** The caller passes over a path that hasn't failed only once its patience has run out,
   and never one that it knows to be checked both ways. The callee chooses only a path that the caller
   has said it chose, and neither changes its choice within a round.
-- **Patience.** A caller that hasn't chosen asks to be woken by the time that `patience` has passed
-  since it began this round's checks. Its patience runs out when it's first woken at or after that
-  time, and in no other way. From then on it's never without a choice while it has a path that's
-  checked both ways and hasn't failed, unless that's a relay and a direct pair is left.
+- **Patience.** It counts from when the caller begins each round's checks, and never runs out early.
+  A caller that hasn't chosen sets a timer for it, and it runs out when that fires. From then on the
+  caller chooses as soon as it knows of a path that's checked both ways and hasn't failed. A relay
+  still waits for every direct pair to fail.
 - **Pace.** A peer's checks are at least one `pace` apart.
-- **Keeping.** When it's woken, a peer checks its chosen path if that's due and the pace allows, and
-  begins a new round if the tries have run out. No packet but an answer on that path puts the next
-  check off, and then by one `keepalive`. A round ends only if the chosen path or every path has
+- **Keeping.** When its timer fires, a peer checks its chosen path if that's due and the pace allows,
+  and begins a new round if the tries have run out. No packet delays that check but an answer on that
+  path, which puts it one `keepalive` later. A round ends only if the chosen path or every path has
   failed, the partner's offer begins a later one, or the peer moves.
 - **Moving.** When a peer is told that it has moved, it takes the new local address and begins its
   next round at once. The rule on pace holds across a move.
@@ -201,10 +201,9 @@ a packet shows):
   wherever it last heard from the recipient.
 
 Proved of the simulated network:
-- A router that's taken down is left with no openings, makes none while it's down, and lets nothing
-  in while it has none. Its next port stays as it was.
-- A neighbor that's down is handed no packet. An outage doesn't shorten another, or affect any other
-  device.
+- A router that's taken down is left with no openings, and makes none while it's down.
+- A neighbor that's down is handed no packet.
+- An outage doesn't shorten another, or take any other device down.
 
 Where the proofs stop:
 - They take the time and each packet's source as the simulation gives them, and say nothing of a
@@ -212,24 +211,29 @@ Where the proofs stop:
 - A peer can't see its own outside address, so a packet counts as coming by a direct pair if it
   comes from that pair's far end, having been sent to the near one.
 - They say what a peer may do, and little about whether it gets anywhere. A peer that never chose a
-  path would meet most of them.
+  path would meet most of them. Even the rule on patience doesn't say how soon a path is checked, so
+  a dead relay still holds up the next one.
 
 Only tested:
 - That an offer is made from every answer that came in time, keeps the neighbors' order, and has the
   first one's port.
-- That a peer is told when its data resumes, and is woken to send that check ahead of the data or
-  within one `pace`.
-- That the caller is woken as its patience runs out, after that moment's packets and timeouts, and
-  that nothing changes until it passes a path over. On generated networks, the time of each choice is
-  compared with the packets that the caller had heard.
+- That a peer is told when its data resumes, and sends that check ahead of the data or within one
+  `pace`.
+- That the timer for patience fires on time, after that moment's packets and timeouts, and that
+  nothing changes until the caller passes a path over. With no latency, checks that are sent at that
+  very moment come too late to count. On generated networks, the time of each choice is compared with
+  the packets that the caller had heard.
+- That the caller learns that the callee's check was answered, and that the callee follows its choice.
 - That the peers do connect: mutual neighbors become relays, and paths are checked and time out
   before the choice. All 81 pairings of router kinds are compared with a table, worked out by hand,
   of which can meet directly, with one neighbor and with several.
 - That the path to fall back on stays open while better pairs are tried. On generated networks that
   lose nothing, the first round has to connect, even with many pairs and a slow pace.
 - That the peers recover from an expiry, on generated networks that lose nothing.
-- That each change is applied at its time, that nothing gets out through a router that's down, and
-  that a neighbor forgets. On generated networks, each delivered packet is compared with the outages.
+- That each change is applied at its time, and that nothing gets through a router that's down, in
+  either direction. On generated networks, each delivered packet is compared with the outages.
+- That after an outage a neighbor has forgotten the peers, and a router hands out ports from where it
+  left off.
 - That data flows again once the changes are over, if a new call would connect. That's on generated
   networks that lose nothing, with default timing and openings of 30s or more.
 - That the rules hold in the whole simulation. An audit of the packets on the wire tests the rules
