@@ -41,3 +41,46 @@ Each follows from a rule in NOTES.md or README.md. Each input is examples/patien
 5. **Should the summary say when its path is already dead?** Make the call last `15s`, and take ann-home
    down for good from `2s`. No keepalive falls before the end, so the summary has a plain `Path:` line, as
    for a healthy call. Only the `Changes` line and the 130 packets lost each way show otherwise.
+
+## 2027-01-08, at 5f7c990
+
+**No bug found.** This review looked where the one above didn't. Its five gaps still stand, and there are
+four more below.
+
+### What was tried
+- Whether the right path is found. 4,000 generated networks with no loss, each at eight settings of latency
+  and jitter up to 600ms, were compared with a separate model of the routers. The call was direct just when
+  the model found a direct path. They had nested routers, clashing addresses and IPv6.
+- Whether the report's lines are true. In 8,000 generated calls, the times under `Changes`, the accounts of
+  timeouts and the expiries were compared with the trace, and `Recovered at` with the rounds. The one oddity
+  is gap 3. No pair was listed twice with different kinds, which README.md says isn't proved.
+- Changing one thing in those calls. A shorter call's trace was the start of the longer one's. Shuffling the
+  silences, outages and moves changed nothing, and nor did giving the seed by `--seed`.
+- Recovery, on 8,000 networks with no loss, but with jitter, other paces and keepalives, and openings from
+  5s. Data flowed again whenever a new call would connect in its first round. 24 ended as in gap 1.
+- Huge and tiny times in `timing`, `network`, `data_every` and `opening_lasts`, nulls, a byte order mark, odd
+  options, and a file behind a link or a pipe. The 24 given cases pass.
+- A day in which ann moves to a new IP address every 10s, with data every 20ms. It takes 2.4s, but 17s if
+  bob-home's filtering is `known_address`.
+
+### For the owner to decide
+Each follows from a rule in NOTES.md or README.md. Each input is examples/two-homes.json, changed as given,
+unless another is named.
+
+1. **Should a router's restart during the checks leave the call relayed for good?** Make the call last `10m`,
+   and take ann-home down from `200ms` until `300ms`. The port that ann offered is gone, so the whole call
+   goes through sam, though a new call would be direct. A restart just after a move does the same. Rule 15
+   only promises a path, and a working path isn't traded for a better one.
+2. **Should a peer keep its way to the neighbors open during a call?** Put bob behind ann-home at
+   192.168.1.11:5000, make the call last `2m`, and move him to 10.0.0.7:5000 behind bob-home at `61s`. Data
+   takes 18.52s to cross again, and ann loses 164 packets. If he moves at `16s`, it takes 2.32s and she loses
+   one. The local path doesn't renew her opening to sam, so his new offer can't reach her until her keepalive
+   has failed.
+3. **Should the report name an expiry under a path that never used that opening?** In gap 2, the local path
+   has the line `At 30.36s, ann-home's opening 203.0.113.1:40000 expired after 30s idle.` It reads as if that
+   broke the path, which worked until 61s. Without the move there's no such line. It appears because ann's
+   packets for bob's old address leave the home, and NOTES.md counts those as on the path in use.
+4. **Should a relay that's too slow for its keepalive be dropped, and then chosen again?** In
+   examples/relay.json, set latency to `438ms`, so that the relay's round trip is just over `tries` times
+   `retry`. The relay carries data, but is written off at each keepalive, and ann gets 350 packets through in
+   the minute. With `437ms` she gets 520. The report does say `7 answers came too late`.
