@@ -135,6 +135,10 @@ test "the report follows a peer that moves, and a partner that can't keep up" wi
   expect_case(each("skipped-round", "home-cut-off"))
 }
 
+test "a peer's new offer reaches its partner, however late in the call it moves" with scenarios {
+  expect_case(each("shared-home-left", "move-after-silences"))
+}
+
 test "a move to another device's address exits with 2" with scenarios {
   move = `{"name": "ann", "at": "10s", "address": "10.0.0.7:6000", "behind": "bob-home"}`
   stderr = "way-through: bob and ann both have 10.0.0.7, on the same network\n"
