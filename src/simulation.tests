@@ -825,3 +825,62 @@ test "patience changes nothing until the report says that a path was passed over
     }
   }
 }
+
+// A long call with one move, on a network that loses nothing and keeps openings for two keepalives.
+fn call_with_late_move(edit rng: random.Rng, mover: Role) -> Scenario {
+  keepalive = pick(edit rng, [5s, 15s])
+  var plan = random_town(edit rng, [keepalive * 2])
+  add_neighbors(edit plan, rng.between(1, 2))
+  if rng.chance(0.3) { _ = plan.peers[rng.below(2)].neighbors.swap_remove(sam) }
+  for edit setup in plan.peers {
+    var neighbors = setup.neighbors.into_list()
+    rng.shuffle(edit neighbors)
+    setup.neighbors = Map.of_pairs(neighbors)
+    setup.timing.keepalive = keepalive
+  }
+
+  if rng.chance(0.3) { add_patience(edit rng, edit plan) }
+  plan.link.jitter = pick(edit rng, [0s, 30ms])
+
+  // Frequent silences leave no time for a keepalive.
+  gap = pick(edit rng, [3s, 20s, 1h])
+  plan.call.silences =
+    List.filled_by(40, n => Silence { from: gap * (n + 1), until: gap * (n + 1) + 1s })
+  time = 5s + rng.below(100_000) * 1ms
+  places: List<RouterId?> = [none, RouterId(0), RouterId(1), RouterId(2)]
+  move = Move {
+    role: mover,
+    at: time,
+    endpoint: at("10.9.0.1:5000"),
+    behind: pick(edit rng, places),
+  }
+
+  plan.call.changes = [:move(move)]
+  plan.call.lasts = time + 3s
+  plan
+}
+
+test "however long a path has been used, the best relay can pass on a new offer" (seed: Int) {
+  var rng = random.new(seed), passed_on = 0
+  for _ in 0..10 {
+    mover = pick(edit rng, Role.all)
+    plan = call_with_late_move(edit rng, mover)
+    var answered = [List<NodeId>(), List<NodeId>()]
+    _ = run(plan, (_, event) => {
+      :ended(hop, fate) = event else return
+      Packet { sender, recipient, relay, round, body } = hop.datagram.packet
+      :offer(offer) = body else return
+      if round == 1 { answered[Int(sender)] = offer.neighbors }
+      best = answered[0].filter(id => answered[1].has(id)).min_by(id => Int(id))
+      if round == 1 or Int(sender) != Int(mover) or relay != best { return }
+
+      expect fate is not :ignored(_, :unknown_recipient)
+      if hop.from == best {
+        expect fate is :handled(by, _) | :ignored(by, :too_early) and by == recipient
+        passed_on += 1
+      }
+    })
+  }
+
+  expect passed_on > 0
+}
