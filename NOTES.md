@@ -32,6 +32,8 @@
 16. Once my patience has run out, I'm not kept waiting for a path just because it ranks higher. Rules 1
     and 3 still hold.
 17. Until then, and without `patience`, I pass over no path that hasn't failed.
+18. However long we've used a direct path, a new offer that reaches our best relay reaches me too, given
+    no loss, no outage, ordinary timing, and openings that last two keepalives.
 
 ## Other rules that a user would notice
 - A scenario has one call. Both peers begin at time 0, and neither can be the other's neighbor.
@@ -66,6 +68,9 @@
 - A round in which every path fails is followed at once by another, until the call ends.
 - The keepalive is sent whether or not data is flowing. Only it and the check after a silence detect
   a broken path.
+- The first keepalive comes one `keepalive` after an answer says that the partner has chosen the path.
+  The checks before that aren't followed by a question, unless one is the check after a silence.
+- A round has no relay if no neighbor answered both peers in time, and then no neighbor is asked again.
 - A silence counts if an application skipped a packet in it, even one that would have had no path.
 - An answer doesn't say which try it's for, so a peer's last check counts as answered once any answer
   has come by that path since. But a late answer doesn't call off a check that's waiting for the pace

@@ -147,6 +147,15 @@ never crossed both ways after that.`
    of the data, or as soon as the pace allows, and the data doesn't wait for the answer. If either
    kind of check fails, they begin a new round from step 1. A path that breaks while data is flowing
    is still only noticed at the next keepalive.
+6. **Stay in reach.** On a direct path, each asks one neighbor for its address just after each
+   keepalive, and each check after a silence. That keeps the way open for a new offer from its
+   partner. The neighbor is the round's best-ranked relay, even if that has failed. The question isn't
+   repeated with further tries, doesn't count against the pace, and its answer, or the lack of one,
+   changes nothing for the peer.
+
+Step 6 has a limit. If that neighbor is down, or the opening to it expires between questions, a new
+offer can't come that way. A move may then stall the call until the partner's own next check has
+failed, which with the default timing takes up to about 17s.
 
 The nodes' rules are in src/peer.stet, src/neighbor.stet, src/checklist.stet and
 src/candidates.stet, which know nothing of the simulated network.
@@ -192,6 +201,10 @@ a packet shows):
   and begins a new round if the tries have run out. No packet delays that check but an answer on that
   path, which puts it one `keepalive` later. A round ends only if the chosen path or every path has
   failed, the partner's offer begins a later one, or the peer moves.
+- **Staying in reach.** When an answer puts off a check, that check is a keepalive. A keepalive of a
+  direct path, or its check after a silence, is followed by one question to the best-ranked relay on
+  the list, if there is one. No further try is, and nor is any check of a relay. The question doesn't
+  use the pace, and its answer changes nothing in the round.
 - **Moving.** When a peer is told that it has moved, it takes the new local address and begins its
   next round at once. The rule on pace holds across a move.
 - **Resuming.** When a peer is told that data has resumed, a check of its path in use falls due at
@@ -229,6 +242,9 @@ Only tested:
   of which can meet directly, with one neighbor and with several.
 - That the path to fall back on stays open while better pairs are tried. On generated networks that
   lose nothing, the first round has to connect, even with many pairs and a slow pace.
+- That a new offer which reaches the best relay reaches the partner too, however late a peer moves.
+  That's on generated networks with no loss or outage, and openings that last two keepalives.
+- That the checks which settle a path aren't taken for keepalives.
 - That the peers recover from an expiry, on generated networks that lose nothing.
 - That each change is applied at its time, and that nothing gets through a router that's down, in
   either direction. On generated networks, each delivered packet is compared with the outages.

@@ -1,6 +1,6 @@
 // One peer's view of one round's paths: which have been checked, which have failed, and which one
 // to use. Times are measured from the start of the call.
-import ./candidates { Offers, Pair, Path, Role, is_better }
+import ./candidates { NodeId, Offers, Pair, Path, Role, is_better }
 
 pub type Tries = Int where it >= 1
 
@@ -31,6 +31,7 @@ pub data Failed { at: Duration, reason: Failure }
 // Where our own checking of a path has got to.
 pub type Probe =
   | idle
+  | resting  // Both peers have settled on it, and its next check is a keepalive.
   | owed     // Data has resumed after a silence, and nothing but sending a check settles that.
   | awaited  // A check has been sent since the last answer, even one that didn't count as a try.
 
@@ -225,18 +226,19 @@ pub spec fn Trial.is_still_waiting(self, was: Trial, now: Duration) -> Bool {
   @unanswered == was.unanswered and (@due == was.due or @due == now)
 }
 
-// Its tries start again, and its next check is put off by no more than a keepalive.
+// Its tries start again, and its next check is only put off to make it the keepalive.
 pub spec fn Trial.is_renewed(self, was: Trial, now: Duration, timing: Timing) -> Bool {
-  @unanswered == 0 and (@due == was.due or @due == now or @due == now + timing.keepalive)
+  is_resting = @probe == :resting and @due == now + timing.keepalive
+  @unanswered == 0 and (@due == was.due or @due == now or is_resting)
 }
 
 // A check that was owed still is, and no later. One that was awaited still is, unless it's
-// answered.
+// answered. Only an answer sets a keepalive, and nothing makes that another kind of check.
 pub spec fn Trial.keeps_probe(self, was: Trial, now: Duration, is_answered: Bool) -> Bool {
   match was.probe {
-    :idle => @probe == :idle
+    :idle | :awaited => if is_answered { @probe is :idle | :resting } else { @probe == was.probe }
+    :resting => @probe == :resting
     :owed => @probe == :owed and @is_still_waiting(was, now)
-    :awaited => if is_answered { @probe == :idle } else { @probe == :awaited }
   }
 }
 
@@ -457,11 +459,36 @@ pub fn Checklist.on_answer(edit self, now: Duration, path: Path, peer: Standing)
 
   // An answer to an earlier check mustn't call off one that's waiting for the pace.
   if @trials[at].probe == :owed { return }
-  @trials[at].probe = :idle
+  if @trials[at].probe == :awaited { @trials[at].probe = :idle }
 
   // Until both peers have settled, a path that works is checked at the quicker rate, which keeps
   // its openings alive while better paths are tried.
-  if peer == :chosen and @path_in_use() == path { @trials[at].due = now + @timing.keepalive }
+  if peer == :chosen and @path_in_use() == path {
+    @trials[at].probe = :resting
+    @trials[at].due = now + @timing.keepalive
+  }
+}
+
+// Whether the next check is a keepalive or the check after a silence, and not a further try.
+pub fn Checklist.is_upkeep_next(self) -> Bool {
+  claim result == (@choice() is some(path) and @trial(path).probe is :resting | :owed)
+
+  @chosen is some(at) and @trials[at].probe is :resting | :owed
+}
+
+// The relay that ranks highest, even if it has failed.
+pub fn Checklist.best_relay(self) -> NodeId? {
+  claim every id: NodeId {
+    if @lists(:relay(id)) { result is some(best) and Int(best) <= Int(id) }
+  }
+
+  claim if result is some(best) { @lists(:relay(best)) }
+
+  for trial in @trials {
+    if trial.path is :relay(id) { return id }
+  }
+
+  none
 }
 
 // Makes a check of the path in use due now, unless one is under way.

@@ -139,6 +139,17 @@ test "a peer's new offer reaches its partner, however late in the call it moves"
   expect_case(each("shared-home-left", "move-after-silences"))
 }
 
+test "a peer on a direct path asks after each of its keepalives, and a relayed one never does"
+    with scenarios {
+  (name, count) = each(("two-homes", 1 + 3), ("relay", 1))
+  with_tool(() => {
+    trace = run_command("- --trace", input: example("{name}.json")).stdout
+    for peer in ["ann", "bob"] {
+      expect trace.count("{peer} -> 192.0.2.1:3478 [round 1, where am I?]") == count
+    }
+  })
+}
+
 test "a move to another device's address exits with 2" with scenarios {
   move = `{"name": "ann", "at": "10s", "address": "10.0.0.7:6000", "behind": "bob-home"}`
   stderr = "way-through: bob and ann both have 10.0.0.7, on the same network\n"

@@ -184,6 +184,13 @@ pub spec fn Peer.sends_along(self, path: Path, sent: Datagram) -> Bool {
     and if path is :relay(relay) { sent.packet.relay == relay } else { sent.packet.relay is none }
 }
 
+// It asks that neighbor for our address, in this round.
+pub spec fn Peer.asks(self, neighbor: NodeId, sent: Datagram) -> Bool {
+  @setup.neighbors.get(neighbor) == sent.destination
+    and sent.packet
+      == Packet { sender: @setup.id, recipient: neighbor, round: @round.number, body: :where_am_i }
+}
+
 // No path has been dropped, and no choice changed.
 spec fn continues(checklist: Checklist, before: Checklist) -> Bool {
   keeps_paths = every known in before.trials {
@@ -240,11 +247,30 @@ pub fn Peer.tick(edit self, now: Duration) -> List<Datagram> {
     }
   }
 
-  // A check goes out alone, in its slot, and puts off the next by a whole pace.
+  // One check goes out at most. It's first, it's in its slot, and it puts off the next by a pace.
+  claim every at, sent in result {
+    if sent.packet.body is :check(_) { at == 0 }
+  }
+
   claim if result.any(sent => sent.packet.body is :check(_)) {
-    result.size == 1 and now >= old @next_slot and @next_slot == now + @setup.timing.pace
+    now >= old @next_slot and @next_slot == now + @setup.timing.pace
   } else {
     @next_slot == old @next_slot
+  }
+
+  // A keepalive of a direct path, or its check after a silence, is followed by one question to the
+  // best relay. Once the checks have begun, nothing else is sent but checks.
+  claim if @round.stage is :checking(checking) {
+    is_upkeep = result is [sent, ..]
+      and sent.packet.body is :check(check)
+      and check.path is :direct(_)
+      and @round.choice() == check.path
+      and (old @round).trial(check.path).probe is :resting | :owed
+    if is_upkeep and checking.checklist.best_relay() is some(relay) {
+      result is [_, question] and @asks(relay, question)
+    } else {
+      result.all(sent => sent.packet.body is :check(_))
+    }
   }
 
   // Time proves nothing about a path, except that its last try has gone unanswered.
@@ -261,14 +287,14 @@ pub fn Peer.tick(edit self, now: Duration) -> List<Datagram> {
       or result.any(sent => sent.packet.body is :check(check) and check.path == path)
   }
 
-  claim if result is [sent] and sent.packet.body is :check(check) {
+  claim if result is [sent, ..] and sent.packet.body is :check(check) {
     @round.trial(check.path).has_tried_once_more((old @round).trial(check.path), now, @setup.timing)
   }
 
   // A check stops being owed, and starts being awaited, just when it's really sent.
   claim every path: Path {
     probe = @outcome(old self).trial(path).probe
-    if result is [sent] and sent.packet.body is :check(check) and check.path == path {
+    if result is [sent, ..] and sent.packet.body is :check(check) and check.path == path {
       probe == :awaited
     } else {
       probe == (old @round).trial(path).probe
@@ -305,7 +331,7 @@ pub fn Peer.tick(edit self, now: Duration) -> List<Datagram> {
     if was.is_overdue(now, @setup.timing) {
       @round.number != old @round.number
     } else if was.due <= now and old @next_slot <= now {
-      result is [sent]
+      result is [sent, ..]
         and sent.packet.body is :check(check)
         and check.path == path
         and trial.unanswered == was.unanswered + 1
@@ -334,10 +360,18 @@ pub fn Peer.tick(edit self, now: Duration) -> List<Datagram> {
     :swapping(swapping) => swapping.offer(now, @setup, number)
     :checking(checking) => {
       if now < @next_slot { return [] }
+      is_upkeep = checking.checklist.is_upkeep_next()
       path = checking.checklist.start_check(now) else return []
       @next_slot = now + @setup.timing.pace
       check = Check { path, standing: checking.checklist.standing(path) }
-      [@setup.send_on(path, number, :check(check))]
+      var datagrams: List<Datagram> = [@setup.send_on(path, number, :check(check))]
+
+      // A direct path doesn't renew the opening that the partner's next offer would come by.
+      if is_upkeep and path is :direct(_) and checking.checklist.best_relay() is some(relay) {
+        datagrams.push(@setup.question(relay, number))
+      }
+
+      datagrams
     }
   }
 }
@@ -354,6 +388,11 @@ pub fn Peer.receive(edit self, now: Duration, source: Endpoint, packet: Packet) 
   // A packet from another round, or from anyone but the partner, says nothing about any path.
   claim if not is_current {
     every path: Path { @outcome(old self).trial(path) == (old @round).trial(path) }
+  }
+
+  // Once the checks have begun, a neighbor's answer changes nothing, and gets no reply.
+  claim if packet.body is :you_are_at(_) and (old @round.stage) is :checking(_) {
+    identical(@outcome(old self), old @round) and result is not :send(_)
   }
 
   // A path succeeds or fails only on the evidence of this packet.
@@ -572,6 +611,12 @@ fn Setup.send_on(self, path: Path, round: Int, take body: Body) -> Datagram {
   }
 }
 
+fn Setup.question(self, neighbor: NodeId, round: Int) -> Datagram {
+  destination = @neighbors.get(neighbor) else panic("only a known neighbor is asked")
+  packet = Packet { sender: @id, recipient: neighbor, round, body: :where_am_i }
+  Datagram { destination, packet }
+}
+
 // A reply goes back the way that its packet came.
 fn reply(source: Endpoint, to: Packet, take body: Body) -> Reaction {
   packet = Packet {
@@ -586,14 +631,16 @@ fn reply(source: Endpoint, to: Packet, take body: Body) -> Reaction {
 }
 
 fn Asking.ask(edit self, now: Duration, setup: Setup, round: Int) -> List<Datagram> {
+  claim every sent in result {
+    sent.packet.body is :where_am_i and sent.packet.round == round
+  }
+
   if now < @due { return [] }
   @tries += 1
   @due = now + setup.timing.retry
   var questions = List<Datagram>()
-  for neighbor, destination in setup.neighbors {
-    if @seen_by.has(neighbor) { continue }
-    packet = Packet { sender: setup.id, recipient: neighbor, round, body: :where_am_i }
-    questions.push(Datagram { destination, packet })
+  for neighbor, _ in setup.neighbors {
+    if not @seen_by.has(neighbor) { questions.push(setup.question(neighbor, round)) }
   }
 
   questions
@@ -655,6 +702,10 @@ fn first_at_each_address(endpoints: [Endpoint]) -> List<Endpoint> {
 // It's repeated even once acknowledged, to keep the openings that the partner's offer has to come
 // by.
 fn Swapping.offer(edit self, now: Duration, setup: Setup, round: Int) -> List<Datagram> {
+  claim every sent in result {
+    sent.packet.body == :offer(@own) and sent.packet.round == round
+  }
+
   if now < @due { return [] }
   @due = now + setup.timing.retry
   var offers = List<Datagram>()

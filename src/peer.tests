@@ -181,7 +181,7 @@ test "data is sent and accepted only on the chosen path" {
 
 test "a new round begins when the path in use stops answering" {
   var peer = connected_ann()
-  expect peer.tick(15s).size == 1 and peer.tick(15.25s).size == 1 and peer.path_in_use() == best()
+  expect peer.tick(15s).size == 2 and peer.tick(15.25s).size == 1 and peer.path_in_use() == best()
   expect peer.tick(15.5s).map(sent => sent.packet.body) == [Body.where_am_i, :where_am_i]
   expect peer.round.number == 2 and peer.send_data() is none
   expect peer.past_rounds.map(round => round.number) == [1]
@@ -196,7 +196,8 @@ test "the check after a silence has the usual tries, and data doesn't wait for i
   var peer = connected_ann()
   peer.resume(5s)
   check = Body.check(Check { path: best(), standing: :chosen })
-  expect peer.tick(5s).map(sent => sent.packet.body) == [check] and peer.send_data() is not none
+  expect peer.tick(5s).map(sent => sent.packet.body) == [check, :where_am_i]
+  expect peer.send_data() is not none
 
   // More silences neither hurry its tries nor start them again.
   peer.resume(5.1s)
@@ -209,14 +210,64 @@ test "the check after a silence has the usual tries, and data doesn't wait for i
 
 test "the check after a silence waits for the pace, and a late answer doesn't call it off" {
   var peer = connected_ann()
-  expect peer.tick(15s).size == 1 and peer.tick(15.25s).size == 1
+  expect peer.tick(15s).size == 2 and peer.tick(15.25s).size == 1
   peer.hear_answer(15.26s)
   peer.resume(15.27s)
   expect peer.tick(15.27s).is_empty()
   if each(false, true) { peer.hear_answer(15.28s) }
-  expect peer.next_deadline() == 15.3s and peer.tick(15.3s).size == 1
+  expect peer.next_deadline() == 15.3s and peer.tick(15.3s).size == 2
   peer.hear_answer(15.34s)
   expect peer.next_deadline() == 30.34s
+}
+
+fn Peer.recipients(edit self, now: Duration) -> List<NodeId> {
+  @tick(now).map(sent => sent.packet.recipient)
+}
+
+test "each keepalive is followed by a question to the best relay, even one that has failed" {
+  var peer = checking_ann()
+  if each(false, true) {
+    refusal = Check { path: :relay(sam), standing: :abandoned }
+    _ = peer.receive(0s, at(sam_public), through_sam(:check(refusal)))
+    expect peer.standing(:relay(sam)) == :abandoned
+  }
+
+  peer.hear_answer(0s)
+  expect peer.recipients(15s) == [bob, sam] and peer.recipients(15.25s) == [bob]
+
+  // Sam never answered, and Tom still isn't asked in his place.
+  peer.hear_answer(15.3s)
+  expect peer.next_deadline() == 30.3s and peer.recipients(30.3s) == [bob, sam]
+}
+
+test "the answer to that question changes nothing, even if it shows a new address" {
+  var peer = connected_ann()
+  _ = peer.tick(15s)
+  before = copy peer
+  peer.hear_address(15.04s, sam, "203.0.113.1:40007")
+  expect peer == before
+}
+
+test "the checks that settle a path aren't keepalives, and a late answer doesn't undo one" {
+  var peer = checking_ann()
+  early = from_bob(:answer(Answer { path: best(), arrived_by: best(), standing: :answered }))
+  _ = peer.receive(0s, at(bob_local), early)
+  _ = peer.receive(0s, at(bob_local), from_bob(:check(Check { path: best(), standing: :chosen })))
+  expect peer.path_in_use() == best() and peer.recipients(0s) == [bob]
+  peer.hear_answer(40ms)
+  _ = peer.receive(50ms, at(bob_local), early)
+  expect peer.next_deadline() == 15.04s and peer.recipients(15.04s) == [bob, sam]
+}
+
+test "no question is asked if no neighbor answered both peers" {
+  var peer = swapping_ann()
+  offer = Offer { ..home_offers().callee, neighbors: [] }
+  for body in [Body.offer(Frozen.of(offer)), :got_offer] {
+    _ = peer.receive(0s, at(sam_public), through_sam(body))
+  }
+
+  peer.hear_answer(0s)
+  expect peer.recipients(15s) == [bob]
 }
 
 test "the end of a silence changes nothing for a peer with no path in use" {
