@@ -303,6 +303,11 @@ test "a call that ends before it has recovered says so" with scenarios {
   })
 }
 
+test "a path that's broken when the call ends is said to be so, unless it has mended"
+    with scenarios {
+  expect_case(each("mended-relay", "broken-by-outage", "broken-by-expiry"))
+}
+
 test "a seed repeats a run, and another seed changes it" with scenarios {
   lossy = `"network": {"loss_percent": 20, "jitter": "50ms", "seed": 7}, "call"`
   with_tool(() => {
