@@ -884,3 +884,67 @@ test "however long a path has been used, the best relay can pass on a new offer"
 
   expect passed_on > 0
 }
+
+fn path_named(packet: Packet) -> Path? {
+  match packet.body {
+    :check(check) => check.path
+    :answer(answer) => answer.path
+    :application_data(path) => path
+    else => none
+  }
+}
+
+// A packet that a peer sent. It has no fate while it's on its way, even if a relay has passed it
+// on.
+data Sending { packet: Packet, at: Duration, fate: Fate? = none }
+
+// What became of each packet that the peers sent, in the order that they sent them.
+fn sendings(events: [(Duration, Event)]) -> List<Sending> {
+  var all = List<Sending>()
+  for (now, event) in events {
+    if event is :sent(hop) and Int(hop.from) < 2 {
+      all.push(Sending { packet: hop.datagram.packet, at: now })
+    }
+
+    :ended(hop, fate) = event else continue
+    packet = hop.datagram.packet
+    if packet.sender != samples.ann and packet.sender != samples.bob { continue }
+    if fate is :handled(by, _) and by == packet.relay { continue }
+    index = all.find_last_where(sent => sent == Sending { packet, at: hop.set_out })
+    all[index else panic("it was never sent")].fate = fate
+  }
+
+  all
+}
+
+test "a path is called broken just when a peer's last packet on it wasn't accepted" (seed: Int) {
+  var rng = random.new(seed)
+  for _ in 0..10 {
+    // The call often ends before the peers have noticed a change.
+    var plan = changing_call(edit rng)
+    change = rng.choice(plan.call.changes) else continue
+    plan.call.lasts = change.at() + rng.between(1, pick(edit rng, [500, 3000])) * 1ms
+    plan.call.silences = [Silence { from: plan.call.lasts - rng.below(3) * 500ms, until: 1h }]
+    report = report_of(plan)
+    events = events_before(plan, plan.call.lasts)
+    round = report.count("\nRound ")
+    connections = events.count(((_, event)) => event is :connected(_, number) and number == round)
+    is_called_healthy = report.contains("\nPath: ")
+    is_called_broken = report.contains("\nLast path, broken when the call ended: ")
+    if connections < 2 {
+      expect not is_called_healthy and not is_called_broken
+      continue
+    }
+
+    path = run(plan, (_, _) => {})[0].path_in_use()
+    counted = sendings(events).filter(sent => {
+      is_on_path = sent.packet.round == round and path_named(sent.packet) == path
+      is_on_path and sent.fate is some(fate) and fate != :dropped(:lost)
+    })
+
+    is_healthy = [samples.ann, samples.bob].all(
+      peer => counted.last_where(sent => sent.packet.sender == peer)?.fate is some(:handled(_, _))
+    )
+    expect is_called_healthy == is_healthy and is_called_broken != is_healthy
+  }
+}
