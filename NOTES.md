@@ -34,6 +34,8 @@
 17. Until then, and without `patience`, I pass over no path that hasn't failed.
 18. However long we've used a direct path, a new offer that reaches our best relay reaches me too, given
     no loss, no outage, ordinary timing, and openings that last two keepalives.
+19. The summary never says `Path:` when either peer's last packet on it was turned away or stopped, other
+    than by chance.
 
 ## Other rules that a user would notice
 - A scenario has one call. Both peers begin at time 0, and neither can be the other's neighbor.
@@ -82,6 +84,10 @@
   Two devices on one network can't share an IP address. There is no port forwarding.
 - The report names the expiry of an opening only if a packet on the path in use met it. Its times
   are rounded down to the millisecond.
+- For the report, a check or an answer is on the path that it names, even if a router changed its address.
+  A check that's answered counts as accepted.
+- If a peer's last packet is still on its way or was lost by chance, the summary goes by the one that it
+  sent before. A relayed packet is on its way until it reaches the partner.
 - After an expiry, a relay counts as working again once it has carried a packet to each peer.
 - A packet passes the routers on its way out when it's sent, and those on its way in when it arrives.
   An outage stops it only if it covers that moment, so what a device sent before it went down goes on.

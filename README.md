@@ -28,6 +28,13 @@ Each example's report is beside it, in a .txt file. This is from examples/expiry
       ...
       Recovered at 33.76s, 2.01s after the loss was noticed.
 
+The report ends with a summary. If both peers used a path, that begins in one of three ways:
+- `Last path, lost before the call ended:` if a later round had begun.
+- `Last path, broken when the call ended:` if not, but either peer's last packet on that path in that
+  round wasn't accepted by its partner. Data, checks and answers all count, but not packets that were
+  still on their way or were lost by chance.
+- `Path:` otherwise. That includes a path that has mended, and a break that no packet met.
+
 `--seed N` replaces the file's seed, and `-` reads the scenario from standard input. The exit code
 is 0 if both peers used a path at some point, 1 if they never did, 2 for a bad scenario or option,
 and 3 if the output couldn't be written.
@@ -255,6 +262,8 @@ Only tested:
 - That the rules hold in the whole simulation. An audit of the packets on the wire tests the rules
   on data, relays and pacing, and compares each failure that a peer records with what happened. It
   runs on generated networks with nested routers, loss, reordering, short openings, outages and moves.
+- That the summary calls a path broken just when it should. On generated networks, it's compared with
+  what became of every packet.
 - The rest of the simulated routers and network, reading a scenario, the report, and that a seed repeats a run.
 
 Checked at run time: a scenario's names, addresses and limits, as it's read.

@@ -23,6 +23,9 @@ pub data Lapse {
   healed: Duration? = none,  // when it had reached both
 }
 
+// What became of the packet with this `Hop.number`.
+pub data Outcome { number: Int, is_accepted: Bool }
+
 pub data Journal {
   // How often each setback has happened since the last reply got through.
   setbacks: Map<Exchange, Map<Setback, Int>> = Map(),
@@ -31,6 +34,10 @@ pub data Journal {
   tallies: [Tally; 2] = [Tally {}, Tally {}],     // by the sender's role
   lapses: Map<(Int, Path), List<Lapse>> = Map(),  // by round and path
   noticed: Set<ExpiredOpening> = Set(),           // Many packets may meet the same expired opening.
+
+  // For each sender, its last packet on a path that it had chosen, leaving out those that are still
+  // on their way or were lost by chance.
+  last_outcomes: [Outcome?; 2] = [none, none],
 
   changes: List<Change> = [],  // in the order that they happened
 
@@ -59,6 +66,9 @@ fn Journal.record_fate(edit self, now: Duration, hop: Hop, fate: Fate) {
   packet = hop.datagram.packet
   if fate is :handled(by, _) and by != packet.recipient { return }  // A relay has passed it on.
   is_delivered = fate is :handled(_, _)
+  if is_on_chosen_path(packet) and fate is not :dropped(:lost) {
+    @record_outcome(packet.sender, Outcome { number: hop.number, is_accepted: is_delivered })
+  }
 
   // Only a relay can outlive an opening, since a direct pair has the old port in it.
   if is_delivered and packet.relay is some(relay) { @heal(now, packet, :relay(relay)) }
@@ -85,6 +95,22 @@ fn Journal.record_fate(edit self, now: Duration, hop: Hop, fate: Fate) {
   } else if is_reply {
     _ = @setbacks.swap_remove(exchange)
   }
+}
+
+fn is_on_chosen_path(packet: Packet) -> Bool {
+  match packet.body {
+    :check(check) => check.standing == :chosen
+    :answer(answer) => answer.standing == :chosen
+    :application_data(_) => true
+    :where_am_i | :you_are_at(_) | :offer(_) | :got_offer => false
+  }
+}
+
+// Packets don't always end in the order that they were sent.
+fn Journal.record_outcome(edit self, sender: NodeId, outcome: Outcome) {
+  edit last = @last_outcomes[Int(sender)]
+  if last is some(known) and known.number > outcome.number { return }
+  last = outcome
 }
 
 fn Journal.record_crossing(edit self, now: Duration, hop: Hop) {
@@ -121,6 +147,13 @@ fn Journal.heal(edit self, now: Duration, delivered: Packet, path: Path) {
 // When both peers had begun to use that round's path.
 pub fn Journal.connected_at(self, round: Int) -> Duration? {
   max(try @connected.get((:caller, round)), try @connected.get((:callee, round)))
+}
+
+// Whether either peer's last packet on the last round's path wasn't accepted. Both peers must have
+// used that path. Each has then accepted the other's word that it chose it, so no packet from
+// before that choice can be the last.
+pub fn Journal.is_path_broken(self) -> Bool {
+  @last_outcomes.any(last => last is some(outcome) and not outcome.is_accepted)
 }
 
 // When each peer had accepted data that the other sent at or after the change at this index.

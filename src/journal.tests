@@ -1,5 +1,5 @@
 import random
-import ./messages { Check }
+import ./messages { Check, Datagram }
 import ./network { RouterId }
 import ./router { Expiry }
 import ./samples { ann, ann_local, ann_public, at, between, bob, bob_local, bob_public, sam }
@@ -48,6 +48,21 @@ test "an expiry counts as a lapse only once a peer is using the path" {
   journal.record(3s, :connected(each(Role.all), 1))
   journal.record(4s, event)
   expect journal.lapses.keys() == [(1, Path.relay(sam))]
+}
+
+test "the last packet is the last that was sent, whichever ends first" {
+  body = messages.Body.application_data(between(ann_public, bob_public))
+  packet = Packet { sender: ann, recipient: bob, round: 1, body }
+  datagram = Datagram { destination: at(bob_public), packet }
+  accepted = Fate.handled(bob, at(ann_public))
+  stopped = Fate.dropped(:down(:router(RouterId(0))))
+  fates = each([accepted, stopped], [stopped, accepted])
+  var journal = Journal {}
+  for number in each([0, 1], [1, 0]) {
+    journal.record(6s, :ended(Hop { from: ann, datagram, set_out: 5s, number }, fates[number]))
+  }
+
+  expect journal.is_path_broken() == (fates[1] == stopped)
 }
 
 // When both peers had got one of `deliveries`, counting only those after `since`.

@@ -288,7 +288,14 @@ fn Report.summary_lines(self) -> List<Text> {
   var lines = List<Text>()
   if @last_connection() is some(number) {
     path = @chosen_path(number) else panic("a path is chosen before it's used")
-    label = if number == @last_round() { "Path" } else { "Last path, lost before the call ended" }
+    label = if number < @last_round() {
+      "Last path, lost before the call ended"
+    } else if @journal.is_path_broken() {
+      "Last path, broken when the call ended"
+    } else {
+      "Path"
+    }
+
     lines.push("{label}: {path_text(@scenario, path)}")
   } else if @journal.connected.keys().last() is some((role, number)) {
     path = @chosen_path(number) else panic("a path is chosen before it's used")

@@ -12,6 +12,7 @@ pub data Hop {
   from: NodeId,
   datagram: Datagram,
   set_out: Duration,  // when its first hop began
+  number: Int,        // higher for a packet whose first hop began later, even at the same moment
 }
 
 pub type Fate = handled(by: NodeId, source: Endpoint) | ignored(by: NodeId, Ignored) | dropped(Drop)
@@ -126,23 +127,27 @@ fn World.apply(edit self, change: Change, call: Call) {
 }
 
 fn World.wake(edit self, role: Role) {
-  for datagram in @peers[Int(role)].tick(@now) { @send(@peers[Int(role)].setup.id, datagram, @now) }
+  for datagram in @peers[Int(role)].tick(@now) { @send(@peers[Int(role)].setup.id, datagram) }
 
   @note_connection(role)
 }
 
-fn World.send(edit self, from: NodeId, take datagram: Datagram, set_out: Duration) {
-  hop = Hop { from, datagram, set_out }
+fn World.send(edit self, from: NodeId, take datagram: Datagram) {
+  @launch(Hop { from, datagram, set_out: @now, number: @sent_count })
+}
+
+fn World.launch(edit self, take hop: Hop) {
+  @sent_count += 1
   @events.push(:sent(hop))
   var expired = List<ExpiredOpening>()
-  flight: Flight? = @network.depart(@now, from, hop.datagram.destination, edit expired) catch drop {
+  destination = hop.datagram.destination
+  flight: Flight? = @network.depart(@now, hop.from, destination, edit expired) catch drop {
     @events.push(:ended(hop, :dropped(drop)))
     none
   }
 
   for opening in expired { @events.push(:found_expired(opening, hop.datagram.packet)) }
   if flight is some(departed) {
-    @sent_count += 1
     @in_flight.push(
       InFlight { flight: departed, order: @sent_count, hop },
       (a, b) => arrives_first(a, b),
@@ -177,8 +182,11 @@ fn World.deliver(edit self, take arrival: InFlight) {
   @events.push(:ended(hop, fate))
   if role is some(receiver) { @note_connection(receiver) }
   if reaction is :send(datagram) {
-    is_relayed = datagram.packet.sender != node
-    @send(node, datagram, if is_relayed { hop.set_out } else { @now })
+    if datagram.packet.sender == node {
+      @send(node, datagram)
+    } else {
+      @launch(Hop { from: node, datagram, set_out: hop.set_out, number: hop.number })
+    }
   }
 }
 
@@ -197,7 +205,7 @@ fn World.is_silent(edit self) -> Bool {
 fn World.send_data(edit self) {
   for role in Role.all {
     if @peers[Int(role)].send_data() is some(datagram) {
-      @send(@peers[Int(role)].setup.id, datagram, @now)
+      @send(@peers[Int(role)].setup.id, datagram)
     } else {
       @events.push(:held_back(role))
     }
