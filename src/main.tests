@@ -265,6 +265,22 @@ test "an expiry is reported even if only the partner's packets meet it" with sce
   })
 }
 
+test "an expiry isn't reported if the path never worked through that opening" with scenarios {
+  expect_case(each("many-expiries", "unused-opening"))
+}
+
+test "a local path has no expiry, even when its packets leave the home after a move"
+    with scenarios {
+  // By 72s, the opening that Ann's last question made has expired. So Bob's offer has to wait for
+  // her next one.
+  input = case_file("unused-opening.json").replace(`"61s"`, `"72s"`)
+  with_tool(() => {
+    report = run_command("-", input: input).stdout
+    expect report.contains("ann left the path at 75.83s, on a new offer from bob.")
+    expect not report.contains("expired after")
+  })
+}
+
 test "a call may end at any stage" with scenarios {
   with_tool(() => {
     expect run_changed("1m", "30ms").stdout.contains("ann was still asking its neighbors")
