@@ -948,3 +948,52 @@ test "a path is called broken just when a peer's last packet on it wasn't accept
     expect is_called_healthy == is_healthy and is_called_broken != is_healthy
   }
 }
+
+// A path, in a round, and an opening that one of its packets passed or found expired.
+data Meeting { round: Int, path: Path, opening: Endpoint }
+
+test "an expiry that a path meets is named just when the path had worked through it" (seed: Int) {
+  var rng = random.new(seed)
+  for _ in 0..5 {
+    var plan = changing_call(edit rng)
+    plan.call.data_every = pick(edit rng, [200ms, 700ms])
+    plan.call.silences = [Silence { from: 13s, until: 15s }]
+    for edit site in plan.layout.routers {
+      site.behavior.opening_lasts = pick(edit rng, [300ms, 600ms, 1500ms, 30s])
+    }
+
+    var worked = Set<Meeting>(), met = Map<ExpiredOpening, Meeting>(), used = Map<Int, Path>()
+    var connections = Map<Int, Int>()
+    _ = run(plan, (_, event) => match event {
+      :connected(_, round) => connections.increment(round)
+      :found_expired(expired, packet) => {
+        path = path_named(packet) else return
+        meeting = Meeting { round: packet.round, path, opening: expired.expiry.opening }
+        if connections.has(packet.round) { _ = met.get_or_insert(expired, meeting) }
+      }
+      :ended(hop, :handled(_, source)) => {
+        packet = hop.datagram.packet
+        path = path_named(packet) else return
+        if packet.body is :check(check) and check.standing == :chosen { used[packet.round] = path }
+        if packet.body is :answer(answer) and answer.standing == :chosen {
+          used[packet.round] = path
+        }
+
+        for opening in [source, hop.datagram.destination] {
+          worked.add(Meeting { round: packet.round, path, opening })
+        }
+      }
+      else => {}
+    })
+
+    rounds = report_of(plan).split_text("\nRound ").list()
+    for expired, meeting in met {
+      if connections.get(meeting.round) != 2 or used[meeting.round] != meeting.path { continue }
+      is_named = rounds[meeting.round].contains("opening {meeting.opening} expired after")
+
+      // A packet's addresses only show the outermost openings that it passed.
+      is_hidden = plan.layout.router(expired.router).behind is not none
+      expect is_named == worked.has(meeting) or (is_named and is_hidden)
+    }
+  }
+}
