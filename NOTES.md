@@ -36,6 +36,7 @@
     no loss, no outage, ordinary timing, and openings that last two keepalives.
 19. The summary never says `Path:` when either peer's last packet on it was turned away or stopped, other
     than by chance.
+20. An expiry is only named under a path that had worked through that opening.
 
 ## Other rules that a user would notice
 - A scenario has one call. Both peers begin at time 0, and neither can be the other's neighbor.
@@ -82,8 +83,9 @@
   packets renew an opening, and it's gone at the very moment that its time is up.
 - An address leads to the nearest device that has it, so a private address may reach the wrong node.
   Two devices on one network can't share an IP address. There is no port forwarding.
-- The report names the expiry of an opening only if a packet on the path in use met it. Its times
-  are rounded down to the millisecond.
+- The report's times are rounded down to the millisecond.
+- A path has worked through an opening if an accepted packet passed it, going out or in, even before the
+  path was chosen. The packet may be accepted after the expiry. An opening that reuses a port is a new one.
 - For the report, a check or an answer is on the path that it names, even if a router changed its address.
   A check that's answered counts as accepted.
 - If a peer's last packet is still on its way or was lost by chance, the summary goes by the one that it

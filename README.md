@@ -28,6 +28,10 @@ Each example's report is beside it, in a .txt file. This is from examples/expiry
       ...
       Recovered at 33.76s, 2.01s after the loss was noticed.
 
+An expiry is named under a path only if one of the path's packets met it, and the path had worked
+through that opening. That is, the opening carried a packet of that path and round which was accepted
+by the peer or relay that it was sent to.
+
 The report ends with a summary. If both peers used a path, that begins in one of three ways:
 - `Last path, lost before the call ended:` if a later round had begun.
 - `Last path, broken when the call ended:` if not, but either peer's last packet on that path in that
@@ -264,6 +268,8 @@ Only tested:
   runs on generated networks with nested routers, loss, reordering, short openings, outages and moves.
 - That the summary calls a path broken just when it should. On generated networks, it's compared with
   what became of every packet.
+- That an expiry is only named under a path that had worked through that opening. On generated networks,
+  that's compared with the addresses of the accepted packets, which only show the outermost openings.
 - The rest of the simulated routers and network, reading a scenario, the report, and that a seed repeats a run.
 
 Checked at run time: a scenario's names, addresses and limits, as it's read.

@@ -2,7 +2,7 @@
 // the journal knows which router stopped it.
 import ./candidates { NodeId, Path, Role }
 import ./messages { Packet }
-import ./network { ExpiredOpening }
+import ./network { ExpiredOpening, OpeningId }
 import ./scenario { Change }
 import ./simulation { Event, Fate, Hop }
 
@@ -16,7 +16,7 @@ pub data Setback { is_reply: Bool, fate: Fate }
 // Packets of application data. Any that are neither delivered nor lost are still on their way.
 pub data Tally { sent: Int = 0, delivered: Int = 0, lost: Int = 0, held_back: Int = 0 }
 
-// An opening on the path in use expired.
+// A packet on the path in use found that an opening had expired.
 pub data Lapse {
   opening: ExpiredOpening,
   reached: NodeId? = none,   // the first peer that the path has reached since
@@ -34,6 +34,9 @@ pub data Journal {
   tallies: [Tally; 2] = [Tally {}, Tally {}],     // by the sender's role
   lapses: Map<(Int, Path), List<Lapse>> = Map(),  // by round and path
   noticed: Set<ExpiredOpening> = Set(),           // Many packets may meet the same expired opening.
+
+  // By round and path, the openings that its accepted packets have passed.
+  worked_through: Map<(Int, Path), Set<OpeningId>> = Map(),
 
   // For each sender, its last packet on a path that it had chosen, leaving out those that are still
   // on their way or were lost by chance.
@@ -64,6 +67,10 @@ pub fn Journal.record(edit self, now: Duration, event: Event) {
 
 fn Journal.record_fate(edit self, now: Duration, hop: Hop, fate: Fate) {
   packet = hop.datagram.packet
+  if fate is :handled(_, _) and path_of(packet) is some(path) {
+    @worked_through.get_or_insert((packet.round, path), Set()).extend(hop.openings)
+  }
+
   if fate is :handled(by, _) and by != packet.recipient { return }  // A relay has passed it on.
   is_delivered = fate is :handled(_, _)
   if is_on_chosen_path(packet) and fate is not :dropped(:lost) {
@@ -120,14 +127,17 @@ fn Journal.record_crossing(edit self, now: Duration, hop: Hop) {
   }
 }
 
-fn Journal.record_lapse(edit self, opening: ExpiredOpening, packet: Packet) {
-  path = match packet.body {
+fn path_of(packet: Packet) -> Path? {
+  match packet.body {
     :check(check) => check.path
     :answer(answer) => answer.path
     :application_data(used) => used
-    :where_am_i | :you_are_at(_) | :offer(_) | :got_offer => return
+    :where_am_i | :you_are_at(_) | :offer(_) | :got_offer => none
   }
+}
 
+fn Journal.record_lapse(edit self, opening: ExpiredOpening, packet: Packet) {
+  path = path_of(packet) else return
   if not Role.all.any(role => @connected.has((role, packet.round))) { return }
   if @noticed.has(opening) { return }
   @noticed.add(opening)
@@ -142,6 +152,14 @@ fn Journal.heal(edit self, now: Duration, delivered: Packet, path: Path) {
     if lapse.reached is none { lapse.reached = delivered.recipient }
     if lapse.reached != delivered.recipient { lapse.healed = now }
   }
+}
+
+// The lapses of openings that the path had worked through, in order of expiry. That can't be judged
+// when a lapse is found, since a packet that the opening carried may still be on its way.
+pub fn Journal.breaks(self, round: Int, path: Path) -> List<Lapse> {
+  lapses = @lapses.get((round, path)) else return []
+  worked = @worked_through.get((round, path)) else return []
+  lapses.filter(lapse => worked.has(lapse.opening.id())).sorted_by(lapse => lapse.opening.expiry.at)
 }
 
 // When both peers had begun to use that round's path.

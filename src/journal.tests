@@ -1,7 +1,7 @@
 import random
 import ./messages { Check, Datagram }
 import ./network { RouterId }
-import ./router { Expiry }
+import ./router { Expiry, Serial }
 import ./samples { ann, ann_local, ann_public, at, between, bob, bob_local, bob_public, sam }
 import ./scenario { Scenario, Silence }
 import ./simulation
@@ -38,7 +38,7 @@ test "each packet of data is counted once, even if it's relayed" {
 }
 
 test "an expiry counts as a lapse only once a peer is using the path" {
-  expiry = Expiry { opening: at(ann_public), at: 1s }
+  expiry = Expiry { opening: at(ann_public), serial: Serial(0), at: 1s }
   check = Check { path: :relay(sam), standing: :checking }
   packet = Packet { sender: ann, recipient: bob, relay: sam, round: 1, body: :check(check) }
   event = Event.found_expired(ExpiredOpening { router: RouterId(0), expiry }, packet)
@@ -48,6 +48,24 @@ test "an expiry counts as a lapse only once a peer is using the path" {
   journal.record(3s, :connected(each(Role.all), 1))
   journal.record(4s, event)
   expect journal.lapses.keys() == [(1, Path.relay(sam))]
+}
+
+test "an opening has worked once the relay accepts its packet, even after the expiry was met" {
+  expiry = Expiry { opening: at(ann_public), serial: Serial(0), at: 1s }
+  expired = ExpiredOpening { router: RouterId(0), expiry }
+  body = messages.Body.application_data(:relay(sam))
+  packet = Packet { sender: ann, recipient: bob, relay: sam, round: 1, body }
+  var journal = Journal {}
+  journal.record(0s, :connected(:caller, 1))
+  journal.record(1s, :found_expired(expired, packet))
+
+  round = each(1, 2)
+  datagram = Datagram { destination: at("192.0.2.1:3478"), packet: Packet { ..packet, round } }
+  hop = Hop { from: ann, datagram, set_out: 0s, number: 0, openings: [expired.id()] }
+  fate = each(Fate.handled(sam, at(ann_public)), :ignored(sam, :unknown_recipient))
+  journal.record(2s, :ended(hop, fate))
+  has_worked = round == 1 and fate is :handled(_, _)
+  expect journal.breaks(1, :relay(sam)).size == if has_worked { 1 } else { 0 }
 }
 
 test "the last packet is the last that was sent, whichever ends first" {

@@ -3,7 +3,7 @@
 import addr { Addr, Endpoint }
 import random
 import ./candidates { NodeId }
-import ./router { Behavior, Expiry, Router }
+import ./router { Behavior, Expiry, Router, Serial }
 
 pub type RouterId = distinct Int
 
@@ -33,13 +33,19 @@ pub data Link { latency: Duration, jitter: Duration, loss_percent: Percent }
 
 pub type Drop = nobody_at(Endpoint) | refused(RouterId, router.Refusal) | down(Device) | lost
 
+pub data OpeningId { router: RouterId, serial: Serial }
 pub data ExpiredOpening { router: RouterId, expiry: Expiry }
+
+pub fn ExpiredOpening.id(self) -> OpeningId {
+  OpeningId { router: @router, serial: @expiry.serial }
+}
 
 // A packet that has passed the routers on its way out, and is heading for `target`. That was
 // on the network `behind`, but may have moved by the time that the packet arrives.
 pub type Flight {
-  pub readonly source: Endpoint,
   pub readonly arrives: Duration,
+  source: Endpoint,
+  openings: List<OpeningId>,  // those that it has passed
   destination: Endpoint,
   target: Device,
   behind: RouterId?,
@@ -110,11 +116,12 @@ pub fn Network.depart(
   }
 
   var source = @layout.node(sender).endpoint, behind = @layout.node(sender).behind
+  var openings = List<OpeningId>()
   loop {
     if @devices.get((behind, destination.address)) is some(target) {
       if @rng.below(100) < @link.loss_percent { fail Drop.lost }
       delay = @link.latency + @rng.between(0, @link.jitter.micros()) * 1us
-      return Flight { source, arrives: now + delay, destination, target, behind }
+      return Flight { source, arrives: now + delay, openings, destination, target, behind }
     }
 
     id = behind else fail Drop.nobody_at(destination)
@@ -124,17 +131,21 @@ pub fn Network.depart(
     }
 
     if translated.replaced is some(expiry) { expired.push(ExpiredOpening { router: id, expiry }) }
+    openings.push(OpeningId { router: id, serial: translated.serial })
     source = translated.source
     behind = @layout.router(id).behind
   }
 }
 
-// Takes a packet in through routers, as they are when it arrives, and returns the node that gets
-// it.
-pub fn Network.arrive(self, flight: Flight) -> NodeId {
-  claim if succeeds { not @is_down(flight.arrives, :node(result)) }
+// `openings` are all that the packet passed, on its way out and on its way in.
+pub data Delivery { node: NodeId, source: Endpoint, openings: List<OpeningId> }
+
+// Takes a packet in through routers, as they are when it arrives.
+pub fn Network.arrive(self, take flight: Flight) -> Delivery {
+  claim if succeeds { not @is_down((old flight).arrives, :node(result.node)) }
 
   var destination = flight.destination, target = flight.target, behind = flight.behind
+  var openings = take flight.openings
   loop {
     if @is_down(flight.arrives, target) { fail Drop.down(target) }
     match target {
@@ -144,15 +155,17 @@ pub fn Network.arrive(self, flight: Flight) -> NodeId {
           fail Drop.nobody_at(destination)
         }
 
-        return id
+        return Delivery { node: id, source: flight.source, openings }
       }
       :router(id) => {
-        destination = @routers[Int(id)].let_in(
+        admitted = @routers[Int(id)].let_in(
           flight.arrives, flight.source, destination.port,
         ) catch refusal {
           fail Drop.refused(id, refusal)
         }
 
+        openings.push(OpeningId { router: id, serial: admitted.serial })
+        destination = admitted.inside
         behind = id
         target = @devices.get((behind, destination.address)) else fail Drop.nobody_at(destination)
       }

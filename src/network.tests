@@ -25,8 +25,8 @@ fn town(has_hairpin: Bool = false, link: Link = steady) -> Network {
 // Returns who got the packet, and where it seemed to come from.
 fn Network.carry(edit self, now: Duration, sender: NodeId, to: Str) -> (NodeId, Endpoint) {
   var expired = List<ExpiredOpening>()
-  flight = @depart(now, sender, at(to), edit expired)
-  (@arrive(flight), flight.source)
+  delivery = @arrive(@depart(now, sender, at(to), edit expired))
+  (delivery.node, delivery.source)
 }
 
 test "an answer finds its way back through two routers" {
@@ -60,6 +60,14 @@ test "an opening that expires while a packet is on its way stops it" {
 
   // The home's new port is a new sender to the carrier, so the packet never meets its old opening.
   expect expired.map(opening => opening.router) == [ann_home]
+}
+
+test "a delivery lists every opening that the packet passed, out and in" {
+  var network = town(has_hairpin: true), expired = List<ExpiredOpening>()
+  _ = network.carry(0s, bob, sam_public)
+  delivery = network.arrive(network.depart(1s, ann, at("203.0.113.1:40000"), edit expired))
+  expect delivery.openings.map(opening => (opening.router, Int(opening.serial)))
+    == [(ann_home, 0), (carrier, 1), (carrier, 0), (bob_home, 0)]
 }
 
 test "loss and jitter are as the link says" {
@@ -109,7 +117,7 @@ test "a packet on its way finds nobody at the old address, even if the new one l
   outbound = network.depart(1s, ann, at(sam_public), edit expired)
   network.move(ann, at(ann_local), carrier)
   expect network.arrive(each(inbound, local)) fails :nobody_at(address) and address == at(ann_local)
-  expect network.arrive(outbound) == sam
+  expect network.arrive(outbound).node == sam
   expect network.carry(2s, ann, sam_public) == (sam, at("203.0.113.1:40001"))
 
   // The routers have kept her openings.

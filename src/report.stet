@@ -103,13 +103,7 @@ fn Report.round_lines(self, number: Int) -> List<Text> {
 // What happened to a round's path once both peers were using it.
 fn Report.use_lines(self, number: Int) -> List<Text> {
   path = @chosen_path(number) else panic("a path is chosen before it's used")
-  var lines = List<Text>()
-  if @journal.lapses.get((number, path)) is some(lapses) {
-    for lapse in lapses.sorted_by(lapse => lapse.opening.expiry.at) {
-      lines.push(@lapse_line(lapse))
-    }
-  }
-
+  var lines = @journal.breaks(number, path).map(lapse => @lapse_line(lapse))
   for role in Role.all {
     checklist = @checklist(role, number) else panic("a path is checked before it's used")
     if checklist.trials.first_where(trial => trial.path == path)?.failed is some(failed) {

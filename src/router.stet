@@ -18,7 +18,10 @@ pub data Behavior {
   has_hairpin: Bool,        // Whether a packet from inside can reach the router's outside address.
 }
 
-pub data Expiry { opening: Endpoint, at: Duration }
+// Tells apart all the openings that one router ever makes, which their ports don't.
+pub type Serial = distinct Int
+
+pub data Expiry { opening: Endpoint, serial: Serial, at: Duration }
 
 pub type Refusal =
   | no_opening
@@ -28,12 +31,15 @@ pub type Refusal =
   | no_free_port
 
 // `replaced` is the opening that the packet would have used, had it not expired.
-pub data Translated { source: Endpoint, replaced: Expiry? = none }
+pub data Translated { source: Endpoint, serial: Serial, replaced: Expiry? = none }
+
+// `inside` is the endpoint that the packet goes on to.
+pub data Admitted { inside: Endpoint, serial: Serial }
 
 // An inside endpoint, with as much of a destination as the mapping tells apart.
 data Flow { inside: Endpoint, address: Addr? = none, port: u16? = none }
 
-data Opening { flow: Flow, expires: Duration, contacted: Set<Endpoint> }
+data Opening { flow: Flow, serial: Serial, expires: Duration, contacted: Set<Endpoint> }
 
 pub type Router {
   pub readonly address: Addr,
@@ -43,11 +49,12 @@ pub type Router {
   openings: Map<u16, Opening> = Map(),
   ports: Map<Flow, u16> = Map(),
   next_port: Int = first_port,
+  opened_count: Int = 0,
 }
 
 pub fn Router.new(address: Addr, behavior: Behavior) -> Router { Router { address, behavior } }
 
-// It knows no more than a new router does, apart from the port that it will hand out next.
+// It knows no more than a new router does, apart from the port and serial that come next.
 pub spec fn Router.is_blank(self) -> Bool { @openings.is_empty() and @ports.is_empty() }
 
 // Translates a packet on its way out, and makes or renews its opening.
@@ -67,7 +74,7 @@ pub fn Router.send_out(
   var replaced: Expiry? = none
   if @ports.get(flow) is some(port) {
     replaced = @expiry(now, port)
-    if replaced is none { return Translated { source: @renew(now, port, destination) } }
+    if replaced is none { return @renew(now, port, destination) }
   }
 
   port = @free_port(now)
@@ -76,12 +83,13 @@ pub fn Router.send_out(
   }
 
   @ports[flow] = port
-  @openings[port] = Opening { flow, expires: now, contacted: Set() }
-  Translated { source: @renew(now, port, destination), replaced }
+  @openings[port] = Opening { flow, serial: Serial(@opened_count), expires: now, contacted: Set() }
+  @opened_count += 1
+  Translated { ..@renew(now, port, destination), replaced }
 }
 
-// Returns the inside endpoint that a packet for this outside port goes on to.
-pub fn Router.let_in(self, now: Duration, source: Endpoint, port: u16) -> Endpoint {
+// Translates a packet for this outside port on its way in.
+pub fn Router.let_in(self, now: Duration, source: Endpoint, port: u16) -> Admitted {
   claim if @is_blank() { fails }
 
   opening = @openings.get(port) else fail Refusal.no_opening
@@ -93,7 +101,7 @@ pub fn Router.let_in(self, now: Duration, source: Endpoint, port: u16) -> Endpoi
   }
 
   if not is_expected { fail Refusal.unexpected(source) }
-  opening.flow.inside
+  Admitted { inside: opening.flow.inside, serial: opening.serial }
 }
 
 // Drops every opening, even those that have expired, but goes on from the same port.
@@ -107,14 +115,18 @@ pub fn Router.forget(edit self) {
 fn Router.expiry(self, now: Duration, port: u16) -> Expiry? {
   opening = try @openings.get(port)
   if now < opening.expires { return none }
-  Expiry { opening: Endpoint { address: @address, port }, at: opening.expires }
+  Expiry {
+    opening: Endpoint { address: @address, port },
+    serial: opening.serial,
+    at: opening.expires,
+  }
 }
 
-fn Router.renew(edit self, now: Duration, port: u16, destination: Endpoint) -> Endpoint {
+fn Router.renew(edit self, now: Duration, port: u16, destination: Endpoint) -> Translated {
   edit opening = @openings.get(port) else panic("every mapped port has an opening")
   opening.expires = now + @behavior.opening_lasts
   opening.contacted.add(destination)
-  Endpoint { address: @address, port }
+  Translated { source: Endpoint { address: @address, port }, serial: opening.serial }
 }
 
 // Ports are handed out in turn, so an opening that's made again gets a different one.

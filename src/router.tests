@@ -26,7 +26,9 @@ test ports_given {
 fn count_let_in(filtering: Filtering) -> Int {
   var router = home(:shared, filtering)
   _ = router.send_out(0s, at(ann_local), at(strangers[0]))
-  strangers.count(from => (router.let_in(1s, at(from), 40000) == at(ann_local)) catch _ { false })
+  strangers.count(from => (router.let_in(1s, at(from), 40000).inside == at(ann_local)) catch _ {
+    false
+  })
 }
 
 test count_let_in {
@@ -40,13 +42,14 @@ test "only outgoing packets keep an opening, and a new one has a new port" {
   far = at(strangers[0])
   expect router.let_in(0s, far, 40000) fails :no_opening
   _ = router.send_out(0s, at(ann_local), far)
-  expect router.send_out(10s, at(ann_local), far) == Translated { source: at("203.0.113.1:40000") }
-  expect router.let_in(39.999s, far, 40000) == at(ann_local)
+  expect router.send_out(10s, at(ann_local), far)
+    == Translated { source: at("203.0.113.1:40000"), serial: Serial(0) }
+  expect router.let_in(39.999s, far, 40000) == Admitted { inside: at(ann_local), serial: Serial(0) }
 
-  expiry = Expiry { opening: at("203.0.113.1:40000"), at: 40s }
+  expiry = Expiry { opening: at("203.0.113.1:40000"), serial: Serial(0), at: 40s }
   expect router.let_in(40s, far, 40000) fails :expired(_)
   expect router.send_out(40s, at(ann_local), far)
-    == Translated { source: at("203.0.113.1:40001"), replaced: expiry }
+    == Translated { source: at("203.0.113.1:40001"), serial: Serial(1), replaced: expiry }
   expect router.let_in(41s, far, 40000) fails :expired(_)
 }
 
@@ -66,7 +69,8 @@ test "a port is reused only once its opening has expired" {
   expect router.send_out(1s, at(ann_local), at(strangers[2])) fails :no_free_port
   expect router.send_out(30s, at("192.168.1.11:1"), at(strangers[2])).source.port == 40000
   expect router.send_out(30s, at(ann_local), Endpoint { address, port: 0 }).source.port == 40001
-  expect router.let_in(31s, at(strangers[2]), 40000) == at("192.168.1.11:1")
+  expect router.let_in(31s, at(strangers[2]), 40000)
+    == Admitted { inside: at("192.168.1.11:1"), serial: Serial(port_count) }
 }
 
 test "a router that has forgotten its openings names no expiry, and goes on from the same port" {
@@ -76,5 +80,6 @@ test "a router that has forgotten its openings names no expiry, and goes on from
   router.forget()
   now = each(1s, 1m)
   expect router.let_in(now, far, 40000) fails :no_opening
-  expect router.send_out(now, at(ann_local), far) == Translated { source: at("203.0.113.1:40001") }
+  expect router.send_out(now, at(ann_local), far)
+    == Translated { source: at("203.0.113.1:40001"), serial: Serial(1) }
 }

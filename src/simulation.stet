@@ -3,7 +3,7 @@ import addr { Endpoint }
 import ./candidates { NodeId, Role }
 import ./messages { Datagram, Ignored, Packet, Reaction }
 import ./neighbor { Neighbor }
-import ./network { Drop, ExpiredOpening, Flight, Network }
+import ./network { Delivery, Drop, ExpiredOpening, Flight, Network, OpeningId }
 import ./peer { Peer }
 import ./scenario { Call, Change, Scenario, Silence }
 
@@ -13,6 +13,9 @@ pub data Hop {
   datagram: Datagram,
   set_out: Duration,  // when its first hop began
   number: Int,        // higher for a packet whose first hop began later, even at the same moment
+
+  // The openings that this hop passed, which are filled in if it reaches a node.
+  openings: List<OpeningId> = [],
 }
 
 pub type Fate = handled(by: NodeId, source: Endpoint) | ignored(by: NodeId, Ignored) | dropped(Drop)
@@ -147,7 +150,7 @@ fn World.launch(edit self, take hop: Hop) {
   }
 
   for opening in expired { @events.push(:found_expired(opening, hop.datagram.packet)) }
-  if flight is some(departed) {
+  if take flight is some(departed) {
     @in_flight.push(
       InFlight { flight: departed, order: @sent_count, hop },
       (a, b) => arrives_first(a, b),
@@ -157,7 +160,7 @@ fn World.launch(edit self, take hop: Hop) {
 
 fn World.deliver(edit self, take arrival: InFlight) {
   InFlight { flight, hop, .. } = take arrival
-  node = @network.arrive(flight) catch drop {
+  Delivery { node, source, openings } = @network.arrive(flight) catch drop {
     if drop is :refused(router, :expired(expiry)) {
       @events.push(:found_expired(ExpiredOpening { router, expiry }, hop.datagram.packet))
     }
@@ -168,24 +171,21 @@ fn World.deliver(edit self, take arrival: InFlight) {
 
   role = Role.all.get(Int(node))
   reaction: Reaction = if role is not none {
-    @peers[Int(node)].receive(@now, flight.source, hop.datagram.packet)
+    @peers[Int(node)].receive(@now, source, hop.datagram.packet)
   } else {
-    @neighbors[Int(node) - 2].receive(flight.source, hop.datagram.packet)
+    @neighbors[Int(node) - 2].receive(source, hop.datagram.packet)
   }
 
-  fate: Fate = if reaction is :ignored(why) {
-    :ignored(node, why)
-  } else {
-    :handled(node, flight.source)
-  }
+  fate: Fate = if reaction is :ignored(why) { :ignored(node, why) } else { :handled(node, source) }
 
-  @events.push(:ended(hop, fate))
+  Hop { set_out, number, .. } = hop
+  @events.push(:ended(Hop { ..hop, openings }, fate))
   if role is some(receiver) { @note_connection(receiver) }
   if reaction is :send(datagram) {
     if datagram.packet.sender == node {
       @send(node, datagram)
     } else {
-      @launch(Hop { from: node, datagram, set_out: hop.set_out, number: hop.number })
+      @launch(Hop { from: node, datagram, set_out, number })
     }
   }
 }

@@ -332,7 +332,9 @@ test "with no jitter, packets arrive in the order that they were sent" (seed: In
   _ = run(random_town(edit rng, [30s]), (_, event) => {
     if event is :sent(hop) { sent.push(hop) }
     if event is :ended(hop, :handled(_, _)) {
-      next += 1 + (sent[next..].find(hop) else panic("it overtook an earlier packet"))
+      next += 1
+        + (sent[next..].find(Hop { ..hop, openings: [] })
+          else panic("it overtook an earlier packet"))
     }
   })
 
