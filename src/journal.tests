@@ -60,7 +60,8 @@ test "an opening has worked once the relay accepts its packet, even after the ex
   journal.record(1s, :found_expired(expired, packet))
 
   round = each(1, 2)
-  datagram = Datagram { destination: at("192.0.2.1:3478"), packet: Packet { ..packet, round } }
+  datagram =
+    Frozen.of(Datagram { destination: at("192.0.2.1:3478"), packet: Packet { ..packet, round } })
   hop = Hop { from: ann, datagram, set_out: 0s, number: 0, openings: [expired.id()] }
   fate = each(Fate.handled(sam, at(ann_public)), :ignored(sam, :unknown_recipient))
   journal.record(2s, :ended(hop, fate))
@@ -71,7 +72,7 @@ test "an opening has worked once the relay accepts its packet, even after the ex
 test "the last packet is the last that was sent, whichever ends first" {
   body = messages.Body.application_data(between(ann_public, bob_public))
   packet = Packet { sender: ann, recipient: bob, round: 1, body }
-  datagram = Datagram { destination: at(bob_public), packet }
+  datagram = Frozen.of(Datagram { destination: at(bob_public), packet })
   accepted = Fate.handled(bob, at(ann_public))
   stopped = Fate.dropped(:down(:router(RouterId(0))))
   fates = each([accepted, stopped], [stopped, accepted])

@@ -10,9 +10,9 @@ import ./scenario { Call, Change, Scenario, Silence }
 // A packet on its way from one node to the next. A relayed packet makes two hops.
 pub data Hop {
   from: NodeId,
-  datagram: Datagram,
+  datagram: Frozen<Datagram>,  // One copy serves all of its events.
   set_out: Duration,  // when its first hop began
-  number: Int,        // higher for a packet whose first hop began later, even at the same moment
+  number: Int,  // higher for a packet whose first hop began later, even at the same moment
 
   // The openings that this hop passed, which are filled in if it reaches a node.
   openings: List<OpeningId> = [],
@@ -136,7 +136,7 @@ fn World.wake(edit self, role: Role) {
 }
 
 fn World.send(edit self, from: NodeId, take datagram: Datagram) {
-  @launch(Hop { from, datagram, set_out: @now, number: @sent_count })
+  @launch(Hop { from, datagram: Frozen.of(datagram), set_out: @now, number: @sent_count })
 }
 
 fn World.launch(edit self, take hop: Hop) {
@@ -185,7 +185,7 @@ fn World.deliver(edit self, take arrival: InFlight) {
     if datagram.packet.sender == node {
       @send(node, datagram)
     } else {
-      @launch(Hop { from: node, datagram, set_out, number })
+      @launch(Hop { from: node, datagram: Frozen.of(datagram), set_out, number })
     }
   }
 }
