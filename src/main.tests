@@ -344,6 +344,13 @@ test "a trace lists the packets, and leaves the report as it was" with scenarios
   })
 }
 
+test "the trace's times are rounded down, like the report's" with scenarios {
+  with_tool(() => {
+    expect run_command("--trace -", input: case_file("trace-times.json"))
+      == CommandResult { exit_code: 1, stdout: case_file("trace-times.txt") }
+  })
+}
+
 test "a file that's missing or wrong exits with 2" with scenarios {
   with_tool(() => {
     expect run_command("x")
