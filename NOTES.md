@@ -83,7 +83,7 @@
   packets renew an opening, and it's gone at the very moment that its time is up.
 - An address leads to the nearest device that has it, so a private address may reach the wrong node.
   Two devices on one network can't share an IP address. There is no port forwarding.
-- The report's times are rounded down to the millisecond.
+- Times in the report and the trace are rounded down to the millisecond.
 - A path has worked through an opening if an accepted packet passed it, going out or in, even before the
   path was chosen. The packet may be accepted after the expiry. An opening that reuses a port is a new one.
 - For the report, a check or an answer is on the path that it names, even if a router changed its address.

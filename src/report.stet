@@ -4,7 +4,7 @@ import ./checklist { Checklist, Failed }
 import ./journal { Exchange, Journal, Lapse, Topic }
 import ./peer { Peer, Round }
 import ./scenario { Change, Scenario }
-import ./wording { candidate_text, fate_text, path_text }
+import ./wording { candidate_text, fate_text, moment, path_text }
 
 pub data Report { scenario: read Scenario, peers: [Peer], journal: read Journal }
 
@@ -43,9 +43,6 @@ pub fn Report.last_connection(self) -> Int? {
 
   none
 }
-
-// Jitter makes times of whole microseconds, which are hard to read.
-fn moment(time: Duration) -> Duration { time.round_down(1ms) }
 
 fn Report.name(self, role: Role) -> Str { @scenario.name(role) }
 

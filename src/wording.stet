@@ -1,9 +1,12 @@
-// The phrases that describe paths, and what becomes of packets.
+// The phrases that describe times, paths, and what becomes of packets.
 import ./candidates { Candidate, Path }
 import ./messages { Body }
 import ./network { Layout }
 import ./scenario { Scenario }
 import ./simulation { Fate, Hop }
+
+// Jitter makes times of whole microseconds, which are hard to read.
+pub fn moment(time: Duration) -> Duration { time.round_down(1ms) }
 
 pub fn candidate_text(candidate: Candidate) -> Text {
   "{candidate.endpoint} ({candidate.kind.name})"
@@ -51,7 +54,7 @@ pub fn fate_text(layout: Layout, fate: Fate) -> Text {
 
 // A line for one hop of a packet, at the time that it arrived or was dropped.
 pub fn trace_line(scenario: Scenario, now: Duration, hop: Hop, fate: Fate) -> Text {
-  time = now.float_seconds().to_fixed(3).pad_start(9)
+  time = moment(now).float_seconds().to_fixed(3).pad_start(9)
   route = "{scenario.layout.node(hop.from).name} -> {hop.datagram.destination}"
   packet = hop.datagram.packet
   content = "round {packet.round}, {body_text(scenario, packet.body)}"
