@@ -1,11 +1,7 @@
 # Notes
 
 ## Open questions about the spec
-- Should `patience` also let a call be relayed sooner? SPEC.md allows a relay only after every known
-  direct pair has failed, so it doesn't: that wait is for rule 3, and not for rank alone.
-- Should spare relays be checked once `patience` has run out? They aren't, since the callee would have
-  to check them too, and it's to follow as before. So if the best relay is dead, the next can't be used
-  until that one has timed out.
+None.
 
 ## Rules that must always hold
 1. My data is only sent, and only accepted, on a path where a check has succeeded in both directions.
@@ -30,7 +26,7 @@
 15. Once the changes are over, we get a path again if a new call would, on a network that loses nothing
     and has ordinary openings and timing.
 16. Once my patience has run out, I'm not kept waiting for a path just because it ranks higher. Rules 1
-    and 3 still hold.
+    and 3 still hold, and this doesn't cover a relay that's waiting its turn to be checked.
 17. Until then, and without `patience`, I pass over no path that hasn't failed.
 18. However long we've used a direct path, a new offer that reaches our best relay reaches me too, given
     no loss, no outage, ordinary timing, and openings that last two keepalives.

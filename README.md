@@ -76,14 +76,17 @@ written like `"250ms"`, `"30s"` or `"2m"`.
     "timing": { "patience": "800ms" }
 
 Ordinarily the caller waits for every better path to fail, so two homes are silent for two seconds
-though their path works much sooner. `patience` limits that wait, and may be `0s`. Unlike fewer
-`tries`, it doesn't make the path in use easier to lose.
+though their path works much sooner. `patience` limits that wait, and may be `0s`.
 - It counts from when the caller begins its checks, afresh in each round. Until it runs out, nothing
   changes. It runs out after any packets and timeouts at that very moment.
 - From then on the caller takes the best path that it can use, at once or as soon as there is one. The
   callee follows, and the choice is final for the round, even if a better path would have worked.
 - A path still needs both peers' checks answered. A relay still waits for every direct pair to fail,
-  and is only checked once the better relays have failed, so a relayed call starts no sooner.
+  and is only checked once the better relays have failed, so a relayed call starts no sooner. Even
+  with `0s`, a best relay that dies after the offers delays such a call from 2.1s to 4.2s.
+- It doesn't shorten the wait for a silent neighbor, which comes before the checks begin.
+- It can choose a path that's easier to lose. With 10% loss, one lost check can make two peers in one
+  home take a path through their router, which expires, over a local one that wouldn't.
 
 With the setting above, both homes use their path from 960ms and not 2.01s. For each better path that
 hadn't failed, the report gives the time of the choice, and what became of the caller's checks if

@@ -18,6 +18,7 @@
 
 ### For the owner to decide
 Each follows from a rule in NOTES.md or README.md. Each input is examples/patience.json, changed as given.
+The owner has since settled them: 5 is fixed, 1, 3 and 4 are documented, and 2 stays as it is.
 
 1. **Should a dead relay hold up the next one after patience has run out?** Make ann-home `per_endpoint`,
    give both peers a second neighbor, set patience to `0s`, and take sam down from `200ms`. The call starts
@@ -65,7 +66,7 @@ four more below.
 
 ### For the owner to decide
 Each follows from a rule in NOTES.md or README.md. Each input is examples/two-homes.json, changed as given,
-unless another is named.
+unless another is named. The owner has since settled them: 2 and 3 are fixed, and 1 and 4 stay as they are.
 
 1. **Should a router's restart during the checks leave the call relayed for good?** Make the call last `10m`,
    and take ann-home down from `200ms` until `300ms`. The port that ann offered is gone, so the whole call

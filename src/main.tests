@@ -74,6 +74,10 @@ test "patience runs out after the packets and timeouts of that moment" with scen
   expect_case(each("patience-on-timeout", "patience-before-answer", "patience-on-answer"))
 }
 
+test "patience has the limits that README.md gives" with scenarios {
+  expect_case(each("patience-dead-relay", "patience-silent-neighbor", "patience-fragile-path"))
+}
+
 // Runs an example with this JSON as its patience.
 fn run_with_patience(name: Str, patience: Str) -> CommandResult {
   timing = `"timing": {"patience": ` + patience + `}, "call"`
