@@ -5,9 +5,9 @@ import os
 import subprocess
 
 
-def report(neighbor_count, mapping, call, inner_routers=0, **rest):
+def report(neighbor_count, mapping, call, inner_routers=0, opening_lasts="30s", **rest):
     names = [f"n{i}" for i in range(neighbor_count)]
-    router = {"opening_lasts": "30s", "mapping": mapping}
+    router = {"opening_lasts": opening_lasts, "mapping": mapping}
     scenario = {
         "routers": [
             {"name": "ann-home", "address": "203.0.113.1", **router},
@@ -96,3 +96,18 @@ moves = [
 ]
 roaming = report(1, "shared", {"lasts": "24h", "moves": moves}, timing={"patience": "800ms"})
 assert roaming.count("ann passed it over") == 2 * (len(moves) + 1), roaming[-1000:]
+
+# After a day on the last of 31 * 31 direct pairs, Ann's offer still finds Bob through the relay.
+moves = [{"name": "ann", "at": "24h", "address": "1.1.1.1:1"}]
+call = {"lasts": "1450m", "data_every": "1s", "moves": moves}
+late = report(1, "shared", call, inner_routers=29)
+assert "bob left the path at " in late and "lost the path" not in late, late[-1000:]
+
+# Every packet of data makes a new opening, until each router has been through all of its ports twice.
+# Only the first two openings ever worked, though later ones have the same ports. The outage puts the
+# routers out of step, or those would meet again.
+outages = [{"name": "bob-home", "from": "10s", "until": "20s"}]
+call = {"lasts": "20h", "data_every": "500ms", "outages": outages}
+forgetful = report(1, "shared", call, opening_lasts="300ms", timing={"keepalive": "24h"})
+assert forgetful.count("expired after") == 2, forgetful[-1000:]
+assert "Last path, broken when the call ended" in forgetful, forgetful[-1000:]
