@@ -168,8 +168,8 @@ never crossed both ways after that.`
    changes nothing for the peer.
 
 Step 6 has a limit. If that neighbor is down, or the opening to it expires between questions, a new
-offer can't come that way. A move may then stall the call until the partner's own next check has
-failed, which with the default timing takes up to about 17s.
+offer can't come that way. A move then stalls the call until a later question opens the way again, or
+the partner's own checks fail. With the default timing, that can take about 17s.
 
 The nodes' rules are in src/peer.stet, src/neighbor.stet, src/checklist.stet and
 src/candidates.stet, which know nothing of the simulated network.
