@@ -43,10 +43,34 @@ test "each example prints its report" with scenarios {
   })
 }
 
-fn expect_case(name: Str) {
+fn expect_case(name: Str, options: Str = "", exit_code: u8 = 0) {
   with_tool(() => {
-    expect run_command("-", input: case_file("{name}.json"))
-      == CommandResult { stdout: case_file("{name}.txt") }
+    expect run_command("- {options}", input: case_file("{name}.json"))
+      == CommandResult { exit_code, stdout: case_file("{name}.txt") }
+  })
+}
+
+test "peers meet by IPv6, by two discovered ports, or despite one private address" with scenarios {
+  expect_case(each("ipv6", "both-discovered", "same-address"))
+}
+
+test "a call that ends before both peers have used a path exits with 1" with scenarios {
+  expect_case(each("one-sided", "no-neighbors"), exit_code: 1)
+}
+
+test "a relay that's too slow for its keepalive is lost" with scenarios {
+  expect_case("slow-relay")
+}
+
+test "a seed always gives the same losses and delays" with scenarios {
+  expect_case("lossy-trace", "--trace --seed 4")
+}
+
+test "a router that's behind a later one exits with 2" with scenarios {
+  stderr = "way-through: ann-home is behind bob-home, but no such router is listed before it\n"
+  with_tool(() => {
+    expect run_command("-", input: case_file("router-out-of-order.json"))
+      == CommandResult { exit_code: 2, stderr }
   })
 }
 

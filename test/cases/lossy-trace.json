@@ -1,0 +1,8 @@
+{
+  "routers": [{ "name": "ann-home", "address": "203.0.113.1", "opening_lasts": "30s" }],
+  "neighbors": [{ "name": "sam", "address": "192.0.2.1:3478" }],
+  "caller": { "name": "ann", "address": "192.168.1.10:5000", "behind": "ann-home", "neighbors": ["sam"] },
+  "callee": { "name": "bob", "address": "192.168.1.11:5000", "behind": "ann-home", "neighbors": ["sam"] },
+  "call": { "lasts": "1500ms", "data_every": "250ms" },
+  "network": { "loss_percent": 10, "jitter": "10ms", "seed": 1 }
+}

@@ -1,0 +1,10 @@
+{
+  "routers": [
+    { "name": "ann-home", "address": "203.0.113.1", "opening_lasts": "30s" },
+    { "name": "bob-home", "address": "198.51.100.1", "opening_lasts": "30s" }
+  ],
+  "neighbors": [{ "name": "sam", "address": "192.0.2.1:3478" }],
+  "caller": { "name": "ann", "address": "192.168.1.10:5000", "behind": "ann-home", "neighbors": ["sam"] },
+  "callee": { "name": "bob", "address": "10.0.0.7:5000", "behind": "bob-home", "neighbors": [] },
+  "call": { "lasts": "2s" }
+}
