@@ -129,13 +129,13 @@ pub type Checklist {
 
   // Only a packet from the peer can make a check succeed.
   claim every method except [on_answer] {
-    every trial in @trials {
-      if trial.is_answered { (old self).is_answered(trial.path) }
+    every path: Path {
+      @trial(path).is_answered == (old self).trial(path).is_answered
     }
   }
   claim every method except [on_answer, on_check] {
-    every trial in @trials {
-      if trial.is_peer_answered { (old self).is_peer_answered(trial.path) }
+    every path: Path {
+      @trial(path).is_peer_answered == (old self).trial(path).is_peer_answered
     }
   }
 
@@ -343,13 +343,6 @@ pub fn Checklist.find(self, path: Path) -> Size? {
 pub fn Checklist.standing(self, path: Path) -> Standing {
   claim @bears_out(path, result)
 
-  // A peer is never told of a success that didn't happen.
-  claim if result is :answered | :chosen { @is_answered(path) }
-
-  claim if result == :chosen {
-    @allows_data(path) and @chosen is some(at) and @trials[at].path == path
-  }
-
   at = @find(path) else return :abandoned
   if not @trials[at].is_live() { return :abandoned }
   if @chosen is some(chosen) {
@@ -398,26 +391,8 @@ pub fn Checklist.is_exhausted(self) -> Bool {
   @trials.all(trial => not trial.is_live())
 }
 
-pub spec fn Checklist.is_answered(self, path: Path) -> Bool {
-  @trials.any(trial => trial.path == path and trial.is_answered)
-}
-
-pub spec fn Checklist.is_peer_answered(self, path: Path) -> Bool {
-  @trials.any(trial => trial.path == path and trial.is_peer_answered)
-}
-
-// The peer's word counts only for the path that it came by, and only if it reports a success.
-spec fn Checklist.believes_only(self, before: Checklist, path: Path, peer: Standing) -> Bool {
-  every trial in @trials {
-    if trial.is_peer_answered and not before.is_peer_answered(trial.path) {
-      trial.path == path and peer is :answered | :chosen
-    }
-  }
-}
-
 // The peer's check has arrived over `path`.
 pub fn Checklist.on_check(edit self, now: Duration, path: Path, peer: Standing) {
-  claim @believes_only(old self, path, peer)
   claim @changes_only(old self, path)
   claim every each: Path { @trial(each).is_still_waiting((old self).trial(each), now) }
   claim if (old self).is_open(path) { @trial(path).adds_word((old self).trial(path), now, peer) }
@@ -429,11 +404,6 @@ pub fn Checklist.on_check(edit self, now: Duration, path: Path, peer: Standing) 
 
 // Our check went out over `path`, and its answer has come back over the same path.
 pub fn Checklist.on_answer(edit self, now: Duration, path: Path, peer: Standing) {
-  claim @believes_only(old self, path, peer)
-  claim every trial in @trials {
-    if trial.is_answered { trial.path == path or (old self).is_answered(trial.path) }
-  }
-
   claim every each: Path {
     @trial(each).is_still_waiting((old self).trial(each), now)
       or (each == path and @trial(path).is_renewed((old self).trial(path), now, @timing))

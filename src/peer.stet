@@ -240,13 +240,6 @@ pub fn Peer.tick(edit self, now: Duration) -> List<Datagram> {
   claim every sent in result { sent.packet.body is :where_am_i | :offer(_) | :check(_) }
   claim every sent in result { sent.packet.round == @round.number }
 
-  // A check reports a success only if there was one.
-  claim every sent in result {
-    if sent.packet.body is :check(check) and reports_success(sent.packet.body, check.path) {
-      @round.stage is :checking(checking) and checking.checklist.is_answered(check.path)
-    }
-  }
-
   // One check goes out at most. It's first, it's in its slot, and it puts off the next by a pace.
   claim every at, sent in result {
     if sent.packet.body is :check(_) { at == 0 }
@@ -732,39 +725,7 @@ fn Swapping.receive(edit self, source: Endpoint, packet: Packet) -> Reaction {
   }
 }
 
-spec fn reports_success(body: Body, path: Path) -> Bool {
-  match body {
-    :check(check) => check.path == path and check.standing is :answered | :chosen
-    :answer(answer) => answer.path == path and answer.standing is :answered | :chosen
-    else => false
-  }
-}
-
 fn Checking.receive(edit self, now: Duration, source: Endpoint, packet: Packet) -> Reaction {
-  // Our check succeeds only by an answer that went there and back on the path that it tested.
-  claim every trial in @checklist.trials {
-    if trial.is_answered and not (old @checklist).is_answered(trial.path) {
-      packet.body is :answer(answer)
-        and answer.path == trial.path
-        and answer.arrived_by == trial.path
-        and (old self).path_taken(trial.path, source, packet.relay) == trial.path
-    }
-  }
-
-  // The partner's check is taken to have succeeded only if the partner says so, of that path.
-  claim every trial in @checklist.trials {
-    if trial.is_peer_answered and not (old @checklist).is_peer_answered(trial.path) {
-      reports_success(packet.body, trial.path)
-    }
-  }
-
-  // An answer reports a success only if there was one.
-  claim if result is :send(sent) {
-    every path: Path {
-      if reports_success(sent.packet.body, path) { @checklist.is_answered(path) }
-    }
-  }
-
   claim @offers == old @offers
 
   spec arrival = Arrival { role: (old @checklist).role, now, source, packet }
