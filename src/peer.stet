@@ -7,42 +7,7 @@ import ./checklist { Checklist, Standing, Timing, Trial }
 import ./evidence { Arrival, is_ranked_as_offered }
 import ./messages { Answer, Body, Check, Datagram, Packet, Reaction }
 
-pub data Setup {
-  id: NodeId,
-  role: Role,
-  local: Endpoint,
-  partner: NodeId,
-  neighbors: Map<NodeId, Endpoint>,
-  timing: Timing,
-}
-
-pub data Asking {
-  seen_by: Map<NodeId, Endpoint> = Map(),
-  tries: Int = 0,
-  due: Duration = 0s,
-  has_timed_out: Bool = false,
-}
-
-pub data Swapping {
-  own: Frozen<Offer>,
-  theirs: Frozen<Offer>? = none,
-  is_acknowledged: Bool = false,
-  due: Duration = 0s,
-}
-
-pub type Checking { pub readonly offers: Offers, pub readonly checklist: Checklist }
-  // Every pair of offered addresses is on the list.
-  claim every pair: Pair {
-    if @offers.includes(pair) { @checklist.lists(:direct(pair)) }
-  }
-
-  // An address of the partner's is never listed at any rank but the one that its offer gives it.
-  claim every trial in @checklist.trials {
-    is_ranked_as_offered(@checklist.role, @offers, trial.path)
-  }
-
-  // Once its patience has run out, the caller has chosen if there's any path that it can use.
-  claim not @checklist.is_kept_waiting()
+part peer/setup, peer/asking, peer/swapping, peer/checking
 
 pub type Stage = asking(Asking) | swapping(Swapping) | checking(Checking)
 
@@ -571,246 +536,4 @@ fn Peer.begin_round(edit self, now: Duration, number: Int) {
   require number > @round.number
 
   @past_rounds.push(replace(edit @round, Round { number, began: now }))
-}
-
-// A packet for a relay can land here if this peer has the same private address as that relay.
-fn Setup.is_addressed(self, source: Endpoint, packet: Packet) -> Bool {
-  if packet.relay is some(relay) and @neighbors.get(relay) != source { return false }
-  is_expected = if packet.body is :you_are_at(_) {
-    @neighbors.has(packet.sender)
-  } else {
-    packet.sender == @partner
-  }
-
-  packet.recipient == @id and is_expected
-}
-
-// Where this peer's packets on `path` go to, and its partner's come from.
-pub spec fn Setup.far_end(self, path: Path) -> Endpoint? {
-  match path {
-    :direct(pair) => if @role == :caller { pair.callee.endpoint } else { pair.caller.endpoint }
-    :relay(neighbor) => @neighbors.get(neighbor)
-  }
-}
-
-fn Setup.send_on(self, path: Path, round: Int, take body: Body) -> Datagram {
-  packet = Packet { sender: @id, recipient: @partner, round, body }
-  match path {
-    :direct(pair) => Datagram { destination: pair.end(@role.other()).endpoint, packet }
-    :relay(relay) => {
-      destination = @neighbors.get(relay) else panic("a relay is a neighbor of both peers")
-      Datagram { destination, packet: Packet { ..packet, relay } }
-    }
-  }
-}
-
-fn Setup.question(self, neighbor: NodeId, round: Int) -> Datagram {
-  destination = @neighbors.get(neighbor) else panic("only a known neighbor is asked")
-  packet = Packet { sender: @id, recipient: neighbor, round, body: :where_am_i }
-  Datagram { destination, packet }
-}
-
-// A reply goes back the way that its packet came.
-fn reply(source: Endpoint, to: Packet, take body: Body) -> Reaction {
-  packet = Packet {
-    sender: to.recipient,
-    recipient: to.sender,
-    relay: to.relay,
-    round: to.round,
-    body,
-  }
-
-  :send(Datagram { destination: source, packet })
-}
-
-fn Asking.ask(edit self, now: Duration, setup: Setup, round: Int) -> List<Datagram> {
-  claim every sent in result {
-    sent.packet.body is :where_am_i and sent.packet.round == round
-  }
-
-  if now < @due { return [] }
-  @tries += 1
-  @due = now + setup.timing.retry
-  var questions = List<Datagram>()
-  for neighbor, _ in setup.neighbors {
-    if not @seen_by.has(neighbor) { questions.push(setup.question(neighbor, round)) }
-  }
-
-  questions
-}
-
-fn Asking.receive(edit self, packet: Packet) -> Reaction {
-  :you_are_at(endpoint) = packet.body else return :ignored(:too_early)
-  @seen_by[packet.sender] = endpoint
-  :accepted
-}
-
-fn Asking.time_out(edit self, now: Duration, timing: Timing) {
-  if @tries >= timing.tries and @due <= now { @has_timed_out = true }
-}
-
-fn Asking.is_finished(self, setup: Setup) -> Bool {
-  @seen_by.size == setup.neighbors.size or @has_timed_out
-}
-
-fn Asking.make_offer(self, setup: Setup) -> Offer {
-  // No reported IP address is missing, none is there twice, and no address is made up.
-  claim every neighbor: NodeId {
-    if setup.neighbors.has(neighbor) and @seen_by.get(neighbor) is some(seen) {
-      result.observed.any(offered => offered.address == seen.address)
-    }
-  }
-
-  claim has_distinct_addresses(result.observed) and result.local == setup.local
-  claim every offered in result.observed {
-    result.neighbors.any(neighbor => @seen_by.get(neighbor) == offered)
-  }
-
-  neighbors = setup.neighbors.keys().filter(neighbor => @seen_by.has(neighbor))
-  observed = first_at_each_address(neighbors.filter_map(neighbor => @seen_by.get(neighbor)))
-  Offer { local: setup.local, observed, neighbors }
-}
-
-spec fn has_distinct_addresses(endpoints: [Endpoint]) -> Bool {
-  every i in 0..endpoints.size {
-    every j in 0..i { endpoints[i].address != endpoints[j].address }
-  }
-}
-
-// A router may show each neighbor another port, and each that's offered makes more pairs to fail.
-fn first_at_each_address(endpoints: [Endpoint]) -> List<Endpoint> {
-  claim every endpoint in endpoints { result.any(first => first.address == endpoint.address) }
-  claim every first in result { endpoints.has(first) }
-  claim has_distinct_addresses(result)
-
-  var firsts = List<Endpoint>(), addresses = Set<Addr>()
-  for endpoint in endpoints {
-    if addresses.add(endpoint.address) { firsts.push(endpoint) }
-  }
-
-  firsts
-}
-
-// A peer doesn't know which neighbors its partner has, so the offer goes through all of its own.
-// It's repeated even once acknowledged, to keep the openings that the partner's offer has to come
-// by.
-fn Swapping.offer(edit self, now: Duration, setup: Setup, round: Int) -> List<Datagram> {
-  claim every sent in result {
-    sent.packet.body == :offer(@own) and sent.packet.round == round
-  }
-
-  if now < @due { return [] }
-  @due = now + setup.timing.retry
-  var offers = List<Datagram>()
-  for relay, destination in setup.neighbors {
-    packet = Packet { sender: setup.id, recipient: setup.partner, relay, round, body: :offer(@own) }
-    offers.push(Datagram { destination, packet })
-  }
-
-  offers
-}
-
-fn Swapping.receive(edit self, source: Endpoint, packet: Packet) -> Reaction {
-  match packet.body {
-    :offer(offer) => {
-      @theirs = offer
-      reply(source, packet, :got_offer)
-    }
-    :got_offer => {
-      @is_acknowledged = true
-      :accepted
-    }
-    :where_am_i | :you_are_at(_) => :accepted
-    :check(_) | :answer(_) | :application_data(_) => :ignored(:too_early)
-  }
-}
-
-fn Checking.receive(edit self, now: Duration, source: Endpoint, packet: Packet) -> Reaction {
-  claim @offers == old @offers
-
-  spec arrival = Arrival { role: (old @checklist).role, now, source, packet }
-
-  // A path succeeds or fails only on the evidence of this packet.
-  claim every path: Path {
-    arrival.accounts_for(@checklist.trial(path), (old @checklist).trial(path))
-  }
-
-  // Only a good answer puts off a path's next check.
-  claim every path: Path {
-    was = (old @checklist).trial(path)
-    trial = @checklist.trial(path)
-    trial.is_still_waiting(was, now)
-      or (arrival.is_answer_on(path) and trial.is_renewed(was, now, @checklist.timing))
-  }
-
-  claim every path: Path {
-    is_answered = arrival.is_answer_on(path) and (old @checklist).is_open(path)
-    @checklist.trial(path).keeps_probe((old @checklist).trial(path), now, is_answered)
-  }
-
-  // A pair that it reveals is listed before any choice is made.
-  claim every pair: Pair {
-    if (old @checklist).chosen is none and arrival.reveals(@offers, pair) {
-      @checklist.lists(:direct(pair))
-    }
-  }
-
-  // An answer says truly which path its check took, and how far we've got with the one it meant.
-  claim if result is :send(sent) and sent.packet.body is :answer(answer) {
-    arrival.is_answered_by(answer) and @checklist.bears_out(answer.path, answer.standing)
-  }
-
-  match packet.body {
-    :offer(_) => reply(source, packet, :got_offer)
-    :where_am_i | :you_are_at(_) | :got_offer => :accepted
-    :check(check) => {
-      arrived_by = @path_taken(check.path, source, packet.relay) else return :ignored(:wrong_node)
-      if is_worth_trying(arrived_by, check.path) { @checklist.learn(arrived_by) }
-      if arrived_by == check.path { @checklist.on_check(now, check.path, check.standing) }
-      standing = @checklist.standing(check.path)
-      reply(source, packet, :answer(Answer { path: check.path, arrived_by, standing }))
-    }
-    :answer(answer) => {
-      taken = @path_taken(answer.arrived_by, source, packet.relay) else return :ignored(:wrong_node)
-      if answer.arrived_by == answer.path and taken == answer.path {
-        @checklist.on_answer(now, answer.path, answer.standing)
-      } else if taken is :direct(pair) {
-        // The new pair is listed first, or the failure might let a relay be chosen ahead of it.
-        if is_worth_trying(taken, answer.path) { @checklist.learn(taken) }
-        @checklist.give_up(now, answer.path, :diverted(pair))
-      }
-
-      :accepted
-    }
-    :application_data(path) => {
-      is_checked =
-        @path_taken(path, source, packet.relay) == path and @checklist.standing(path) == :chosen
-      if is_checked { :accepted } else { :ignored(:unchecked_path) }
-    }
-  }
-}
-
-// The path that a packet really came by, given the one that its sender meant. A sender knows where
-// it sent the packet, but only the receiver sees where it came from.
-fn Checking.path_taken(self, meant: Path, source: Endpoint, relay: NodeId?) -> Path? {
-  claim if result is some(:relay(neighbor)) { relay == neighbor }
-  claim if result is some(:direct(pair)) {
-    far_end = if @checklist.role == :caller { pair.callee } else { pair.caller }
-    relay is none and far_end.endpoint == source
-  }
-
-  if relay is some(neighbor) { return :relay(neighbor) }
-  :direct(pair) = meant else return none
-  :direct(@offers.replace_end(pair, @checklist.role.other(), source))
-}
-
-// A check may correct each end of a pair once. Without that limit, two routers that give every
-// destination a new port would reveal new pairs for ever, and the relay would never be reached.
-fn is_worth_trying(taken: Path, meant: Path) -> Bool {
-  taken == meant or discovered_ends(taken) > discovered_ends(meant)
-}
-
-fn discovered_ends(path: Path) -> Int {
-  :direct(pair) = path else return 0
-  [pair.caller, pair.callee].count(end => end.kind == :discovered)
 }
