@@ -1,4 +1,4 @@
-// What a packet shows about a path, for the claims in peer.stet. None of this runs, and it mustn't
+// What a packet shows about a path, for the claims about a peer. None of this runs, and it mustn't
 // call the peer's code, or one slip would change both.
 import addr { Endpoint }
 import ./candidates { Offers, Pair, Path, Role }

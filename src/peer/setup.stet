@@ -22,14 +22,6 @@ fn Setup.is_addressed(self, source: Endpoint, packet: Packet) -> Bool {
   packet.recipient == @id and is_expected
 }
 
-// Where this peer's packets on `path` go to, and its partner's come from.
-pub spec fn Setup.far_end(self, path: Path) -> Endpoint? {
-  match path {
-    :direct(pair) => if @role == :caller { pair.callee.endpoint } else { pair.caller.endpoint }
-    :relay(neighbor) => @neighbors.get(neighbor)
-  }
-}
-
 fn Setup.send_on(self, path: Path, round: Int, take body: Body) -> Datagram {
   packet = Packet { sender: @id, recipient: @partner, round, body }
   match path {
