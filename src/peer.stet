@@ -220,21 +220,7 @@ pub fn Peer.tick(edit self, now: Duration) -> List<Datagram> {
   match edit @round.stage {
     :asking(asking) => asking.ask(now, @setup, number)
     :swapping(swapping) => swapping.offer(now, @setup, number)
-    :checking(checking) => {
-      if now < @next_slot { return [] }
-      is_upkeep = checking.checklist.is_upkeep_next()
-      path = checking.checklist.start_check(now) else return []
-      @next_slot = now + @setup.timing.pace
-      check = Check { path, standing: checking.checklist.standing(path) }
-      var datagrams: List<Datagram> = [@setup.send_on(path, number, :check(check))]
-
-      // A direct path doesn't renew the opening that the partner's next offer would come by.
-      if is_upkeep and path is :direct(_) and checking.checklist.best_relay() is some(relay) {
-        datagrams.push(@setup.question(relay, number))
-      }
-
-      datagrams
-    }
+    :checking(checking) => checking.check(now, @setup, number, edit @next_slot)
   }
 }
 

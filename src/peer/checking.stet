@@ -15,6 +15,28 @@ pub type Checking { pub readonly offers: Offers, pub readonly checklist: Checkli
   // Once its patience has run out, the caller has chosen if there's any path that it can use.
   claim not @checklist.is_kept_waiting()
 
+// Sends the check that's due, if the pace allows one, and any question that goes with it.
+fn Checking.check(
+  edit self,
+  now: Duration,
+  setup: Setup,
+  round: Int,
+  edit next_slot: Duration,
+) -> List<Datagram> {
+  if now < next_slot { return [] }
+  is_upkeep = @checklist.is_upkeep_next()
+  path = @checklist.start_check(now) else return []
+  next_slot = now + setup.timing.pace
+  check = setup.send_on(path, round, :check(Check { path, standing: @checklist.standing(path) }))
+
+  // A direct path doesn't renew the opening that the partner's next offer would come by.
+  if is_upkeep and path is :direct(_) and @checklist.best_relay() is some(relay) {
+    [check, setup.question(relay, round)]
+  } else {
+    [check]
+  }
+}
+
 fn Checking.receive(edit self, now: Duration, source: Endpoint, packet: Packet) -> Reaction {
   claim @offers == old @offers
 
