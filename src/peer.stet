@@ -104,109 +104,83 @@ pub fn Peer.next_deadline(self) -> Duration? {
   }
 }
 
-// Returns the packets that are due.
+// Returns the packets that are due. The claims say what it sends, then what that and the time do to
+// each path, and then what they do to the round.
 pub fn Peer.tick(edit self, now: Duration) -> List<Datagram> {
-  claim every sent in result { sent.packet.body is :where_am_i | :offer(_) | :check(_) }
-  claim every sent in result { sent.packet.round == @round.number }
+  spec checked = checked_path(result)
+  spec before = old @round
 
-  // One check goes out at most. It's first, it's in its slot, and it puts off the next by a pace.
+  // An offer is the one that we'll check from. A check goes along the path that it names, its
+  // standing is true, and only the first packet can be one.
   claim every at, sent in result {
-    if sent.packet.body is :check(_) { at == 0 }
+    sent.packet.round == @round.number and match sent.packet.body {
+      :where_am_i => true
+      :offer(offer) => @round.own_offer() == offer.value
+      :check(check) =>
+        at == 0 and @sends_along(check.path, sent) and @round.bears_out(check.path, check.standing)
+      else => false
+    }
   }
 
-  claim if result.any(sent => sent.packet.body is :check(_)) {
-    now >= old @next_slot and @next_slot == now + @setup.timing.pace
-  } else {
+  // A check waits for its slot, and puts off the next by a pace.
+  claim if checked is none {
     @next_slot == old @next_slot
+  } else {
+    now >= old @next_slot and @next_slot == now + @setup.timing.pace
   }
 
-  // A keepalive of a direct path, or its check after a silence, is followed by one question to the
-  // best relay. Once the checks have begun, nothing else is sent but checks.
-  claim if @round.stage is :checking(checking) {
-    is_upkeep = result is [sent, ..]
-      and sent.packet.body is :check(check)
-      and check.path is :direct(_)
-      and @round.choice() == check.path
-      and (old @round).trial(check.path).probe is :resting | :owed
-    if is_upkeep and checking.checklist.best_relay() is some(relay) {
+  // Once the checks have begun, the only other packet is the question that follows some of them.
+  claim if @round.stage is :checking(_) {
+    if checked is some(path) and @relay_to_ask(path, before.trial(path)) is some(relay) {
       result is [_, question] and @asks(relay, question)
     } else {
       result.all(sent => sent.packet.body is :check(_))
     }
   }
 
-  // Time proves nothing about a path, except that its last try has gone unanswered.
+  // A try is counted and awaited just when it's really sent. Time proves nothing about a path,
+  // except that its last try has gone unanswered.
   claim every path: Path {
-    was = (old @round).trial(path)
+    was = before.trial(path)
     trial = @outcome(old self).trial(path)
-    trial.has_same_findings(was)
-      or (was.is_overdue(now, @setup.timing) and trial.has_timed_out(was, now))
-  }
-
-  // A try is counted only if it's really sent, and is then awaited for a whole retry.
-  claim every path: Path {
-    @outcome(old self).trial(path).is_no_nearer_timeout((old @round).trial(path), @setup.timing)
-      or result.any(sent => sent.packet.body is :check(check) and check.path == path)
-  }
-
-  claim if result is [sent, ..] and sent.packet.body is :check(check) {
-    @round.trial(check.path).has_tried_once_more((old @round).trial(check.path), now, @setup.timing)
-  }
-
-  // A check stops being owed, and starts being awaited, just when it's really sent.
-  claim every path: Path {
-    probe = @outcome(old self).trial(path).probe
-    if result is [sent, ..] and sent.packet.body is :check(check) and check.path == path {
-      probe == :awaited
+    if checked == path {
+      trial.has_tried_once_more(was, now, @setup.timing) and trial.probe == :awaited
     } else {
-      probe == (old @round).trial(path).probe
+      trial.probe == was.probe
+        and trial.is_no_nearer_timeout(was, @setup.timing)
+        and (trial.has_same_findings(was)
+          or (was.is_overdue(now, @setup.timing) and trial.has_timed_out(was, now)))
     }
   }
 
-  // A check goes along the path that it names, and its standing is true.
-  claim every sent in result {
-    if sent.packet.body is :check(check) {
-      @sends_along(check.path, sent) and @round.bears_out(check.path, check.standing)
+  // The chosen path is checked whenever that's due, and is left once its tries have run out.
+  claim if before.choice() is some(path) and before.is_open(path) {
+    was = before.trial(path)
+    if was.is_overdue(now, @setup.timing) {
+      @round.number != before.number
+    } else if was.due <= now and old @next_slot <= now {
+      checked == path and @round.trial(path).unanswered == was.unanswered + 1
+    } else {
+      @round.trial(path) == was
     }
-  }
-
-  // The offer that goes out is the one that we'll check from.
-  claim every sent in result {
-    if sent.packet.body is :offer(offer) { @round.own_offer() == offer.value }
   }
 
   // Patience counts from when the checks begin, and runs out just when its time is up.
   claim if @outcome(old self).checks_began() is some(began) {
-    began == ((old @round).checks_began() else now)
+    began == (before.checks_began() else now)
   }
 
   claim @outcome(old self).is_impatient()
-    == ((old @round).is_impatient() or (old @round).has_waited_enough(now))
+    == (before.is_impatient() or before.has_waited_enough(now))
 
   // A new round begins just when this one is lost.
-  claim (@round.number != old @round.number) == @outcome(old self).is_lost()
-
-  // The chosen path is checked whenever that's due, and is left once its tries have run out.
-  claim if (old @round).choice() is some(path) and (old @round).is_open(path) {
-    was = (old @round).trial(path)
-    trial = @round.trial(path)
-    if was.is_overdue(now, @setup.timing) {
-      @round.number != old @round.number
-    } else if was.due <= now and old @next_slot <= now {
-      result is [sent, ..]
-        and sent.packet.body is :check(check)
-        and check.path == path
-        and trial.unanswered == was.unanswered + 1
-    } else {
-      trial == was
-    }
-  }
+  claim (@round.number != before.number) == @outcome(old self).is_lost()
 
   if edit @round.stage is :asking(asking) { asking.time_out(now, @setup.timing) }
   if edit @round.stage is :checking(checking) { checking.checklist.time_out(now) }
   @advance(now)
 
-  // Unless the chosen path has just timed out, it's as it was.
+  // A step for the prover: unless the chosen path has just timed out, it's as it was.
   prove if (old @round).choice() is some(path)
       and (old @round).is_open(path)
       and not (old @round).trial(path).is_overdue(now, @setup.timing) {
@@ -224,91 +198,98 @@ pub fn Peer.tick(edit self, now: Duration) -> List<Datagram> {
   }
 }
 
+// The claims say what it accepts and replies, then what the packet does to each path, and then what
+// it does to the round.
 pub fn Peer.receive(edit self, now: Duration, source: Endpoint, packet: Packet) -> Reaction {
-  claim if result is :send(sent) { sent.packet.body is :got_offer | :answer(_) }
+  spec arrival = Arrival { role: (old @setup).role, now, source, packet }
+  spec is_current = (old self).is_current(source, packet)
+  spec before = old @round
+
+  // Data is accepted only in its own round, over the path that it names, once that's been checked.
+  claim if packet.body is :application_data(path) and result is not :ignored(_) {
+    is_current and arrival.came_by(path) and before.choice() == path
+  }
+
   claim if packet.body is :application_data(path) and result == :accepted {
     (old self).allows_data(path) and @setup.far_end(path) == source
   }
 
-  spec arrival = Arrival { role: (old @setup).role, now, source, packet }
-  spec is_current = (old self).is_current(source, packet)
+  // A reply goes back the way that its packet came, and an answer is true.
+  claim if result is :send(sent) {
+    is_current and arrival.is_returned_by(sent) and sent.packet.body is :got_offer | :answer(_)
+  }
+
+  claim if result is :send(sent) and sent.packet.body is :answer(answer) {
+    arrival.is_answered_by(answer) and @outcome(old self).bears_out(answer.path, answer.standing)
+  }
 
   // A packet from another round, or from anyone but the partner, says nothing about any path.
   claim if not is_current {
-    every path: Path { @outcome(old self).trial(path) == (old @round).trial(path) }
-  }
-
-  // Once the checks have begun, a neighbor's answer changes nothing, and gets no reply.
-  claim if packet.body is :you_are_at(_) and (old @round.stage) is :checking(_) {
-    identical(@outcome(old self), old @round) and result is not :send(_)
+    every path: Path { @outcome(old self).trial(path) == before.trial(path) }
   }
 
   // A path succeeds or fails only on the evidence of this packet.
   claim every path: Path {
-    arrival.accounts_for(@outcome(old self).trial(path), (old @round).trial(path))
-  }
-
-  claim every path: Path {
-    @outcome(old self).trial(path).is_no_nearer_timeout((old @round).trial(path), @setup.timing)
+    arrival.accounts_for(@outcome(old self).trial(path), before.trial(path))
   }
 
   // A good answer counts, and starts the tries again.
   claim every path: Path {
-    if is_current and arrival.is_answer_on(path) and (old @round).is_open(path) {
+    if is_current and arrival.is_answer_on(path) and before.is_open(path) {
       @outcome(old self).trial(path).is_answered and @outcome(old self).trial(path).unanswered == 0
     }
   }
 
   // Nothing else puts off a path's next check, and an answer only does so by one keepalive.
   claim every path: Path {
-    was = (old @round).trial(path)
+    was = before.trial(path)
     trial = @outcome(old self).trial(path)
     trial.is_still_waiting(was, now)
       or (arrival.is_answer_on(path) and trial.is_renewed(was, now, @setup.timing))
   }
 
+  // No packet brings a timeout any nearer.
+  claim every path: Path {
+    @outcome(old self).trial(path).is_no_nearer_timeout(before.trial(path), @setup.timing)
+  }
+
   // No packet calls off a check that's owed, and it takes a good answer to end the wait for one.
   claim every path: Path {
-    is_answered = is_current and arrival.is_answer_on(path) and (old @round).is_open(path)
-    @outcome(old self).trial(path).keeps_probe((old @round).trial(path), now, is_answered)
-  }
-
-  claim if @outcome(old self).their_offer() != (old @round).their_offer() {
-    is_current and packet.body is :offer(offer) and @outcome(old self).their_offer() == offer.value
-  }
-
-  // Patience counts from the packet that completes the swap.
-  claim if @outcome(old self).checks_began() is some(began) {
-    began == ((old @round).checks_began() else now)
-  }
-
-  // A round ends only once it's lost, or the partner has begun a later one.
-  claim if @round.number != old @round.number {
-    @outcome(old self).is_lost()
-      or (packet.body is :offer(_)
-        and packet.sender == @setup.partner
-        and packet.round == @round.number)
+    is_answered = is_current and arrival.is_answer_on(path) and before.is_open(path)
+    @outcome(old self).trial(path).keeps_probe(before.trial(path), now, is_answered)
   }
 
   // A pair that it reveals is listed before any choice is made, so no relay can get ahead of it.
   claim if is_current
-      and (old @round).choice() is none
+      and before.choice() is none
       and @outcome(old self).stage is :checking(checking)
-      and ((old @round.stage) is :checking(_) or packet.body is :check(_)) {
+      and (before.stage is :checking(_) or packet.body is :check(_)) {
     every pair: Pair {
       if arrival.reveals(checking.offers, pair) { checking.checklist.lists(:direct(pair)) }
     }
   }
 
-  // A reply goes back the way that its packet came, and an answer is true.
-  claim if result is :send(sent) { is_current and arrival.is_returned_by(sent) }
-  claim if result is :send(sent) and sent.packet.body is :answer(answer) {
-    arrival.is_answered_by(answer) and @outcome(old self).bears_out(answer.path, answer.standing)
+  // The partner's offer is the one that it sent in this round.
+  claim if @outcome(old self).their_offer() != before.their_offer() {
+    is_current and packet.body is :offer(offer) and @outcome(old self).their_offer() == offer.value
   }
 
-  // Data is accepted only in its own round, and over the path that it names.
-  claim if packet.body is :application_data(path) and result is not :ignored(_) {
-    is_current and arrival.came_by(path) and (old @round).choice() == path
+  // Once the checks have begun, a neighbor's answer changes nothing, and gets no reply.
+  claim if packet.body is :you_are_at(_) and before.stage is :checking(_) {
+    identical(@outcome(old self), before) and result is not :send(_)
+  }
+
+  // Patience counts from the packet that completes the swap.
+  claim if @outcome(old self).checks_began() is some(began) {
+    began == (before.checks_began() else now)
+  }
+
+  // A round ends only once it's lost, or the partner has begun a later one.
+  claim if @round.number != before.number {
+    @outcome(old self).is_lost()
+      or (packet.body is :offer(_)
+        and packet.sender == @setup.partner
+        and packet.round == @round.number)
   }
 
   if not @setup.is_addressed(source, packet) { return :ignored(:wrong_node) }

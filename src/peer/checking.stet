@@ -37,6 +37,7 @@ fn Checking.check(
   }
 }
 
+// Peer.receive makes these claims too. They're here so that the prover can take this stage alone.
 fn Checking.receive(edit self, now: Duration, source: Endpoint, packet: Packet) -> Reaction {
   claim @offers == old @offers
 

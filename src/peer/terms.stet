@@ -73,6 +73,19 @@ pub spec fn Peer.sends_along(self, path: Path, sent: Datagram) -> Bool {
     and if path is :relay(relay) { sent.packet.relay == relay } else { sent.packet.relay is none }
 }
 
+// The path that the first of these packets checks, if it's a check.
+spec fn checked_path(datagrams: [Datagram]) -> Path? {
+  if datagrams is [first, ..] and first.packet.body is :check(check) { check.path } else { none }
+}
+
+// A keepalive of a direct path, or its check after a silence, is followed by a question to the best
+// relay. `was` is the path's trial before that check.
+spec fn Peer.relay_to_ask(self, path: Path, was: Trial) -> NodeId? {
+  :checking(checking) = @round.stage else return none
+  is_asked = path is :direct(_) and @round.choice() == path and was.probe is :resting | :owed
+  if is_asked { checking.checklist.best_relay() } else { none }
+}
+
 // It asks that neighbor for our address, in this round.
 pub spec fn Peer.asks(self, neighbor: NodeId, sent: Datagram) -> Bool {
   @setup.neighbors.get(neighbor) == sent.destination
