@@ -1,6 +1,6 @@
-import ./checklist { Timing }
 import ./messages { Body }
 import ./samples { ann, ann_local, at, bob, bob_local, sam }
+import ./schedule { Timing }
 
 const sam_public = "192.0.2.1:3478"
 

@@ -2,8 +2,9 @@
 // code.
 import addr { Endpoint }
 import ./candidates { NodeId, Offer, Path }
-import ./checklist { Failed, Timing }
+import ./checklist { Failed }
 import ./messages { Body }
+import ./schedule { Timing }
 import ./simulation { Event, Hop }
 
 // A path as the network sees it. A direct one is the caller's address and then the callee's.

@@ -1,18 +1,7 @@
 // One peer's view of one round's paths: which have been checked, which have failed, and which one
 // to use. Times are measured from the start of the call.
 import ./candidates { NodeId, Offers, Pair, Path, Role, is_better }
-
-pub type Tries = Int where it >= 1
-
-pub data Timing {
-  pace: Duration,       // the least time between two checks from one peer
-  retry: Duration,      // how long to wait for an answer
-  tries: Tries,         // how many checks in a row may go unanswered
-  keepalive: Duration,  // the time between checks of the path in use
-
-  // How long the caller waits for better paths, if not until they've all failed.
-  patience: Duration? = none,
-}
+import ./schedule { Schedule, Timing }
 
 // How far a peer has got with a path. Every check and every answer carries its sender's.
 pub type Standing =
@@ -28,21 +17,12 @@ pub type Failure =
 
 pub data Failed { at: Duration, reason: Failure }
 
-// Where our own checking of a path has got to.
-pub type Probe =
-  | idle
-  | resting  // Both peers have settled on it, and its next check is a keepalive.
-  | owed     // Data has resumed after a silence, and nothing but sending a check settles that.
-  | awaited  // A check has been sent since the last answer, even one that didn't count as a try.
-
 pub data Trial {
   path: Path,
   is_answered: Bool = false,
   is_peer_answered: Bool = false,
   is_peer_choice: Bool = false,
-  unanswered: Size = 0,  // checks sent since the last answer
-  probe: Probe = :idle,
-  due: Duration = 0s,
+  schedule: Schedule = :idle(0s),
   failed: Failed? = none,  // A failure is final for the round.
 }
 
@@ -50,8 +30,9 @@ pub fn Trial.is_live(self) -> Bool { @failed is none }
 
 fn Trial.works(self) -> Bool { @is_live() and @is_answered and @is_peer_answered }
 
-fn Trial.is_due(self, now: Duration, timing: Timing) -> Bool {
-  @is_live() and @unanswered < timing.tries and @due <= now
+// When its next check fell due, if it has.
+fn Trial.due_since(self, now: Duration, timing: Timing) -> Duration? {
+  if @is_live() and @schedule.next_step(timing) is :check(at) and at <= now { at } else { none }
 }
 
 fn Trial.give_up(edit self, now: Duration, reason: Failure) {
@@ -87,10 +68,6 @@ pub type Checklist {
 }
   claim every i in 0..@trials.size {
     every j in i + 1..@trials.size { is_better(@trials[i].path, @trials[j].path) }
-  }
-
-  claim every trial in @trials {
-    if trial.unanswered > 0 { trial.probe == :awaited }
   }
 
   // The chosen path has been checked in both directions.
@@ -163,14 +140,15 @@ pub type Checklist {
     every path: Path { @trial(path).failed == (old self).trial(path).failed }
   }
 
-  claim every method except [on_answer, recheck, start_check] {
-    every path: Path { @trial(path).probe == (old self).trial(path).probe }
+  // Only an answer, the end of a silence or sending a check changes a schedule's state.
+  claim every method except [on_answer, resume, start_check] {
+    every path: Path { @schedule(path).has_state_of((old self).schedule(path)) }
   }
 
   // Only sending a check brings a timeout any nearer.
   claim every method except [start_check] {
     every path: Path {
-      @trial(path).is_no_nearer_timeout((old self).trial(path), @timing)
+      @schedule(path).is_no_nearer_timeout((old self).schedule(path), @timing)
     }
   }
 
@@ -180,6 +158,8 @@ pub spec fn Checklist.lists(self, path: Path) -> Bool { @trials.any(trial => tri
 pub spec fn Checklist.trial(self, path: Path) -> Trial {
   @trials.first_where(trial => trial.path == path) else Trial { path }
 }
+
+pub spec fn Checklist.schedule(self, path: Path) -> Schedule { @trial(path).schedule }
 
 // No path is listed twice, so a claim about `trial` covers the whole list.
 pub proof fn each_path_has_one_trial(checklist: Checklist) {
@@ -195,51 +175,22 @@ pub spec fn Trial.builds_on(self, was: Trial) -> Bool {
 
 // Whether two trials differ in nothing but their schedule.
 pub spec fn Trial.has_same_findings(self, was: Trial) -> Bool {
-  self == Trial { ..was, unanswered: @unanswered, probe: @probe, due: @due }
-}
-
-// No try has been counted, and the wait for the last one hasn't been changed.
-pub spec fn Trial.is_no_nearer_timeout(self, was: Trial, timing: Timing) -> Bool {
-  @unanswered == 0
-    or (@unanswered == was.unanswered and (@unanswered < timing.tries or @due == was.due))
+  self == Trial { ..was, schedule: @schedule }
 }
 
 pub spec fn Trial.has_tried_once_more(self, was: Trial, now: Duration, timing: Timing) -> Bool {
-  @has_same_findings(was) and @unanswered <= was.unanswered + 1 and @due == now + timing.retry
+  @has_same_findings(was)
+    and @schedule is :awaiting(until, tries)
+    and tries <= was.schedule.unanswered() + 1
+    and until == now + timing.retry
 }
 
 spec fn Trial.needs_check(self, now: Duration, timing: Timing) -> Bool {
-  @failed is none and @unanswered < timing.tries and @due <= now
-}
-
-// All its tries have been sent, and the wait for the last one is over.
-pub spec fn Trial.is_overdue(self, now: Duration, timing: Timing) -> Bool {
-  @unanswered >= timing.tries and @due <= now
+  @failed is none and @schedule.unanswered() < timing.tries and @schedule.deadline() <= now
 }
 
 pub spec fn Trial.has_timed_out(self, was: Trial, now: Duration) -> Bool {
   @has_same_findings(Trial { ..was, failed: Failed { at: now, reason: :timed_out } })
-}
-
-// Its tries haven't been started again, and its next check hasn't been put off.
-pub spec fn Trial.is_still_waiting(self, was: Trial, now: Duration) -> Bool {
-  @unanswered == was.unanswered and (@due == was.due or @due == now)
-}
-
-// Its tries start again, and its next check is only put off to make it the keepalive.
-pub spec fn Trial.is_renewed(self, was: Trial, now: Duration, timing: Timing) -> Bool {
-  is_resting = @probe == :resting and @due == now + timing.keepalive
-  @unanswered == 0 and (@due == was.due or @due == now or is_resting)
-}
-
-// A check that was owed still is, and no later. One that was awaited still is, unless it's
-// answered. Only an answer sets a keepalive, and nothing makes that another kind of check.
-pub spec fn Trial.keeps_probe(self, was: Trial, now: Duration, is_answered: Bool) -> Bool {
-  match was.probe {
-    :idle | :awaited => if is_answered { @probe is :idle | :resting } else { @probe == was.probe }
-    :resting => @probe == :resting
-    :owed => @probe == :owed and @is_still_waiting(was, now)
-  }
 }
 
 // The findings are those of `was`, with the peer's word added and nothing else.
@@ -394,7 +345,10 @@ pub fn Checklist.is_exhausted(self) -> Bool {
 // The peer's check has arrived over `path`.
 pub fn Checklist.on_check(edit self, now: Duration, path: Path, peer: Standing) {
   claim @changes_only(old self, path)
-  claim every each: Path { @trial(each).is_still_waiting((old self).trial(each), now) }
+  claim every each: Path {
+    @schedule(each).is_still_waiting((old self).schedule(each), now)
+  }
+
   claim if (old self).is_open(path) { @trial(path).adds_word((old self).trial(path), now, peer) }
 
   at = @find_open(path) else return
@@ -405,45 +359,34 @@ pub fn Checklist.on_check(edit self, now: Duration, path: Path, peer: Standing) 
 // Our check went out over `path`, and its answer has come back over the same path.
 pub fn Checklist.on_answer(edit self, now: Duration, path: Path, peer: Standing) {
   claim every each: Path {
-    @trial(each).is_still_waiting((old self).trial(each), now)
-      or (each == path and @trial(path).is_renewed((old self).trial(path), now, @timing))
+    @schedule(each).is_still_waiting((old self).schedule(each), now)
+      or (each == path and @schedule(path).is_renewed((old self).schedule(path), now, @timing))
   }
 
   claim every each: Path {
-    is_answered = each == path and (old self).is_open(path)
-    @trial(each).keeps_probe((old self).trial(each), now, is_answered)
+    got_answer = each == path and (old self).is_open(path)
+    @schedule(each).follows_packet((old self).schedule(each), now, got_answer)
   }
 
   claim @changes_only(old self, path)
   claim if (old self).is_open(path) {
     @trial(path).adds_word((old self).trial(path), now, peer)
       and @trial(path).is_answered
-      and @trial(path).unanswered == 0
+      and @schedule(path).unanswered() == 0
   }
 
   at = @find_open(path) else return
   @trials[at].is_answered = true
-  @trials[at].unanswered = 0
+  @trials[at].schedule.on_answer()
   @trials[at].hear(now, peer)
   @choose(now)
-
-  // An answer to an earlier check mustn't call off one that's waiting for the pace.
-  if @trials[at].probe == :owed { return }
-  if @trials[at].probe == :awaited { @trials[at].probe = :idle }
-
-  // Until both peers have settled, a path that works is checked at the quicker rate, which keeps
-  // its openings alive while better paths are tried.
-  if peer == :chosen and @path_in_use() == path {
-    @trials[at].probe = :resting
-    @trials[at].due = now + @timing.keepalive
-  }
+  if peer == :chosen and @chosen == at { @trials[at].schedule.on_settled(now, @timing) }
 }
 
-// Whether the next check is a keepalive or the check after a silence, and not a further try.
-pub fn Checklist.is_upkeep_next(self) -> Bool {
-  claim result == (@choice() is some(path) and @trial(path).probe is :resting | :owed)
+pub fn Checklist.chosen_schedule(self) -> Schedule? {
+  claim result == @choice().map(path => @schedule(path))
 
-  @chosen is some(at) and @trials[at].probe is :resting | :owed
+  @trials[try @chosen].schedule
 }
 
 // The relay that ranks highest, even if it has failed.
@@ -461,18 +404,18 @@ pub fn Checklist.best_relay(self) -> NodeId? {
   none
 }
 
-// Makes a check of the path in use due now, unless one is under way.
-pub fn Checklist.recheck(edit self, now: Duration) {
+// The application has data again after a silence.
+pub fn Checklist.resume(edit self, now: Duration) {
   if @path_in_use() is none { return }
-  edit trial = @trials[@chosen else panic("the path in use was chosen")]
-  if trial.probe == :awaited { return }
-  trial.probe = :owed
-  trial.due = now
+  @trials[@chosen else panic("the path in use was chosen")].schedule.on_resume(now)
 }
 
 pub fn Checklist.give_up(edit self, now: Duration, path: Path, reason: Failure) {
   claim @changes_only(old self, path)
-  claim every each: Path { @trial(each).is_still_waiting((old self).trial(each), now) }
+  claim every each: Path {
+    @schedule(each).is_still_waiting((old self).schedule(each), now)
+  }
+
   claim if (old self).is_open(path) {
     @trial(path)
       .has_same_findings(Trial { ..(old self).trial(path), failed: Failed { at: now, reason } })
@@ -504,18 +447,16 @@ fn Checklist.choose(edit self, now: Duration) {
   if @trials[at].path is :relay(_) and @trials[best].path is :direct(_) { return }
   @chosen = at
   @chosen_at = now
-
-  // The next check tells the peer. After the last try, `due` is the timeout, so it has to stay.
-  if @trials[at].unanswered < @timing.tries { @trials[at].due = now }
+  @trials[at].schedule.on_choice(now, @timing)
 }
 
 // The trials that are being checked, of which some may have failed. Before the choice, those are
 // the direct pairs and the best relay that's left, so that spare relays don't use up the pace.
 fn Checklist.active(self) -> (Size, Size) {
   if @chosen is some(at) { return (at, at + 1) }
-  relay = @trials.find_where(trial => trial.is_live() and trial.path is :relay(_))
-    else return (0, @trials.size)
-  (0, relay + 1)
+  pair_count = @trials.partition_point(trial => trial.path is :direct(_))
+  relay = @trials[pair_count..].find_where(trial => trial.is_live()) else return (0, @trials.size)
+  (0, pair_count + relay + 1)
 }
 
 // When the caller's patience runs out, if that's still to come and could affect its choice.
@@ -530,27 +471,25 @@ pub fn Checklist.time_out(edit self, now: Duration) {
 
   // No path is given up early.
   claim every at, was in old @trials {
-    if was.unanswered < @timing.tries or now < was.due { @trials[at].failed == was.failed }
+    if not was.schedule.is_overdue(now, @timing) { @trials[at].failed == was.failed }
   }
 
   claim every path: Path {
     was = (old self).trial(path)
     @trial(path).has_same_findings(was)
-      or (was.is_overdue(now, @timing) and @trial(path).has_timed_out(was, now))
+      or (was.schedule.is_overdue(now, @timing) and @trial(path).has_timed_out(was, now))
   }
 
-  claim if (old self).choice() is some(path) and (old self).trial(path).is_overdue(now, @timing) {
+  claim if (old self).choice() is some(path)
+      and (old self).schedule(path).is_overdue(now, @timing) {
     not @has_open_path()
   }
 
-  claim if (old self).choice() is some(path) {
-    @trial(path).due == (old self).trial(path).due
-      and @trial(path).unanswered == (old self).trial(path).unanswered
-  }
+  claim if (old self).choice() is some(path) { @schedule(path) == (old self).schedule(path) }
 
   (from, to) = @active()
   for at in from..to {
-    if @trials[at].unanswered >= @timing.tries and @trials[at].due <= now {
+    if @trials[at].schedule.next_step(@timing) is :time_out(end) and end <= now {
       @trials[at].give_up(now, :timed_out)
     }
   }
@@ -569,7 +508,7 @@ pub fn Checklist.start_check(edit self, now: Duration) -> Path? {
   claim every path: Path {
     was = (old self).trial(path)
     if result == path {
-      @trial(path).has_tried_once_more(was, now, @timing) and @trial(path).probe == :awaited
+      @trial(path).has_tried_once_more(was, now, @timing)
     } else {
       @trial(path) == was
     }
@@ -579,14 +518,14 @@ pub fn Checklist.start_check(edit self, now: Duration) -> Path? {
   claim if (old self).choice() is some(path) and (old self).is_open(path) {
     was = (old self).trial(path)
     if was.needs_check(now, @timing) {
-      result == path and @trial(path).unanswered == was.unanswered + 1
+      result == path and @schedule(path).unanswered() == was.schedule.unanswered() + 1
     } else {
       result is none
     }
   }
 
   (from, to) = @active()
-  var next: Size? = none
+  var next: Size? = none, earliest = now
   for at in from..to {
     invariant if next is some(found) {
       from <= found < at and @trials[found].needs_check(now, @timing)
@@ -594,9 +533,9 @@ pub fn Checklist.start_check(edit self, now: Duration) -> Path? {
       every passed in from..at { not @trials[passed].needs_check(now, @timing) }
     }
 
-    trial = @trials[at]
-    if not trial.is_due(now, @timing) { continue }
-    if next is some(earlier) and @trials[earlier].due <= trial.due { continue }
+    since = @trials[at].due_since(now, @timing) else continue
+    if next is not none and earliest <= since { continue }
+    earliest = since
     next = at
   }
 
@@ -607,11 +546,8 @@ pub fn Checklist.start_check(edit self, now: Duration) -> Path? {
   is_spare = @chosen is none
     and @trials[at].path is :relay(_)
     and @trials[..at].any(trial => trial.is_live())
-  edit picked = @trials[at]
-  if not is_spare { picked.unanswered += 1 }
-  picked.probe = :awaited
-  picked.due = now + @timing.retry
-  picked.path
+  @trials[at].schedule.on_sent(now, @timing, counts_as_try: not is_spare)
+  @trials[at].path
 }
 
 // The path that we'll be left with if no other is answered.
@@ -626,7 +562,7 @@ fn Checklist.fallback(self) -> Size? {
 fn Checklist.take_turn(edit self, now: Duration, next: Size) -> Size {
   fallback = @fallback() else return next
   has_waited = @fallback_wait > 0s and @fallback_wait + @timing.pace >= @timing.retry
-  if next == fallback or (has_waited and @trials[fallback].is_due(now, @timing)) {
+  if next == fallback or (has_waited and @trials[fallback].due_since(now, @timing) is not none) {
     @fallback_wait = 0s
     return fallback
   }
@@ -639,8 +575,7 @@ fn Checklist.take_turn(edit self, now: Duration, next: Size) -> Size {
 // `next_slot`.
 pub fn Checklist.next_deadline(self, next_slot: Duration) -> Duration? {
   claim if @choice() is some(path) and @is_open(path) {
-    trial = @trial(path)
-    result is some(deadline) and deadline <= max(trial.due, next_slot)
+    result is some(deadline) and deadline <= max(@schedule(path).deadline(), next_slot)
   }
 
   claim every now: Duration {
@@ -653,7 +588,11 @@ pub fn Checklist.next_deadline(self, next_slot: Duration) -> Duration? {
   var earliest = @patience_ends()
   for trial in @trials[from..to] {
     if not trial.is_live() { continue }
-    due = if trial.unanswered >= @timing.tries { trial.due } else { max(trial.due, next_slot) }
+    due = match trial.schedule.next_step(@timing) {
+      :check(at) => max(at, next_slot)
+      :time_out(at) => at
+    }
+
     earliest = min(due, earliest else due)
   }
 

@@ -143,7 +143,7 @@ test "a spare relay's check is under way, though it wasn't counted as a try" {
   expect checklist.checks_due(0s).has(:relay(sam))
   checklist.fail_direct_pairs()
   before = copy checklist
-  checklist.recheck(1.01s)
+  checklist.resume(1.01s)
   expect checklist.path_in_use() == :relay(sam) and checklist == before
 }
 

@@ -4,9 +4,10 @@
 // Each stage has a file in peer/, and peer/terms.stet defines the words that the claims use.
 import addr { Addr, Endpoint }
 import ./candidates { NodeId, Offer, Offers, Pair, Path, Role }
-import ./checklist { Checklist, Standing, Timing, Trial }
+import ./checklist { Checklist, Standing, Trial }
 import ./evidence { Arrival, is_ranked_as_offered }
 import ./messages { Answer, Body, Check, Datagram, Packet, Reaction }
+import ./schedule { Schedule, Timing }
 
 part peer/setup, peer/asking, peer/swapping, peer/checking, peer/terms
 
@@ -88,7 +89,7 @@ pub fn Peer.new(take setup: Setup) -> Peer {
 // When `tick` next has something to do. It may be in the past.
 pub fn Peer.next_deadline(self) -> Duration? {
   claim if @round.choice() is some(path) and @round.is_open(path) {
-    result is some(deadline) and deadline <= max(@round.trial(path).due, @next_slot)
+    result is some(deadline) and deadline <= max(@round.schedule(path).deadline(), @next_slot)
   }
 
   claim every now: Duration {
@@ -131,7 +132,7 @@ pub fn Peer.tick(edit self, now: Duration) -> List<Datagram> {
 
   // Once the checks have begun, the only other packet is the question that follows some of them.
   claim if @round.stage is :checking(_) {
-    if checked is some(path) and @relay_to_ask(path, before.trial(path)) is some(relay) {
+    if checked is some(path) and @relay_to_ask(path, before.schedule(path)) is some(relay) {
       result is [_, question] and @asks(relay, question)
     } else {
       result.all(sent => sent.packet.body is :check(_))
@@ -144,22 +145,22 @@ pub fn Peer.tick(edit self, now: Duration) -> List<Datagram> {
     was = before.trial(path)
     trial = @outcome(old self).trial(path)
     if checked == path {
-      trial.has_tried_once_more(was, now, @setup.timing) and trial.probe == :awaited
+      trial.has_tried_once_more(was, now, @setup.timing)
     } else {
-      trial.probe == was.probe
-        and trial.is_no_nearer_timeout(was, @setup.timing)
+      trial.schedule.has_state_of(was.schedule)
+        and trial.schedule.is_no_nearer_timeout(was.schedule, @setup.timing)
         and (trial.has_same_findings(was)
-          or (was.is_overdue(now, @setup.timing) and trial.has_timed_out(was, now)))
+          or (was.schedule.is_overdue(now, @setup.timing) and trial.has_timed_out(was, now)))
     }
   }
 
   // The chosen path is checked whenever that's due, and is left once its tries have run out.
   claim if before.choice() is some(path) and before.is_open(path) {
     was = before.trial(path)
-    if was.is_overdue(now, @setup.timing) {
+    if was.schedule.is_overdue(now, @setup.timing) {
       @round.number != before.number
-    } else if was.due <= now and old @next_slot <= now {
-      checked == path and @round.trial(path).unanswered == was.unanswered + 1
+    } else if was.schedule.deadline() <= now and old @next_slot <= now {
+      checked == path and @round.schedule(path).unanswered() == was.schedule.unanswered() + 1
     } else {
       @round.trial(path) == was
     }
@@ -183,7 +184,7 @@ pub fn Peer.tick(edit self, now: Duration) -> List<Datagram> {
   // A step for the prover: unless the chosen path has just timed out, it's as it was.
   prove if (old @round).choice() is some(path)
       and (old @round).is_open(path)
-      and not (old @round).trial(path).is_overdue(now, @setup.timing) {
+      and not (old @round).schedule(path).is_overdue(now, @setup.timing) {
     @round.number == old @round.number
       and @round.choice() == path
       and @round.is_open(path)
@@ -236,27 +237,28 @@ pub fn Peer.receive(edit self, now: Duration, source: Endpoint, packet: Packet) 
   // A good answer counts, and starts the tries again.
   claim every path: Path {
     if is_current and arrival.is_answer_on(path) and before.is_open(path) {
-      @outcome(old self).trial(path).is_answered and @outcome(old self).trial(path).unanswered == 0
+      trial = @outcome(old self).trial(path)
+      trial.is_answered and trial.schedule.unanswered() == 0
     }
   }
 
   // Nothing else puts off a path's next check, and an answer only does so by one keepalive.
   claim every path: Path {
-    was = before.trial(path)
-    trial = @outcome(old self).trial(path)
-    trial.is_still_waiting(was, now)
-      or (arrival.is_answer_on(path) and trial.is_renewed(was, now, @setup.timing))
+    was = before.schedule(path)
+    next = @outcome(old self).schedule(path)
+    next.is_still_waiting(was, now)
+      or (arrival.is_answer_on(path) and next.is_renewed(was, now, @setup.timing))
   }
 
   // No packet brings a timeout any nearer.
   claim every path: Path {
-    @outcome(old self).trial(path).is_no_nearer_timeout(before.trial(path), @setup.timing)
+    @outcome(old self).schedule(path).is_no_nearer_timeout(before.schedule(path), @setup.timing)
   }
 
-  // No packet calls off a check that's owed, and it takes a good answer to end the wait for one.
+  // No packet calls off the check after a silence, and it takes a good answer to end a wait.
   claim every path: Path {
-    is_answered = is_current and arrival.is_answer_on(path) and before.is_open(path)
-    @outcome(old self).trial(path).keeps_probe(before.trial(path), now, is_answered)
+    got_answer = is_current and arrival.is_answer_on(path) and before.is_open(path)
+    @outcome(old self).schedule(path).follows_packet(before.schedule(path), now, got_answer)
   }
 
   // A pair that it reveals is listed before any choice is made, so no relay can get ahead of it.
@@ -328,13 +330,12 @@ pub fn Peer.path_in_use(self) -> Path? {
 // The application has data again after a silence, in which an opening may have expired. The next
 // tick that the pace allows will check the path.
 pub fn Peer.resume(edit self, now: Duration) {
-  claim if (old self).path_in_use() is some(path) and (old @round).trial(path).probe != :awaited {
+  claim if (old self).path_in_use() is some(path)
+      and (old @round).schedule(path) is not :awaiting(_, _) {
     @path_in_use() == path
       and @round.choice() == path
       and @round.is_open(path)
-      and @round.trial(path).probe == :owed
-      and @round.trial(path).due == now
-      and @round.trial(path).unanswered == 0
+      and @round.schedule(path) == :resumed(now)
   } else {
     identical(self, old self)
   }
@@ -343,10 +344,10 @@ pub fn Peer.resume(edit self, now: Duration) {
   claim every path: Path {
     was = (old @round).trial(path)
     @round.trial(path) == was
-      or (@path_in_use() == path and @round.trial(path) == Trial { ..was, probe: :owed, due: now })
+      or (@path_in_use() == path and @round.trial(path) == Trial { ..was, schedule: :resumed(now) })
   }
 
-  if edit @round.stage is :checking(checking) { checking.checklist.recheck(now) }
+  if edit @round.stage is :checking(checking) { checking.checklist.resume(now) }
 }
 
 // The peer has a new local address, where nothing that it has checked holds any more.

@@ -3,10 +3,10 @@ import addr { Addr, Endpoint }
 import json { Json }
 import time
 import ./candidates { NodeId, Role }
-import ./checklist { Timing, Tries }
 import ./network { Device, Layout, Link, NodeSite, Percent, RouterId, RouterSite }
 import ./peer { Setup }
 import ./router { Behavior, Filtering, Mapping }
+import ./schedule { Timing, Tries }
 
 // Neither application sends data from `from` until just before `until`.
 pub data Silence { from: Duration, until: Duration }

@@ -24,13 +24,15 @@ fn Checking.check(
   edit next_slot: Duration,
 ) -> List<Datagram> {
   if now < next_slot { return [] }
-  is_upkeep = @checklist.is_upkeep_next()
+  was = @checklist.chosen_schedule()
   path = @checklist.start_check(now) else return []
   next_slot = now + setup.timing.pace
   check = setup.send_on(path, round, :check(Check { path, standing: @checklist.standing(path) }))
 
-  // A direct path doesn't renew the opening that the partner's next offer would come by.
-  if is_upkeep and path is :direct(_) and @checklist.best_relay() is some(relay) {
+  // A direct path doesn't renew the opening that the partner's next offer would come by. So a
+  // question follows its keepalive, and its check after a silence, but no further try.
+  wants_question = path is :direct(_) and was is some(:resting(_) | :resumed(_))
+  if wants_question and @checklist.best_relay() is some(relay) {
     [check, setup.question(relay, round)]
   } else {
     [check]
@@ -50,15 +52,15 @@ fn Checking.receive(edit self, now: Duration, source: Endpoint, packet: Packet) 
 
   // Only a good answer puts off a path's next check.
   claim every path: Path {
-    was = (old @checklist).trial(path)
-    trial = @checklist.trial(path)
-    trial.is_still_waiting(was, now)
-      or (arrival.is_answer_on(path) and trial.is_renewed(was, now, @checklist.timing))
+    was = (old @checklist).schedule(path)
+    next = @checklist.schedule(path)
+    next.is_still_waiting(was, now)
+      or (arrival.is_answer_on(path) and next.is_renewed(was, now, @checklist.timing))
   }
 
   claim every path: Path {
-    is_answered = arrival.is_answer_on(path) and (old @checklist).is_open(path)
-    @checklist.trial(path).keeps_probe((old @checklist).trial(path), now, is_answered)
+    got_answer = arrival.is_answer_on(path) and (old @checklist).is_open(path)
+    @checklist.schedule(path).follows_packet((old @checklist).schedule(path), now, got_answer)
   }
 
   // A pair that it reveals is listed before any choice is made.

@@ -27,6 +27,8 @@ pub spec fn Round.trial(self, path: Path) -> Trial {
   if @stage is :checking(checking) { checking.checklist.trial(path) } else { Trial { path } }
 }
 
+pub spec fn Round.schedule(self, path: Path) -> Schedule { @trial(path).schedule }
+
 pub spec fn Round.choice(self) -> Path? {
   if @stage is :checking(checking) { checking.checklist.choice() } else { none }
 }
@@ -79,10 +81,10 @@ spec fn checked_path(datagrams: [Datagram]) -> Path? {
 }
 
 // A keepalive of a direct path, or its check after a silence, is followed by a question to the best
-// relay. `was` is the path's trial before that check.
-spec fn Peer.relay_to_ask(self, path: Path, was: Trial) -> NodeId? {
+// relay. `was` is the path's schedule before that check.
+spec fn Peer.relay_to_ask(self, path: Path, was: Schedule) -> NodeId? {
   :checking(checking) = @round.stage else return none
-  is_asked = path is :direct(_) and @round.choice() == path and was.probe is :resting | :owed
+  is_asked = path is :direct(_) and @round.choice() == path and was is :resting(_) | :resumed(_)
   if is_asked { checking.checklist.best_relay() } else { none }
 }
 
