@@ -1,8 +1,8 @@
 // What the simulation saw that the peers couldn't. A peer only knows that a check timed out, and
 // the journal knows which router stopped it.
 import ./candidates { NodeId, Path, Role }
+import ./expiries { Expiries }
 import ./messages { Packet }
-import ./network { ExpiredOpening, OpeningId }
 import ./scenario { Change }
 import ./simulation { Event, Fate, Hop }
 
@@ -16,13 +16,6 @@ pub data Setback { is_reply: Bool, fate: Fate }
 // Packets of application data. Any that are neither delivered nor lost are still on their way.
 pub data Tally { sent: Int = 0, delivered: Int = 0, lost: Int = 0, held_back: Int = 0 }
 
-// A packet on the path in use found that an opening had expired.
-pub data Lapse {
-  opening: ExpiredOpening,
-  reached: NodeId? = none,   // the first peer that the path has reached since
-  healed: Duration? = none,  // when it had reached both
-}
-
 // What became of the packet with this `Hop.number`.
 pub data Outcome { number: Int, is_accepted: Bool }
 
@@ -32,11 +25,7 @@ pub data Journal {
 
   connected: Map<(Role, Int), Duration> = Map(),  // by peer and round
   tallies: [Tally; 2] = [Tally {}, Tally {}],     // by the sender's role
-  lapses: Map<(Int, Path), List<Lapse>> = Map(),  // by round and path
-  noticed: Set<ExpiredOpening> = Set(),           // Many packets may meet the same expired opening.
-
-  // By round and path, the openings that its accepted packets have passed.
-  worked_through: Map<(Int, Path), Set<OpeningId>> = Map(),
+  expiries: Expiries = Expiries(),
 
   // For each sender, its last packet on a path that it had chosen, leaving out those that are still
   // on their way or were lost by chance.
@@ -58,7 +47,9 @@ pub fn Journal.record(edit self, now: Duration, event: Event) {
       }
     }
     :ended(hop, fate) => @record_fate(now, hop, fate)
-    :found_expired(opening, packet) => @record_lapse(opening, packet)
+    :found_expired(opening, packet) => if @is_in_use(packet.round) {
+      @expiries.record_meeting(packet, opening)
+    }
     :connected(role, round) => @connected[(role, round)] = now
     :held_back(role) => @tallies[Int(role)].held_back += 1
     :changed(change) => @changes.push(change)
@@ -67,9 +58,7 @@ pub fn Journal.record(edit self, now: Duration, event: Event) {
 
 fn Journal.record_fate(edit self, now: Duration, hop: Hop, fate: Fate) {
   packet = hop.datagram.packet
-  if fate is :handled(_, _) and path_of(packet) is some(path) {
-    @worked_through.get_or_insert((packet.round, path), Set()).extend(hop.openings)
-  }
+  if fate is :handled(_, _) { @expiries.record_passage(packet, hop.openings) }
 
   if fate is :handled(by, _) and by != packet.recipient { return }  // A relay has passed it on.
   is_delivered = fate is :handled(_, _)
@@ -77,8 +66,7 @@ fn Journal.record_fate(edit self, now: Duration, hop: Hop, fate: Fate) {
     @record_outcome(packet.sender, Outcome { number: hop.number, is_accepted: is_delivered })
   }
 
-  // Only a relay can outlive an opening, since a direct pair has the old port in it.
-  if is_delivered and packet.relay is some(relay) { @heal(now, packet, :relay(relay)) }
+  if is_delivered { @expiries.record_delivery(now, packet) }
 
   (topic, is_reply) = match packet.body {
     :where_am_i => (Topic.question(packet.recipient), false)
@@ -127,39 +115,9 @@ fn Journal.record_crossing(edit self, now: Duration, hop: Hop) {
   }
 }
 
-fn path_of(packet: Packet) -> Path? {
-  match packet.body {
-    :check(check) => check.path
-    :answer(answer) => answer.path
-    :application_data(used) => used
-    :where_am_i | :you_are_at(_) | :offer(_) | :got_offer => none
-  }
-}
-
-fn Journal.record_lapse(edit self, opening: ExpiredOpening, packet: Packet) {
-  path = path_of(packet) else return
-  if not Role.all.any(role => @connected.has((role, packet.round))) { return }
-  if @noticed.has(opening) { return }
-  @noticed.add(opening)
-  @lapses.get_or_insert((packet.round, path), []).push(Lapse { opening })
-}
-
-fn Journal.heal(edit self, now: Duration, delivered: Packet, path: Path) {
-  edit lapses = @lapses.get((delivered.round, path)) else return
-  for at in reverse 0..lapses.size {
-    edit lapse = lapses[at]
-    if lapse.healed is not none { break }
-    if lapse.reached is none { lapse.reached = delivered.recipient }
-    if lapse.reached != delivered.recipient { lapse.healed = now }
-  }
-}
-
-// The lapses of openings that the path had worked through, in order of expiry. That can't be judged
-// when a lapse is found, since a packet that the opening carried may still be on its way.
-pub fn Journal.breaks(self, round: Int, path: Path) -> List<Lapse> {
-  lapses = @lapses.get((round, path)) else return []
-  worked = @worked_through.get((round, path)) else return []
-  lapses.filter(lapse => worked.has(lapse.opening.id())).sorted_by(lapse => lapse.opening.expiry.at)
+// Whether either peer has begun to use that round's path.
+fn Journal.is_in_use(self, round: Int) -> Bool {
+  Role.all.any(role => @connected.has((role, round)))
 }
 
 // When both peers had begun to use that round's path.

@@ -1,7 +1,8 @@
 // Tells the story of a call, a round at a time.
 import ./candidates { Offer, Pair, Path, Role, is_better }
 import ./checklist { Checklist, Failed }
-import ./journal { Exchange, Journal, Lapse, Topic }
+import ./expiries { Lapse }
+import ./journal { Exchange, Journal, Topic }
 import ./peer { Peer, Round }
 import ./scenario { Change, Scenario }
 import ./wording { candidate_text, fate_text, moment, path_text }
@@ -100,7 +101,7 @@ fn Report.round_lines(self, number: Int) -> List<Text> {
 // What happened to a round's path once both peers were using it.
 fn Report.use_lines(self, number: Int) -> List<Text> {
   path = @chosen_path(number) else panic("a path is chosen before it's used")
-  var lines = @journal.breaks(number, path).map(lapse => @lapse_line(lapse))
+  var lines = @journal.expiries.breaks(number, path).map(lapse => @lapse_line(lapse))
   for role in Role.all {
     checklist = @checklist(role, number) else panic("a path is checked before it's used")
     if checklist.trials.first_where(trial => trial.path == path)?.failed is some(failed) {
