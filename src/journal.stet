@@ -58,38 +58,58 @@ pub fn Journal.record(edit self, now: Duration, event: Event) {
 
 fn Journal.record_fate(edit self, now: Duration, hop: Hop, fate: Fate) {
   packet = hop.datagram.packet
-  if fate is :handled(_, _) { @expiries.record_passage(packet, hop.openings) }
+  match fate {
+    :handled(by, _) => {
+      @expiries.record_passage(packet, hop.openings)
 
-  if fate is :handled(by, _) and by != packet.recipient { return }  // A relay has passed it on.
-  is_delivered = fate is :handled(_, _)
-  if is_on_chosen_path(packet) and fate is not :dropped(:lost) {
-    @record_outcome(packet.sender, Outcome { number: hop.number, is_accepted: is_delivered })
-  }
-
-  if is_delivered { @expiries.record_delivery(now, packet) }
-
-  (topic, is_reply) = match packet.body {
-    :where_am_i => (Topic.question(packet.recipient), false)
-    :you_are_at(_) => (Topic.question(packet.sender), true)
-    :offer(_) => (Topic.offer, false)
-    :got_offer => (Topic.offer, true)
-    :check(check) => (Topic.check(check.path), false)
-    :answer(answer) => (Topic.check(answer.path), true)
-    :application_data(_) => {
-      if is_delivered { @record_crossing(now, hop) }
-      edit tally = @tallies[Int(packet.sender)]
-      if is_delivered { tally.delivered += 1 } else { tally.lost += 1 }
-      return
+      // Otherwise a relay has passed it on, and it's still on its way.
+      if by == packet.recipient { @record_delivery(now, hop) }
     }
+    :ignored(_, _) | :dropped(_) => @record_loss(hop, fate)
   }
+}
 
-  asker = if is_reply { packet.recipient } else { packet.sender }
-  exchange = Exchange { asker, round: packet.round, topic }
-  if not is_delivered {
-    @setbacks.get_or_insert(exchange, Map()).increment(Setback { is_reply, fate })
-  } else if is_reply {
+// The packet's recipient has accepted it.
+fn Journal.record_delivery(edit self, now: Duration, hop: Hop) {
+  packet = hop.datagram.packet
+  @expiries.record_delivery(now, packet)
+  @record_outcome(hop, is_accepted: true)
+  if is_reply(packet) and exchange_of(packet) is some(exchange) {
     _ = @setbacks.swap_remove(exchange)
   }
+
+  if packet.body is :application_data(_) {
+    @tallies[Int(packet.sender)].delivered += 1
+    @record_crossing(now, hop)
+  }
+}
+
+// The packet will never be accepted.
+fn Journal.record_loss(edit self, hop: Hop, fate: Fate) {
+  packet = hop.datagram.packet
+  if fate is not :dropped(:lost) { @record_outcome(hop, is_accepted: false) }
+  if exchange_of(packet) is some(exchange) {
+    @setbacks.get_or_insert(exchange, Map()).increment(Setback { is_reply: is_reply(packet), fate })
+  }
+
+  if packet.body is :application_data(_) { @tallies[Int(packet.sender)].lost += 1 }
+}
+
+fn is_reply(packet: Packet) -> Bool { packet.body is :you_are_at(_) | :got_offer | :answer(_) }
+
+// Every packet is part of an exchange, except data.
+fn exchange_of(packet: Packet) -> Exchange? {
+  topic: Topic = match packet.body {
+    :where_am_i => :question(packet.recipient)
+    :you_are_at(_) => :question(packet.sender)
+    :offer(_) | :got_offer => :offer
+    :check(check) => :check(check.path)
+    :answer(answer) => :check(answer.path)
+    :application_data(_) => return none
+  }
+
+  asker = if is_reply(packet) { packet.recipient } else { packet.sender }
+  Exchange { asker, round: packet.round, topic }
 }
 
 fn is_on_chosen_path(packet: Packet) -> Bool {
@@ -101,11 +121,14 @@ fn is_on_chosen_path(packet: Packet) -> Bool {
   }
 }
 
-// Packets don't always end in the order that they were sent.
-fn Journal.record_outcome(edit self, sender: NodeId, outcome: Outcome) {
-  edit last = @last_outcomes[Int(sender)]
-  if last is some(known) and known.number > outcome.number { return }
-  last = outcome
+fn Journal.record_outcome(edit self, hop: Hop, is_accepted: Bool) {
+  packet = hop.datagram.packet
+  if not is_on_chosen_path(packet) { return }
+
+  // Packets don't always end in the order that they were sent.
+  edit last = @last_outcomes[Int(packet.sender)]
+  if last is some(known) and known.number > hop.number { return }
+  last = Outcome { number: hop.number, is_accepted }
 }
 
 fn Journal.record_crossing(edit self, now: Duration, hop: Hop) {
