@@ -64,7 +64,7 @@ pub fn Audit.observe(edit self, now: Duration, event: Event) {
     @on_sent(now, Int(hop.from), hop.datagram.packet.round, hop.datagram.packet.body)
   }
 
-  if event is :ended(hop, :handled(by, source)) and Int(by) < 2 {
+  if event is :ended(hop, :handled(by, source, _)) and Int(by) < 2 {
     packet = hop.datagram.packet
     @on_received(now, Int(by), packet.round, packet.body, route_taken(hop, source))
   }

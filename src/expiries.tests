@@ -6,7 +6,7 @@ import ./network { RouterId }
 import ./router { Expiry, Serial }
 import ./samples { ann, ann_public, at, bob, sam }
 import ./scenario { Silence }
-import ./simulation { Event, Fate, Hop }
+import ./simulation { Event, Fate, Hop, Origin }
 
 const two_homes: Str = embed "../examples/two-homes.json"
 
@@ -36,10 +36,10 @@ test "an opening has worked once the relay accepts its packet, even after the ex
   round = each(1, 2)
   datagram =
     Frozen.of(Datagram { destination: at("192.0.2.1:3478"), packet: Packet { ..packet, round } })
-  hop = Hop { from: ann, datagram, set_out: 0s, number: 0, openings: [expired.id()] }
-  fate = each(Fate.handled(sam, at(ann_public)), :ignored(sam, :unknown_recipient))
+  hop = Hop { from: ann, datagram, origin: Origin { at: 0s, number: 0 } }
+  fate = each(Fate.handled(sam, at(ann_public), [expired.id()]), :ignored(sam, :unknown_recipient))
   journal.record(2s, :ended(hop, fate))
-  has_worked = round == 1 and fate is :handled(_, _)
+  has_worked = round == 1 and fate is :handled(_, _, _)
   expect journal.expiries.breaks(1, :relay(sam)).size == if has_worked { 1 } else { 0 }
 }
 
@@ -71,7 +71,7 @@ test "a relay has recovered once data flows both ways, and not while a peer is c
   var journal = Journal {}, deliveries = List<(Duration, Packet)>()
   _ = simulation.run(plan, (now, event) => {
     journal.record(now, event)
-    :ended(hop, :handled(by, _)) = event else return
+    :ended(hop, :handled(by, _, _)) = event else return
     packet = hop.datagram.packet
     if by == packet.recipient and packet.round == 1 { deliveries.push((now, packet)) }
   })

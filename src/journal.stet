@@ -16,7 +16,7 @@ pub data Setback { is_reply: Bool, fate: Fate }
 // Packets of application data. Any that are neither delivered nor lost are still on their way.
 pub data Tally { sent: Int = 0, delivered: Int = 0, lost: Int = 0, held_back: Int = 0 }
 
-// What became of the packet with this `Hop.number`.
+// What became of the packet with this `Origin.number`.
 pub data Outcome { number: Int, is_accepted: Bool }
 
 pub data Journal {
@@ -59,8 +59,8 @@ pub fn Journal.record(edit self, now: Duration, event: Event) {
 fn Journal.record_fate(edit self, now: Duration, hop: Hop, fate: Fate) {
   packet = hop.datagram.packet
   match fate {
-    :handled(by, _) => {
-      @expiries.record_passage(packet, hop.openings)
+    :handled(by, _, openings) => {
+      @expiries.record_passage(packet, openings)
 
       // Otherwise a relay has passed it on, and it's still on its way.
       if by == packet.recipient { @record_delivery(now, hop) }
@@ -127,13 +127,13 @@ fn Journal.record_outcome(edit self, hop: Hop, is_accepted: Bool) {
 
   // Packets don't always end in the order that they were sent.
   edit last = @last_outcomes[Int(packet.sender)]
-  if last is some(known) and known.number > hop.number { return }
-  last = Outcome { number: hop.number, is_accepted }
+  if last is some(known) and known.number > hop.origin.number { return }
+  last = Outcome { number: hop.origin.number, is_accepted }
 }
 
 fn Journal.record_crossing(edit self, now: Duration, hop: Hop) {
   edit crossings = @crossings[Int(hop.datagram.packet.sender)]
-  while @changes.get(crossings.size) is some(change) and change.at() <= hop.set_out {
+  while @changes.get(crossings.size) is some(change) and change.at() <= hop.origin.at {
     crossings.push(now)
   }
 }

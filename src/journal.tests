@@ -2,7 +2,7 @@ import ./messages { Datagram }
 import ./network { RouterId }
 import ./samples { ann, ann_local, ann_public, at, between, bob, bob_local, bob_public }
 import ./scenario { Scenario }
-import ./simulation
+import ./simulation { Origin }
 
 const two_homes: Str = embed "../examples/two-homes.json"
 
@@ -39,12 +39,13 @@ test "the last packet is the last that was sent, whichever ends first" {
   body = messages.Body.application_data(between(ann_public, bob_public))
   packet = Packet { sender: ann, recipient: bob, round: 1, body }
   datagram = Frozen.of(Datagram { destination: at(bob_public), packet })
-  accepted = Fate.handled(bob, at(ann_public))
+  accepted = Fate.handled(bob, at(ann_public), [])
   stopped = Fate.dropped(:down(:router(RouterId(0))))
   fates = each([accepted, stopped], [stopped, accepted])
   var journal = Journal {}
   for number in each([0, 1], [1, 0]) {
-    journal.record(6s, :ended(Hop { from: ann, datagram, set_out: 5s, number }, fates[number]))
+    hop = Hop { from: ann, datagram, origin: Origin { at: 5s, number } }
+    journal.record(6s, :ended(hop, fates[number]))
   }
 
   expect journal.is_path_broken() == (fates[1] == stopped)

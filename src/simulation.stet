@@ -7,18 +7,23 @@ import ./network { Delivery, Drop, ExpiredOpening, Flight, Network, OpeningId }
 import ./peer { Peer }
 import ./scenario { Call, Change, Scenario, Silence }
 
+// How a packet began. It's the same for both hops of a relayed one.
+pub data Origin {
+  at: Duration,
+  number: Int,  // higher for a packet that was sent later, even at the same moment
+}
+
 // A packet on its way from one node to the next. A relayed packet makes two hops.
 pub data Hop {
   from: NodeId,
   datagram: Frozen<Datagram>,  // One copy serves all of its events.
-  set_out: Duration,  // when its first hop began
-  number: Int,  // higher for a packet whose first hop began later, even at the same moment
-
-  // The openings that this hop passed, which are filled in if it reaches a node.
-  openings: List<OpeningId> = [],
+  origin: Origin,
 }
 
-pub type Fate = handled(by: NodeId, source: Endpoint) | ignored(by: NodeId, Ignored) | dropped(Drop)
+pub type Fate =
+  | handled(by: NodeId, source: Endpoint, openings_passed: List<OpeningId>)
+  | ignored(by: NodeId, Ignored)
+  | dropped(Drop)
 
 pub type Event =
   | sent(Hop)
@@ -28,12 +33,23 @@ pub type Event =
   | held_back(Role)              // Its application had data, and no path for it.
   | changed(Change)
 
-// `order` keeps packets that arrive together in the order that they were sent.
-data InFlight { flight: Flight, order: Int, hop: Hop }
+// The hops that are on their way. Those that arrive together come out in the order that they went
+// in, so each takes the next `turn`.
+data Traffic { waiting: Heap<InFlight> = Heap(), next_turn: Int = 0 }
+data InFlight { flight: Flight, hop: Hop, turn: Int }
 
 fn arrives_first(a: InFlight, b: InFlight) -> Bool {
-  (a.flight.arrives, a.order) < (b.flight.arrives, b.order)
+  (a.flight.arrives, a.turn) < (b.flight.arrives, b.turn)
 }
+
+fn Traffic.push(edit self, take flight: Flight, take hop: Hop) {
+  @waiting.push(InFlight { flight, hop, turn: @next_turn }, (a, b) => arrives_first(a, b))
+  @next_turn += 1
+}
+
+fn Traffic.next_arrival(self) -> Duration? { @waiting.peek()?.flight.arrives }
+
+fn Traffic.pop(edit self) -> InFlight? { @waiting.pop((a, b) => arrives_first(a, b)) }
 
 data World {
   network: Network,
@@ -44,8 +60,8 @@ data World {
   now: Duration = 0s,
   next_data: Duration = 0s,
   was_silent: Bool = false,  // Whether a silence kept back the last data that was due.
-  in_flight: Heap<InFlight> = Heap(),
-  sent_count: Int = 0,
+  traffic: Traffic = Traffic {},
+  packet_count: Int = 0,
   connected_rounds: [Int; 2] = [0, 0],
   events: List<Event> = [],
 }
@@ -75,7 +91,7 @@ fn World.new(scenario: Scenario) -> World {
 
 fn World.next_moment(self) -> Duration {
   var next = @next_data
-  if @in_flight.peek() is some(first) { next = min(next, first.flight.arrives) }
+  if @traffic.next_arrival() is some(arrival) { next = min(next, arrival) }
   if @changes.last() is some(change) { next = min(next, change.at()) }
   for peer in @peers {
     if peer.next_deadline() is some(deadline) { next = min(next, deadline) }
@@ -91,8 +107,8 @@ fn World.step(edit self, call: Call) {
     @apply(@changes.pop() else panic("it was just there"), call)
   }
 
-  while @in_flight.peek() is some(first) and first.flight.arrives <= @now {
-    @deliver(@in_flight.pop((a, b) => arrives_first(a, b)) else panic("it was just there"))
+  while @traffic.next_arrival() is some(arrival) and arrival <= @now {
+    @deliver(@traffic.pop() else panic("it was just there"))
   }
 
   is_data_due = @next_data <= @now
@@ -135,12 +151,14 @@ fn World.wake(edit self, role: Role) {
   @note_connection(role)
 }
 
+// Begins a new packet's first hop.
 fn World.send(edit self, from: NodeId, take datagram: Datagram) {
-  @launch(Hop { from, datagram: Frozen.of(datagram), set_out: @now, number: @sent_count })
+  origin = Origin { at: @now, number: @packet_count }
+  @packet_count += 1
+  @launch(Hop { from, datagram: Frozen.of(datagram), origin })
 }
 
 fn World.launch(edit self, take hop: Hop) {
-  @sent_count += 1
   @events.push(:sent(hop))
   var expired = List<ExpiredOpening>()
   destination = hop.datagram.destination
@@ -150,12 +168,7 @@ fn World.launch(edit self, take hop: Hop) {
   }
 
   for opening in expired { @events.push(:found_expired(opening, hop.datagram.packet)) }
-  if take flight is some(departed) {
-    @in_flight.push(
-      InFlight { flight: departed, order: @sent_count, hop },
-      (a, b) => arrives_first(a, b),
-    )
-  }
+  if take flight is some(departed) { @traffic.push(departed, hop) }
 }
 
 fn World.deliver(edit self, take arrival: InFlight) {
@@ -176,16 +189,20 @@ fn World.deliver(edit self, take arrival: InFlight) {
     @neighbors[Int(node) - 2].receive(source, hop.datagram.packet)
   }
 
-  fate: Fate = if reaction is :ignored(why) { :ignored(node, why) } else { :handled(node, source) }
+  fate: Fate = if reaction is :ignored(why) {
+    :ignored(node, why)
+  } else {
+    :handled(node, source, openings)
+  }
 
-  Hop { set_out, number, .. } = hop
-  @events.push(:ended(Hop { ..hop, openings }, fate))
+  origin = hop.origin
+  @events.push(:ended(hop, fate))
   if role is some(receiver) { @note_connection(receiver) }
   if reaction is :send(datagram) {
     if datagram.packet.sender == node {
       @send(node, datagram)
     } else {
-      @launch(Hop { from: node, datagram: Frozen.of(datagram), set_out, number })
+      @launch(Hop { from: node, datagram: Frozen.of(datagram), origin })
     }
   }
 }

@@ -268,7 +268,7 @@ test "a neighbor that has been down has to hear from the peers again" {
   })
 
   stopped = Fate.dropped(:down(:node(sam)))
-  expect fates is [first, second, third, :handled(_, _)]
+  expect fates is [first, second, third, :handled(_, _, _)]
     and [first, second, third] == [stopped, stopped, :ignored(sam, :unknown_recipient)]
 }
 
@@ -331,10 +331,8 @@ test "with no jitter, packets arrive in the order that they were sent" (seed: In
   var rng = random.new(seed), sent = List<Hop>(), next = 0
   _ = run(random_town(edit rng, [30s]), (_, event) => {
     if event is :sent(hop) { sent.push(hop) }
-    if event is :ended(hop, :handled(_, _)) {
-      next += 1
-        + (sent[next..].find(Hop { ..hop, openings: [] })
-          else panic("it overtook an earlier packet"))
+    if event is :ended(hop, :handled(_, _, _)) {
+      next += 1 + (sent[next..].find(hop) else panic("it overtook an earlier packet"))
     }
   })
 
@@ -388,7 +386,7 @@ test "data flows again after any silence, on a network that loses nothing" (seed
       if now < until + 40s { return }
       expect event is not :held_back(_)
       if event is :ended(hop, fate) and hop.datagram.packet.body is :application_data(_) {
-        expect fate is :handled(_, _)
+        expect fate is :handled(_, _, _)
         delivered += 1
       }
     })
@@ -529,7 +527,7 @@ test "data that resumes has a check ahead of it, or one as soon as the pace allo
       }
     }
 
-    if event is :ended(hop, :handled(by, _))
+    if event is :ended(hop, :handled(by, _, _))
         and hop.datagram.packet.body is :answer(answer)
         and edit watched.get((by, hop.datagram.packet.round, answer.path)) is some(checks) {
       checks.is_answered = true
@@ -565,7 +563,7 @@ test "an offer has the first neighbor's report of each IP address, and no other"
       closed.add((by, hop.datagram.packet.round))
     }
 
-    if event is :ended(hop, :handled(by, _))
+    if event is :ended(hop, :handled(by, _, _))
         and hop.datagram.packet.body is :you_are_at(seen)
         and not closed.has((by, hop.datagram.packet.round)) {
       reports[(by, hop.datagram.packet.round, hop.from)] = seen
@@ -701,7 +699,7 @@ test "nothing gets through a device that's down, or by what it knew before" (see
 
       :ended(hop, fate) = event else return
       if fate is :dropped(:down(device)) { expect was_down(plan, device, now, now) }
-      (:handled(by, _) | :ignored(by, _)) = fate else return
+      (:handled(by, _, _) | :ignored(by, _)) = fate else return
       heard[(by, hop.datagram.packet.sender)] = now
       expect not was_down(plan, :node(by), now, now)
 
@@ -753,7 +751,7 @@ fn expect_recovery(seed: Int, has_patience: Bool) {
       if now < 90s { return }
       expect event is not :held_back(_)
       if event is :ended(hop, fate) and hop.datagram.packet.body is :application_data(_) {
-        expect fate is :handled(_, _)
+        expect fate is :handled(_, _, _)
         delivered += 1
       }
     })
@@ -776,11 +774,11 @@ test "each change's time is that of the first data after it, both ways" (seed: I
   peers = run(plan, (now, event) => {
     journal.record(now, event)
     if event is :sent(hop) and hop.from == hop.datagram.packet.sender { sent.add((hop.from, now)) }
-    :ended(hop, :handled(by, _)) = event else return
+    :ended(hop, :handled(by, _, _)) = event else return
     packet = hop.datagram.packet
     if packet.body is :application_data(_) and by == packet.recipient {
-      expect sent.has((packet.sender, hop.set_out))
-      accepted.push((by, hop.set_out, now))
+      expect sent.has((packet.sender, hop.origin.at))
+      accepted.push((by, hop.origin.at, now))
     }
   })
 
@@ -878,7 +876,7 @@ test "however long a path has been used, the best relay can pass on a new offer"
 
       expect fate is not :ignored(_, :unknown_recipient)
       if hop.from == best {
-        expect fate is :handled(by, _) | :ignored(by, :too_early) and by == recipient
+        expect fate is :handled(by, _, _) | :ignored(by, :too_early) and by == recipient
         passed_on += 1
       }
     })
@@ -911,8 +909,8 @@ fn sendings(events: [(Duration, Event)]) -> List<Sending> {
     :ended(hop, fate) = event else continue
     packet = hop.datagram.packet
     if packet.sender != samples.ann and packet.sender != samples.bob { continue }
-    if fate is :handled(by, _) and by == packet.relay { continue }
-    index = all.find_last_where(sent => sent == Sending { packet, at: hop.set_out })
+    if fate is :handled(by, _, _) and by == packet.relay { continue }
+    index = all.find_last_where(sent => sent == Sending { packet, at: hop.origin.at })
     all[index else panic("it was never sent")].fate = fate
   }
 
@@ -945,7 +943,8 @@ test "a path is called broken just when a peer's last packet on it wasn't accept
     })
 
     is_healthy = [samples.ann, samples.bob].all(
-      peer => counted.last_where(sent => sent.packet.sender == peer)?.fate is some(:handled(_, _))
+      peer => counted.last_where(sent => sent.packet.sender == peer)?.fate
+        is some(:handled(_, _, _))
     )
     expect is_called_healthy == is_healthy and is_called_broken != is_healthy
   }
@@ -973,7 +972,7 @@ test "an expiry that a path meets is named just when the path had worked through
         meeting = Meeting { round: packet.round, path, opening: expired.expiry.opening }
         if connections.has(packet.round) { _ = met.get_or_insert(expired, meeting) }
       }
-      :ended(hop, :handled(_, source)) => {
+      :ended(hop, :handled(_, source, _)) => {
         packet = hop.datagram.packet
         path = path_named(packet) else return
         if packet.body is :check(check) and check.standing == :chosen { used[packet.round] = path }

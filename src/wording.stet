@@ -25,7 +25,7 @@ pub fn path_text(scenario: Scenario, path: Path) -> Text {
 // Completes a sentence whose subject is one packet or several.
 pub fn fate_text(layout: Layout, fate: Fate) -> Text {
   match fate {
-    :handled(by, source) => "reached {layout.node(by).name} from {source}"
+    :handled(by, source, _) => "reached {layout.node(by).name} from {source}"
     :ignored(by, why) => {
       reached = "reached {layout.node(by).name}"
       match why {
