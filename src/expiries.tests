@@ -36,7 +36,7 @@ test "an opening has worked once the relay accepts its packet, even after the ex
   round = each(1, 2)
   datagram =
     Frozen.of(Datagram { destination: at("192.0.2.1:3478"), packet: Packet { ..packet, round } })
-  hop = Hop { from: ann, datagram, origin: Origin { at: 0s, number: 0 } }
+  hop = Hop { from: ann, datagram, origin: Origin { peer: :caller, at: 0s, number: 0 } }
   fate = each(Fate.handled(sam, at(ann_public), [expired.id()]), :ignored(sam, :unknown_recipient))
   journal.record(2s, :ended(hop, fate))
   has_worked = round == 1 and fate is :handled(_, _, _)

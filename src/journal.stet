@@ -27,14 +27,15 @@ pub data Journal {
   tallies: [Tally; 2] = [Tally {}, Tally {}],     // by the sender's role
   expiries: Expiries = Expiries(),
 
-  // For each sender, its last packet on a path that it had chosen, leaving out those that are still
+  // By role, each peer's last packet on a path that it had chosen, leaving out those that are still
   // on their way or were lost by chance.
   last_outcomes: [Outcome?; 2] = [none, none],
 
   changes: List<Change> = [],  // in the order that they happened
 
-  // For each sender and each change, when data that was sent at or after it was first accepted.
-  // Data that's late enough for one change is for all earlier ones, so only the end is missing.
+  // By the sender's role, and for each change, when data that was sent at or after it was first
+  // accepted. Data that's late enough for one change is for all earlier ones, so only the end is
+  // missing.
   crossings: [List<Duration>; 2] = [[], []],
 }
 
@@ -43,7 +44,7 @@ pub fn Journal.record(edit self, now: Duration, event: Event) {
     :sent(hop) => {
       packet = hop.datagram.packet
       if packet.body is :application_data(_) and hop.from == packet.sender {
-        @tallies[Int(packet.sender)].sent += 1
+        @tallies[sender_index(hop)].sent += 1
       }
     }
     :ended(hop, fate) => @record_fate(now, hop, fate)
@@ -79,7 +80,7 @@ fn Journal.record_delivery(edit self, now: Duration, hop: Hop) {
   }
 
   if packet.body is :application_data(_) {
-    @tallies[Int(packet.sender)].delivered += 1
+    @tallies[sender_index(hop)].delivered += 1
     @record_crossing(now, hop)
   }
 }
@@ -92,7 +93,12 @@ fn Journal.record_loss(edit self, hop: Hop, fate: Fate) {
     @setbacks.get_or_insert(exchange, Map()).increment(Setback { is_reply: is_reply(packet), fate })
   }
 
-  if packet.body is :application_data(_) { @tallies[Int(packet.sender)].lost += 1 }
+  if packet.body is :application_data(_) { @tallies[sender_index(hop)].lost += 1 }
+}
+
+// Where the peer who sent the packet is, in the arrays that go by role.
+fn sender_index(hop: Hop) -> Int {
+  Int(hop.origin.peer else panic("only a peer sends packets on a path"))
 }
 
 fn is_reply(packet: Packet) -> Bool { packet.body is :you_are_at(_) | :got_offer | :answer(_) }
@@ -122,17 +128,16 @@ fn is_on_chosen_path(packet: Packet) -> Bool {
 }
 
 fn Journal.record_outcome(edit self, hop: Hop, is_accepted: Bool) {
-  packet = hop.datagram.packet
-  if not is_on_chosen_path(packet) { return }
+  if not is_on_chosen_path(hop.datagram.packet) { return }
 
   // Packets don't always end in the order that they were sent.
-  edit last = @last_outcomes[Int(packet.sender)]
+  edit last = @last_outcomes[sender_index(hop)]
   if last is some(known) and known.number > hop.origin.number { return }
   last = Outcome { number: hop.origin.number, is_accepted }
 }
 
 fn Journal.record_crossing(edit self, now: Duration, hop: Hop) {
-  edit crossings = @crossings[Int(hop.datagram.packet.sender)]
+  edit crossings = @crossings[sender_index(hop)]
   while @changes.get(crossings.size) is some(change) and change.at() <= hop.origin.at {
     crossings.push(now)
   }

@@ -44,7 +44,7 @@ test "the last packet is the last that was sent, whichever ends first" {
   fates = each([accepted, stopped], [stopped, accepted])
   var journal = Journal {}
   for number in each([0, 1], [1, 0]) {
-    hop = Hop { from: ann, datagram, origin: Origin { at: 5s, number } }
+    hop = Hop { from: ann, datagram, origin: Origin { peer: :caller, at: 5s, number } }
     journal.record(6s, :ended(hop, fates[number]))
   }
 

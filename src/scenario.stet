@@ -33,10 +33,15 @@ pub data Call {
   changes: List<Change> = [],  // the outages and then the moves, each in the file's order
 }
 
-// The layout's nodes are the caller, the callee, and then the neighbors.
+// `peers` is indexed by role. The layout's other nodes are the neighbors, in the file's order.
 pub data Scenario { layout: Layout, link: Link, seed: Int, peers: [Setup; 2], call: Call }
 
 pub fn Scenario.name(self, role: Role) -> Str { @layout.node(@peers[Int(role)].id).name }
+
+// It's none for a neighbor.
+pub fn Scenario.role_of(self, node: NodeId) -> Role? {
+  @peers.first_where(setup => setup.id == node)?.role
+}
 
 pub data Invalid { message: Text }
 
@@ -122,8 +127,8 @@ pub fn parse(text: [u8]) -> Scenario {
   file = json.decode_strict<File>(text) catch e { fail Invalid { message: "{e}" } }
   var builder = Builder {}
   for entry in file.routers { builder.add_router(entry) }
-  caller = builder.add_node(file.caller.name, file.caller.address, file.caller.behind)
-  callee = builder.add_node(file.callee.name, file.callee.address, file.callee.behind)
+  caller = builder.add_peer(:caller, file.caller)
+  callee = builder.add_peer(:callee, file.callee)
   for entry in file.neighbors {
     id = builder.add_node(entry.name, entry.address, entry.behind)
     builder.neighbors[entry.name] = id
@@ -180,6 +185,7 @@ data Builder {
   layout: Layout = Layout { routers: [], nodes: [] },
   names: Set<Text> = Set(),
   routers: Map<Text, RouterId> = Map(),
+  peers: Map<Text, Role> = Map(),
   neighbors: Map<Text, NodeId> = Map(),
   owners: Map<(RouterId?, Addr), Text> = Map(),
   changes: List<Change> = [],
@@ -197,6 +203,11 @@ fn Builder.add_router(edit self, entry: RouterEntry) {
 
   @routers[entry.name] = RouterId(@layout.routers.size)
   @layout.routers.push(RouterSite { name: entry.name, address: entry.address, behind, behavior })
+}
+
+fn Builder.add_peer(edit self, role: Role, entry: PeerEntry) -> NodeId {
+  @peers[entry.name] = role
+  @add_node(entry.name, entry.address, entry.behind)
 }
 
 fn Builder.add_node(edit self, name: Str, endpoint: Endpoint, router_name: Str?) -> NodeId {
@@ -261,7 +272,7 @@ fn Builder.add_outage(edit self, entry: OutageEntry) {
 
 fn Builder.add_move(edit self, entry: MoveEntry) {
   name = entry.name
-  role = Role.all.first_where(role => @layout.nodes[Int(role)].name == name)
+  role = @peers.get(name)
     else fail Invalid { message: "{name} moves, but isn't the caller or the callee" }
   at = entry.at.value
   if at == 0s {

@@ -1,10 +1,11 @@
-import ./samples { at, sam }
+import ./samples { ann, at, bob, sam }
 
 const two_homes: Str = embed "../examples/two-homes.json"
 
 test "a scenario takes the defaults for what it leaves out" {
   scenario = parse(two_homes)
   expect scenario.name(:caller) == "ann" and scenario.name(:callee) == "bob"
+  expect [ann, bob, sam].map(id => scenario.role_of(id)) == [some(Role.caller), some(:callee), none]
   expect scenario.layout.nodes.map(node => node.behind)
     == [some(RouterId(0)), some(RouterId(1)), none]
   expect scenario.layout.routers[0].behavior == Behavior {

@@ -9,6 +9,7 @@ import ./scenario { Call, Change, Scenario, Silence }
 
 // How a packet began. It's the same for both hops of a relayed one.
 pub data Origin {
+  peer: Role?,  // who sent it, or none for a neighbor's answer
   at: Duration,
   number: Int,  // higher for a packet that was sent later, even at the same moment
 }
@@ -51,10 +52,13 @@ fn Traffic.next_arrival(self) -> Duration? { @waiting.peek()?.flight.arrives }
 
 fn Traffic.pop(edit self) -> InFlight? { @waiting.pop((a, b) => arrives_first(a, b)) }
 
+// What runs at a node of the network.
+type Node = peer(Role) | neighbor(Neighbor)
+
 data World {
   network: Network,
-  peers: [Peer; 2],
-  neighbors: List<Neighbor>,
+  nodes: List<Node>,        // by id
+  peers: [Peer; 2],         // by role
   silences: List<Silence>,  // those that haven't ended, with the next to begin last
   changes: List<Change>,    // those that haven't happened, with the next one last
   now: Duration = 0s,
@@ -80,13 +84,22 @@ pub fn run<E>(scenario: Scenario, observe: fn(Duration, Event) fails E) -> [Peer
 }
 
 fn World.new(scenario: Scenario) -> World {
+  nodes = List.filled_by(scenario.layout.nodes.size, at => {
+    id = NodeId(at)
+    if scenario.role_of(id) is some(role) { Node.peer(role) } else { :neighbor(Neighbor(id)) }
+  })
+
   World {
     network: Network(scenario.layout, scenario.link, scenario.seed),
+    nodes,
     peers: [Peer(scenario.peers[0]), Peer(scenario.peers[1])],
-    neighbors: List.filled_by(scenario.layout.nodes.size - 2, at => Neighbor(NodeId(at + 2))),
     silences: scenario.call.silences.sorted_by(silence => -silence.from),
     changes: scenario.call.changes.sorted_by(change => change.at()).reversed(),
   }
+}
+
+fn World.role_at(self, node: NodeId) -> Role? {
+  if @nodes[Int(node)] is :peer(role) { role } else { none }
 }
 
 fn World.next_moment(self) -> Duration {
@@ -135,7 +148,7 @@ fn World.apply(edit self, change: Change, call: Call) {
   match change {
     :outage(outage) => {
       @network.take_down(outage.device, outage.until else call.lasts)
-      if outage.device is :node(id) { @neighbors[Int(id) - 2] = Neighbor(id) }
+      if outage.device is :node(id) { @nodes[Int(id)] = :neighbor(Neighbor(id)) }
     }
     :move(move) => {
       edit peer = @peers[Int(move.role)]
@@ -153,7 +166,7 @@ fn World.wake(edit self, role: Role) {
 
 // Begins a new packet's first hop.
 fn World.send(edit self, from: NodeId, take datagram: Datagram) {
-  origin = Origin { at: @now, number: @packet_count }
+  origin = Origin { peer: @role_at(from), at: @now, number: @packet_count }
   @packet_count += 1
   @launch(Hop { from, datagram: Frozen.of(datagram), origin })
 }
@@ -182,11 +195,9 @@ fn World.deliver(edit self, take arrival: InFlight) {
     return
   }
 
-  role = Role.all.get(Int(node))
-  reaction: Reaction = if role is not none {
-    @peers[Int(node)].receive(@now, source, hop.datagram.packet)
-  } else {
-    @neighbors[Int(node) - 2].receive(source, hop.datagram.packet)
+  reaction: Reaction = match edit @nodes[Int(node)] {
+    :peer(role) => @peers[Int(role)].receive(@now, source, hop.datagram.packet)
+    :neighbor(neighbor) => neighbor.receive(source, hop.datagram.packet)
   }
 
   fate: Fate = if reaction is :ignored(why) {
@@ -197,7 +208,7 @@ fn World.deliver(edit self, take arrival: InFlight) {
 
   origin = hop.origin
   @events.push(:ended(hop, fate))
-  if role is some(receiver) { @note_connection(receiver) }
+  if @role_at(node) is some(role) { @note_connection(role) }
   if reaction is :send(datagram) {
     if datagram.packet.sender == node {
       @send(node, datagram)
