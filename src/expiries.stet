@@ -30,17 +30,21 @@ pub fn Expiries.breaks(self, round: Int, path: Path) -> List<Lapse> {
     .sorted_by(lapse => lapse.opening.expiry.at)
 }
 
+fn Expiries.history(edit self, round: Int, path: Path) -> edit History {
+  @histories.get_or_insert_by((round, path), () => History {})
+}
+
 // A peer or a relay has accepted the packet, which came to it through these openings.
 pub fn Expiries.record_passage(edit self, packet: Packet, openings: [OpeningId]) {
   path = path_of(packet) else return
-  @histories.get_or_insert((packet.round, path), History {}).worked_through.extend(openings)
+  @history(packet.round, path).worked_through.extend(openings)
 }
 
 // The packet has met an expired opening, and a peer is using its round's path.
 pub fn Expiries.record_meeting(edit self, packet: Packet, opening: ExpiredOpening) {
   path = path_of(packet) else return
   if not @met.add(opening) { return }
-  @histories.get_or_insert((packet.round, path), History {}).lapses.push(Lapse { opening })
+  @history(packet.round, path).lapses.push(Lapse { opening })
 }
 
 // The packet's recipient has accepted it, which may show that its path has healed. Only a relay

@@ -75,13 +75,11 @@ fn Journal.record_delivery(edit self, now: Duration, hop: Hop) {
   packet = hop.datagram.packet
   @expiries.record_delivery(now, packet)
   @record_outcome(hop, is_accepted: true)
-  if is_reply(packet) and exchange_of(packet) is some(exchange) {
-    _ = @setbacks.swap_remove(exchange)
-  }
-
   if packet.body is :application_data(_) {
     @tallies[sender_index(hop)].delivered += 1
     @record_crossing(now, hop)
+  } else if is_reply(packet) and exchange_of(packet) is some(exchange) {
+    _ = @setbacks.swap_remove(exchange)
   }
 }
 
