@@ -1,12 +1,10 @@
 import ./messages { Body }
-import ./samples { ann, ann_local, at, bob, bob_local, sam }
+import ./samples { ann, ann_local, at, bob, bob_local, sam, sam_public }
 import ./schedule { Timing }
-
-const sam_public = "192.0.2.1:3478"
 
 fn logged(role: candidates.Role) -> LoggedPeer {
   (id, partner, local) = if role == :caller { (ann, bob, ann_local) } else { (bob, ann, bob_local) }
-  timing = Timing { pace: 50ms, retry: 250ms, tries: 2, keepalive: 1s }
+  timing = Timing { ..samples.timing, keepalive: 1s }
   neighbors = Map.of_pairs([(sam, at(sam_public))])
   LoggedPeer(Setup { id, role, local: at(local), partner, neighbors, timing })
 }

@@ -1,9 +1,4 @@
-import ./samples { ann_local, ann_public, between, bob_local, bob_public, home_offers, sam }
-
-const timing = Timing { pace: 50ms, retry: 250ms, tries: 2, keepalive: 15s }
-
-fn best() -> Path { between(ann_local, bob_local) }
-fn punched() -> Path { between(ann_public, bob_public) }
+import ./samples { ann_local, best, between, bob_public, home_offers, punched, sam, timing }
 
 fn Checklist.fail_direct_pairs(edit self, except: Path? = none) {
   for path in home_offers().paths() {

@@ -4,11 +4,9 @@ import ./journal { Journal }
 import ./messages { Check, Datagram }
 import ./network { RouterId }
 import ./router { Expiry, Serial }
-import ./samples { ann, ann_public, at, bob, sam }
+import ./samples { ann, ann_public, at, bob, sam, sam_public, two_homes_file }
 import ./scenario { Silence }
 import ./simulation { Event, Fate, Hop, Origin }
-
-const two_homes: Str = embed "../examples/two-homes.json"
 
 test "an expiry counts as a lapse only once a peer is using the path" {
   expiry = Expiry { opening: at(ann_public), serial: Serial(0), at: 1s }
@@ -34,8 +32,7 @@ test "an opening has worked once the relay accepts its packet, even after the ex
   journal.record(1s, :found_expired(expired, packet))
 
   round = each(1, 2)
-  datagram =
-    Frozen.of(Datagram { destination: at("192.0.2.1:3478"), packet: Packet { ..packet, round } })
+  datagram = Frozen.of(Datagram { destination: at(sam_public), packet: Packet { ..packet, round } })
   hop = Hop { from: ann, datagram, origin: Origin { peer: :caller, at: 0s, number: 0 } }
   fate = each(Fate.handled(sam, at(ann_public), [expired.id()]), :ignored(sam, :unknown_recipient))
   journal.record(2s, :ended(hop, fate))
@@ -54,7 +51,7 @@ fn both_reached(deliveries: [(Duration, Packet)], since: Duration) -> Duration? 
 test "a relay has recovered once data flows both ways, and not while a peer is cut off" (
   seed: Int,
 ) {
-  var rng = random.new(seed), plan = scenario.parse(two_homes)
+  var rng = random.new(seed), plan = scenario.parse(two_homes_file)
   plan.seed = seed
   plan.link.jitter = rng.below(30) * 1ms
   plan.link.loss_percent = rng.below(2) * 5

@@ -1,10 +1,8 @@
 import ./messages { Datagram }
 import ./network { RouterId }
-import ./samples { ann, ann_local, ann_public, at, between, bob, bob_local, bob_public }
+import ./samples { ann, ann_public, at, best, bob, bob_local, bob_public, punched, two_homes_file }
 import ./scenario { Scenario }
 import ./simulation { Origin }
-
-const two_homes: Str = embed "../examples/two-homes.json"
 
 fn journal_of(plan: Scenario) -> Journal {
   var journal = Journal {}
@@ -17,14 +15,14 @@ fn Journal.anns_setbacks(self, path: Path) -> Map<Setback, Int> {
 }
 
 test "setbacks are kept for a path that failed, and forgotten for one that got through" {
-  journal = journal_of(scenario.parse(two_homes))
+  journal = journal_of(scenario.parse(two_homes_file))
   setback = Setback { is_reply: false, fate: :dropped(:nobody_at(at(bob_local))) }
-  expect journal.anns_setbacks(between(ann_local, bob_local)) == Map.of_pairs([(setback, 7)])
-  expect journal.anns_setbacks(between(ann_public, bob_public)).is_empty()
+  expect journal.anns_setbacks(best()) == Map.of_pairs([(setback, 7)])
+  expect journal.anns_setbacks(punched()).is_empty()
 }
 
 test "each packet of data is counted once, even if it's relayed" {
-  var plan = scenario.parse(two_homes)
+  var plan = scenario.parse(two_homes_file)
   plan.layout.routers[0].behavior.mapping = each(:shared, :per_endpoint)
   plan.link.loss_percent = each(0, 10)
   journal = journal_of(plan)
@@ -36,7 +34,7 @@ test "each packet of data is counted once, even if it's relayed" {
 }
 
 test "the last packet is the last that was sent, whichever ends first" {
-  body = messages.Body.application_data(between(ann_public, bob_public))
+  body = messages.Body.application_data(punched())
   packet = Packet { sender: ann, recipient: bob, round: 1, body }
   datagram = Frozen.of(Datagram { destination: at(bob_public), packet })
   accepted = Fate.handled(bob, at(ann_public), [])

@@ -1,9 +1,8 @@
-import ./samples { ann, ann_local, at, bob, sam }
+import ./samples { ann, ann_local, at, bob, sam, sam_public }
 
 const carrier = RouterId(0)
 const ann_home = RouterId(1)
 const bob_home = RouterId(2)
-const sam_public = "192.0.2.1:3478"
 const steady = Link { latency: 20ms, jitter: 0s, loss_percent: 0 }
 
 // Ann and Bob have the same private address, in two homes behind one carrier's router.

@@ -1,10 +1,7 @@
 import ./samples {
-  ann, ann_local, ann_public, at, between, bob, bob_local, bob_public, home_offers, sam, tom,
+  ann, ann_local, ann_public, at, best, between, bob, bob_local, bob_public, home_offers, sam,
+  sam_public, timing, tom, tom_public,
 }
-
-const timing = Timing { pace: 50ms, retry: 250ms, tries: 2, keepalive: 15s }
-const sam_public = "192.0.2.1:3478"
-const tom_public = "192.0.2.2:3478"
 
 fn new_ann() -> Peer {
   neighbors = Map.of_pairs([(sam, at(sam_public)), (tom, at(tom_public))])
@@ -126,8 +123,6 @@ fn checking_ann(round: Int = 1) -> Peer {
 fn from_bob(take body: Body, round: Int = 1) -> Packet {
   Packet { sender: bob, recipient: ann, round, body }
 }
-
-fn best() -> Path { between(ann_local, bob_local) }
 
 fn connected_ann() -> Peer {
   var peer = checking_ann()

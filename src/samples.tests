@@ -1,6 +1,7 @@
 // Values that several modules' tests share.
 import addr { Endpoint }
 import ./candidates { NodeId, Offer, Offers, Pair, Path }
+import ./schedule { Timing }
 
 pub fn at(text: Str) -> Endpoint { addr.parse_endpoint(text) else panic("not an endpoint") }
 
@@ -13,6 +14,13 @@ pub const ann_local = "192.168.1.10:5000"
 pub const ann_public = "203.0.113.1:40000"
 pub const bob_local = "10.0.0.7:5000"
 pub const bob_public = "198.51.100.1:40000"
+pub const sam_public = "192.0.2.1:3478"
+pub const tom_public = "192.0.2.2:3478"
+
+// The default timing, with fewer tries.
+pub const timing = Timing { pace: 50ms, retry: 250ms, tries: 2, keepalive: 15s }
+
+pub const two_homes_file: Str = embed "../examples/two-homes.json"
 
 // Ann calls Bob. Each is behind a router, and both know Sam and Tom.
 pub fn home_offers() -> Offers {
@@ -27,3 +35,7 @@ pub fn between(anns: Str, bobs: Str) -> Path {
   caller = offers.caller.classify(at(anns))
   :direct(Pair { caller, callee: offers.callee.classify(at(bobs)) })
 }
+
+// The pair that ranks highest, and the one that gets through both routers.
+pub fn best() -> Path { between(ann_local, bob_local) }
+pub fn punched() -> Path { between(ann_public, bob_public) }

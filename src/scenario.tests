@@ -1,9 +1,7 @@
-import ./samples { ann, at, bob, sam }
-
-const two_homes: Str = embed "../examples/two-homes.json"
+import ./samples { ann, at, bob, sam, sam_public, two_homes_file }
 
 test "a scenario takes the defaults for what it leaves out" {
-  scenario = parse(two_homes)
+  scenario = parse(two_homes_file)
   expect scenario.name(:caller) == "ann" and scenario.name(:callee) == "bob"
   expect [ann, bob, sam].map(id => scenario.role_of(id)) == [some(Role.caller), some(:callee), none]
   expect scenario.layout.nodes.map(node => node.behind)
@@ -15,14 +13,14 @@ test "a scenario takes the defaults for what it leaves out" {
     has_hairpin: false,
   }
 
-  expect scenario.peers[1].neighbors == Map.of_pairs([(sam, at("192.0.2.1:3478"))])
+  expect scenario.peers[1].neighbors == Map.of_pairs([(sam, at(sam_public))])
   expect scenario.peers[1].timing == Timing { pace: 50ms, retry: 250ms, tries: 7, keepalive: 15s }
   expect scenario.link == Link { latency: 20ms, jitter: 0s, loss_percent: 0 }
   expect scenario.call == Call { lasts: 1m, data_every: 100ms, silences: [] }
 }
 
 fn complaint(before: Str, after: Str) -> Text {
-  _ = parse(two_homes.replace(before, after)) catch e { return e.message }
+  _ = parse(two_homes_file.replace(before, after)) catch e { return e.message }
   "accepted"
 }
 

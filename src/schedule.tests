@@ -1,4 +1,4 @@
-const timing = Timing { pace: 50ms, retry: 250ms, tries: 2, keepalive: 15s }
+import ./samples { timing }
 
 test "a path times out after its last try, and a check that doesn't count isn't one" {
   var schedule = Schedule.idle(0s)

@@ -8,9 +8,7 @@ import ./report { Report }
 import ./network { Device, Layout, Link, NodeSite, RouterId, RouterSite }
 import ./router { Behavior, Filtering, Mapping }
 import ./scenario { Move, Outage }
-import ./samples { ann_public, at, between, bob_public, sam }
-
-const two_homes_file: Str = embed "../examples/two-homes.json"
+import ./samples { ann_public, at, between, bob_public, sam, two_homes_file }
 
 fn two_homes() -> Scenario {
   var plan = scenario.parse(two_homes_file)
