@@ -1,5 +1,6 @@
-// Values that several modules' tests share.
+// Values and helpers that several modules' tests share.
 import addr { Endpoint }
+import json
 import ./candidates { NodeId, Offer, Offers, Pair, Path }
 import ./schedule { Timing }
 
@@ -39,3 +40,20 @@ pub fn between(anns: Str, bobs: Str) -> Path {
 // The pair that ranks highest, and the one that gets through both routers.
 pub fn best() -> Path { between(ann_local, bob_local) }
 pub fn punched() -> Path { between(ann_public, bob_public) }
+
+// Puts values into a scenario file, each at its path, as in
+// `"call/lasts": "3s", "timing/tries": 1`. A number in a path is a place in a list, and `-` adds to
+// the list. It fails if there's no such place.
+pub fn changed(file: Str, changes: Str) -> Text {
+  var tree = json.parse(file).tree()
+  for member in json.parse("\{{changes}}").root().entries() {
+    path = member.name.split('/').list()
+    if path.last() == "-" {
+      expect tree.push_at(path[..path.size - 1], member.value.tree())
+    } else {
+      expect tree.put_at(path, member.value.tree())
+    }
+  }
+
+  tree.json()
+}

@@ -1,4 +1,4 @@
-import ./samples { ann, at, bob, sam, sam_public, two_homes_file }
+import ./samples { ann, at, bob, changed, sam, sam_public, two_homes_file }
 
 test "a scenario takes the defaults for what it leaves out" {
   scenario = parse(two_homes_file)
@@ -19,37 +19,35 @@ test "a scenario takes the defaults for what it leaves out" {
   expect scenario.call == Call { lasts: 1m, data_every: 100ms, silences: [] }
 }
 
-fn complaint(before: Str, after: Str) -> Text {
-  _ = parse(two_homes_file.replace(before, after)) catch e { return e.message }
+fn complaint(changes: Str) -> Text {
+  file = changed(two_homes_file, changes)
+  _ = parse(file) catch e { return e.message }
   "accepted"
 }
 
 test complaint {
-  `"name": "bob"`, `"name": "sam"`          => "the name sam is used twice"
-  `"name": "bob"`, `"name": "b\nb"`         => `"callee.name": must be printable, and not blank`
-  `"name": "bob"`, `"name": "Bob Lée"`      => "accepted"
-  `"behind": "bob-home"`, `"behind": "sam"` => "bob is behind sam, but no such router is listed before it"
-  `"name": "ann-home"`, `"name": "ann-home", "behind": "ann-home"` => "ann-home is behind ann-home, but no such router is listed before it"
-  "198.51.100.1", "192.0.2.1"               => "bob-home and sam both have 192.0.2.1, on the same network"
-  "10.0.0.7", "192.168.1.10"                => "accepted"
-  `["sam"]`, `["bob"]`                      => "ann knows bob, who isn't listed under neighbors"
+  `"callee/name": "sam"`                  => "the name sam is used twice"
+  `"callee/name": "b\nb"`                 => `"callee.name": must be printable, and not blank`
+  `"callee/name": "Bob Lée"`              => "accepted"
+  `"callee/behind": "sam"`                => "bob is behind sam, but no such router is listed before it"
+  `"routers/0/behind": "ann-home"`        => "ann-home is behind ann-home, but no such router is listed before it"
+  `"routers/1/address": "192.0.2.1"`      => "bob-home and sam both have 192.0.2.1, on the same network"
+  `"callee/address": "192.168.1.10:5000"` => "accepted"
+  `"caller/neighbors": ["bob"]`           => "ann knows bob, who isn't listed under neighbors"
 }
 
 test "a value that's out of range is refused, with its place in the file" {
-  expect complaint("30s", "0s") == `"routers[0].opening_lasts": must be longer than 0s`
-  expect complaint("30s", "-1s").contains("must be a length of time")
-  expect complaint(`"lasts"`, `"last"`).contains("Did you mean lasts?")
-  expect complaint(`"1m"`, `"1m", "silences": [{"from": "2s", "until": "2s"}]`)
+  expect complaint(`"routers/0/opening_lasts": "0s"`)
+    == `"routers[0].opening_lasts": must be longer than 0s`
+  expect complaint(`"routers/0/opening_lasts": "-1s"`).contains("must be a length of time")
+  expect complaint(`"call": {"last": "1m"}`).contains("Did you mean lasts?")
+  expect complaint(`"call/silences": [{"from": "2s", "until": "2s"}]`)
     == `"call.silences[0]": must end after it begins`
-  expect complaint(`"call"`, `"timing": {"tries": 0}, "call"`)
-    == `"timing.tries": must be at least 1`
-  expect complaint(`"call"`, `"network": {"loss_percent": 101}, "call"`)
-    == `"network.loss_percent": must be 0 to 100`
+  expect complaint(`"timing/tries": 0`) == `"timing.tries": must be at least 1`
+  expect complaint(`"network/loss_percent": 101`) == `"network.loss_percent": must be 0 to 100`
 }
 
-fn outage_complaint(outage: Str) -> Text {
-  complaint(`"1m"`, `"1m", "outages": [{` + outage + `}]`)
-}
+fn outage_complaint(outage: Str) -> Text { complaint(`"call/outages": [{` + outage + `}]`) }
 
 test outage_complaint {
   `"name": "sam", "from": "0s"`                     => "accepted"
@@ -64,10 +62,7 @@ test outage_complaint {
 fn move_complaint(name: Str, time: Str, address: Str, behind: Str) -> Text {
   place = if behind.is_empty() { "" } else { ", \"behind\": \"{behind}\"" }
   move = "\{\"name\": \"{name}\", \"at\": \"{time}\", \"address\": \"{address}\"{place}}"
-  complaint(
-    `"1m"`,
-    `"1m", "moves": [{"name": "bob", "at": "2m", "address": "1.1.1.1:1"}, ` + move + "]",
-  )
+  complaint(`"call/moves": [{"name": "bob", "at": "2m", "address": "1.1.1.1:1"}, ` + move + "]")
 }
 
 test move_complaint {
