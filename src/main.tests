@@ -153,7 +153,7 @@ test "the report follows a peer that moves, and a partner that can't keep up" wi
 }
 
 test "a peer's new offer reaches its partner, however late in the call it moves" with scenarios {
-  expect_case(each("shared-home-left", "move-after-silences"))
+  expect_case(each("shared-home-left", "short-opening-home-left", "move-after-silences"))
 }
 
 test "a peer on a direct path asks after each of its keepalives, and a relayed one never does"
@@ -276,18 +276,14 @@ test "an expiry is reported even if only the partner's packets meet it" with sce
 }
 
 test "an expiry isn't reported if the path never worked through that opening" with scenarios {
-  expect_case(each("many-expiries", "unused-opening"))
+  expect_case("many-expiries")
 }
 
 test "a local path has no expiry, even when its packets leave the home after a move"
     with scenarios {
-  // By 72s, the opening that Ann's last question made has expired. So Bob's offer has to wait for
-  // her next one.
-  with_tool(() => {
-    report = output_of("unused-opening", `"call/moves/0/at": "72s"`)
-    expect report.contains("ann left the path at 75.83s, on a new offer from bob.")
-    expect not report.contains("expired after")
-  })
+  // When Bob moves, the opening that Ann's last question made has expired, and her packets for his
+  // old address meet it. His offer has to wait for her next question.
+  expect_case("unused-opening")
 }
 
 test "a call may end at any stage" with scenarios {

@@ -8,6 +8,6 @@
   "callee": { "name": "bob", "address": "192.168.1.11:5000", "behind": "ann-home", "neighbors": ["sam"] },
   "call": {
     "lasts": "2m",
-    "moves": [{ "name": "bob", "at": "61s", "address": "10.0.0.7:5000", "behind": "bob-home" }]
+    "moves": [{ "name": "bob", "at": "72s", "address": "10.0.0.7:5000", "behind": "bob-home" }]
   }
 }
