@@ -3,18 +3,17 @@ import time
 import ./audit { Audit }
 import ./candidates { Path }
 import ./checklist { Checklist }
-import ./journal { Journal }
-import ./report { Report }
-import ./network { Device, Layout, Link, NodeSite, RouterId, RouterSite }
-import ./router { Behavior, Filtering, Mapping }
-import ./scenario { Move, Outage }
-import ./samples { ann_public, at, between, bob_public, sam, two_homes_file }
-
-fn two_homes() -> Scenario {
-  var plan = scenario.parse(two_homes_file)
-  plan.call.lasts = 10s
-  plan
+import ./generators {
+  add_changes, add_inner_routers, add_neighbors, add_patience, call_on_bad_line,
+  call_with_late_move, changing_call, halting_call, harsh_call, pick, random_town,
+  shuffle_neighbors, two_homes,
 }
+import ./journal { Journal }
+import ./network { Device, Layout, Link, RouterId }
+import ./report { Report }
+import ./router { Behavior, Filtering, Mapping }
+import ./samples { ann, ann_local, ann_public, between, bob, bob_local, bob_public, sam }
+import ./scenario { Outage }
 
 fn audited(plan: Scenario) -> [Peer; 2] {
   var audit = Audit(plan.peers[0].timing)
@@ -150,41 +149,6 @@ test "the relay is still there when slow checks have outlasted its openings" {
   expect final_path(plan) == :relay(sam)
 }
 
-// Both peers come to know `count` more neighbors, which are on the internet.
-fn add_neighbors(edit plan: Scenario, count: Int) {
-  for _ in 0..count {
-    index = plan.layout.nodes.size
-    endpoint = at("192.0.2.{index}:3478")
-    plan.layout.nodes.push(NodeSite { name: "neighbor", endpoint, behind: none })
-    for edit setup in plan.peers { setup.neighbors[NodeId(index)] = endpoint }
-  }
-}
-
-// Moves each peer behind more routers, which let anything through. A neighbor beside each
-// sees another IP address, so the peer has that many more to offer.
-fn add_inner_routers(edit plan: Scenario, counts: [Int; 2]) {
-  behavior = Behavior {
-    mapping: :shared,
-    filtering: :anyone,
-    opening_lasts: 24h,
-    has_hairpin: false,
-  }
-
-  for index, count in counts {
-    for _ in 0..count {
-      id = plan.layout.routers.size
-      behind = plan.layout.nodes[index].behind
-      address = at("240.0.{id}.1:0").address
-      plan.layout.routers.push(RouterSite { name: "router", address, behind, behavior })
-      plan.layout.nodes[index].behind = RouterId(id)
-
-      endpoint = at("240.0.{id}.2:3478")
-      plan.peers[index].neighbors[NodeId(plan.layout.nodes.size)] = endpoint
-      plan.layout.nodes.push(NodeSite { name: "neighbor", endpoint, behind })
-    }
-  }
-}
-
 // Each peer offers several addresses, so one try of every pair outlasts an opening.
 fn crowded_homes(
   anns: Home,
@@ -231,7 +195,7 @@ test "the relay is still open when one peer has more pairs to fail than the othe
 test "peers in one home use their local addresses" {
   var plan = two_homes()
   plan.layout.nodes[1].behind = plan.layout.nodes[0].behind
-  expect final_path(plan) == between(samples.ann_local, samples.bob_local)
+  expect final_path(plan) == between(ann_local, bob_local)
 }
 
 test "peers with no mutual neighbor never meet" {
@@ -270,61 +234,6 @@ test "a neighbor that has been down has to hear from the peers again" {
     and [first, second, third] == [stopped, stopped, :ignored(sam, :unknown_recipient)]
 }
 
-fn pick<T: Copy>(edit rng: random.Rng, choices: [T]) -> T {
-  rng.choice(choices) else panic("there are no choices")
-}
-
-// Two homes, which may be behind a carrier's router, with each peer in any of those or in the open.
-// Sam is a mutual neighbor, and there are up to two more, which may be out of reach.
-fn random_town(edit rng: random.Rng, lifetimes: [Duration]) -> Scenario {
-  var plan = two_homes()
-  plan.seed = rng.below(1000)
-  plan.call.data_every = 500ms
-  plan.layout.routers = []
-  for index, address in ["203.0.113.1:0", "100.64.0.1:0", "100.64.0.2:0"] {
-    behavior = Behavior {
-      mapping: pick(edit rng, Mapping.all),
-      filtering: pick(edit rng, Filtering.all),
-      opening_lasts: pick(edit rng, lifetimes),
-      has_hairpin: rng.chance(0.5),
-    }
-
-    behind: RouterId? = if index > 0 and rng.chance(0.5) { RouterId(0) } else { none }
-    plan.layout.routers.push(RouterSite {
-      name: "router",
-      address: at(address).address,
-      behind,
-      behavior,
-    })
-  }
-
-  places: List<RouterId?> = [none, RouterId(0), RouterId(1), RouterId(2)]
-  for index in 0..2 { plan.layout.nodes[index].behind = pick(edit rng, places) }
-  if plan.layout.nodes[0].behind != plan.layout.nodes[1].behind
-      and plan.layout.nodes[..2].all(node => node.behind is not none)
-      and rng.chance(0.3) {
-    plan.layout.nodes[1].endpoint = plan.peers[0].local
-    plan.peers[1].local = plan.peers[0].local
-  }
-
-  for index in 3..3 + rng.below(3) {
-    endpoint = at("192.0.2.{index}:3478")
-    behind = if rng.chance(0.5) { none } else { pick(edit rng, places) }
-    plan.layout.nodes.push(NodeSite { name: "neighbor", endpoint, behind })
-    for edit setup in plan.peers {
-      if rng.chance(0.7) { setup.neighbors[NodeId(index)] = endpoint }
-    }
-  }
-
-  plan
-}
-
-// It's often a multiple of the latency or the pace, and so runs out as something else happens.
-fn add_patience(edit rng: random.Rng, edit plan: Scenario) {
-  patience = rng.below(12) * pick(edit rng, [0s, 10ms, 50ms, 200ms])
-  for edit setup in plan.peers { setup.timing.patience = patience }
-}
-
 test "with no jitter, packets arrive in the order that they were sent" (seed: Int) {
   var rng = random.new(seed), sent = List<Hop>(), next = 0
   _ = run(random_town(edit rng, [30s]), (_, event) => {
@@ -340,22 +249,7 @@ test "with no jitter, packets arrive in the order that they were sent" (seed: In
 fn audit_harsh_networks(seed: Int) {
   var rng = random.new(seed)
   for _ in 0..5 {
-    var plan = random_town(edit rng, [100ms, 400ms, 2s, 30s])
-    plan.call.lasts = 30s
-    plan.call.silences = [Silence { from: 10s, until: 15s }]
-    plan.link = Link {
-      latency: pick(edit rng, [0s, 20ms, 200ms]),
-      jitter: pick(edit rng, [0s, 30ms, 600ms]),
-      loss_percent: rng.between(0, 4) * 10,
-    }
-
-    tries = rng.between(1, 7)
-    keepalive = pick(edit rng, [100ms, 3s])
-    for edit setup in plan.peers {
-      setup.timing.tries = tries
-      setup.timing.keepalive = keepalive
-    }
-
+    plan = harsh_call(edit rng)
     _ = audited(plan)
     expect report_of(plan) == report_of(plan)
   }
@@ -440,22 +334,10 @@ test "with a mutual neighbor and no loss, one round is enough, however long it t
   }
 }
 
-// The report of a short call on a bad line, which may end at any stage.
-fn report_of_bad_line(edit rng: random.Rng) -> Text {
-  var plan = random_town(edit rng, [2s, 30s])
-  plan.call.lasts = rng.between(1, 8000) * 1ms
-  plan.call.data_every = 100ms
-  plan.link.latency = pick(edit rng, [20ms, 100ms, 200ms])
-  plan.link.loss_percent = rng.below(4) * 10
-  tries = rng.between(1, 3)
-  for edit setup in plan.peers { setup.timing.tries = tries }
-  report_of(plan)
-}
-
 test "a report says that no path was found just when nobody used one" (seed: Int) {
   var rng = random.new(seed)
   for _ in 0..20 {
-    report = report_of_bad_line(edit rng)
+    report = report_of(call_on_bad_line(edit rng))
     has_no_path = report.contains("No path was found")
     expect has_no_path != report.contains("used it from")
     if has_no_path { expect report.count(": 0 delivered, 0 lost, ") == 2 }
@@ -466,32 +348,11 @@ test "a report says that no path was found just when nobody used one" (seed: Int
 test "a peer's failure is never put down to its own next round" (seed: Int) {
   var rng = random.new(seed)
   for _ in 0..20 {
-    for line in report_of_bad_line(edit rng).lines() {
+    for line in report_of(call_on_bad_line(edit rng)).lines() {
       peer = line.words().first() else continue
       expect not line.contains("reached {peer}, who was in another round")
     }
   }
-}
-
-// A short call on a line that may reorder packets, with many silences that may overlap or be empty.
-fn halting_call(edit rng: random.Rng) -> Scenario {
-  var plan = random_town(edit rng, [400ms, 30s, 30s])
-  plan.call.lasts = 20s
-  plan.call.data_every = pick(edit rng, [10ms, 70ms])
-  plan.call.silences = List.filled_by(100, _ => {
-    from = rng.below(20_000) * 1ms
-    Silence { from, until: from + pick(edit rng, [5ms, 20ms, 20ms, 500ms]) }
-  })
-
-  plan.link = Link {
-    latency: pick(edit rng, [0s, 20ms, 100ms]),
-    jitter: pick(edit rng, [0s, 300ms]),
-    loss_percent: rng.below(2) * 10,
-  }
-
-  pace = pick(edit rng, [50ms, 200ms])
-  for edit setup in plan.peers { setup.timing.pace = pace }
-  plan
 }
 
 // Whether the applications have data at `now`, and skipped the packet before it.
@@ -546,12 +407,8 @@ test "an offer has the first neighbor's report of each IP address, and no other"
     loss_percent: rng.below(3) * 10,
   }
 
-  for edit setup in plan.peers {
-    var neighbors = setup.neighbors.into_list()
-    rng.shuffle(edit neighbors)
-    setup.neighbors = Map.of_pairs(neighbors)
-    setup.timing.tries = 2
-  }
+  shuffle_neighbors(edit rng, edit plan)
+  for edit setup in plan.peers { setup.timing.tries = 2 }
 
   var reports = Map<(NodeId, Int, NodeId), Endpoint>(), offered = Set<(NodeId, Int)>()
   var deadlines = Map<(NodeId, Int), Duration>(), closed = Set<(NodeId, Int)>()
@@ -584,58 +441,6 @@ test "an offer has the first neighbor's report of each IP address, and no other"
   })
 
   expect offered.size >= 2
-}
-
-// Adds outages and moves that all begin within `span`, often at one moment or just apart. Outages
-// that end do so within another `span`.
-fn add_changes(edit rng: random.Rng, edit plan: Scenario, span: Duration) {
-  routers = List.filled_by(plan.layout.routers.size, id => Device.router(RouterId(id)))
-  devices = routers + List.filled_by(plan.layout.nodes.size - 2, id => Device.node(NodeId(id + 2)))
-  places: List<RouterId?> = [none, RouterId(0), RouterId(1), RouterId(2)]
-  var time = 0s, moves = Set<(Role, Duration)>()
-  for _ in 0..rng.between(1, 8) {
-    time = if rng.chance(0.5) { time + rng.below(10) * 10ms } else { rng.below(span.ms()) * 1ms }
-    if time >= span { continue }
-    role = pick(edit rng, Role.all)
-    if rng.chance(0.5) {
-      length = pick(edit rng, [1ms, 300ms, span / 4, span])
-      until: Duration? = if rng.chance(0.15) { none } else { time + length }
-      plan.call.changes.push(:outage(Outage { device: pick(edit rng, devices), from: time, until }))
-    } else if time > 0s and moves.add((role, time)) {
-      site = plan.layout.nodes[Int(role)]
-      endpoint = at("10.9.{Int(role)}.{rng.below(2)}:{5000 + rng.below(2)}")
-      plan.call.changes.push(
-        :move(
-          if rng.chance(0.2) {
-            Move { role, at: time, endpoint: site.endpoint, behind: site.behind }
-          } else {
-            Move { role, at: time, endpoint, behind: pick(edit rng, places) }
-          }
-        )
-      )
-    }
-  }
-}
-
-// A call whose network changes, on a line that may be slow or lossy.
-fn changing_call(edit rng: random.Rng) -> Scenario {
-  var plan = random_town(edit rng, [400ms, 30s, 30s])
-  plan.call.lasts = 20s
-  plan.call.data_every = 200ms
-  plan.link = Link {
-    latency: pick(edit rng, [0s, 20ms, 200ms]),
-    jitter: pick(edit rng, [0s, 0s, 300ms]),
-    loss_percent: rng.below(2) * 10,
-  }
-
-  tries = rng.between(1, 7)
-  for edit setup in plan.peers {
-    setup.timing.tries = tries
-    setup.timing.keepalive = 2s
-  }
-
-  add_changes(edit rng, edit plan, 12s)
-  plan
 }
 
 test "the rules hold whatever changes, and a move needs new checks" (seed: Int) {
@@ -781,7 +586,7 @@ test "each change's time is that of the first data after it, both ways" (seed: I
   })
 
   expected = plan.call.changes.map(change => change.at()).sorted().map(time => {
-    firsts = [samples.ann, samples.bob].filter_map(
+    firsts = [ann, bob].filter_map(
       peer => accepted.first_where(((by, set_out, _)) => by == peer and set_out >= time)?.2
     )
     [anns, bobs] = firsts else return "never crossed both ways after that."
@@ -822,40 +627,6 @@ test "patience changes nothing until the report says that a path was passed over
       expect report_of(plan) == report_of(plain)
     }
   }
-}
-
-// A long call with one move, on a network that loses nothing and keeps openings for two keepalives.
-fn call_with_late_move(edit rng: random.Rng, mover: Role) -> Scenario {
-  keepalive = pick(edit rng, [5s, 15s])
-  var plan = random_town(edit rng, [keepalive * 2])
-  add_neighbors(edit plan, rng.between(1, 2))
-  if rng.chance(0.3) { _ = plan.peers[rng.below(2)].neighbors.swap_remove(sam) }
-  for edit setup in plan.peers {
-    var neighbors = setup.neighbors.into_list()
-    rng.shuffle(edit neighbors)
-    setup.neighbors = Map.of_pairs(neighbors)
-    setup.timing.keepalive = keepalive
-  }
-
-  if rng.chance(0.3) { add_patience(edit rng, edit plan) }
-  plan.link.jitter = pick(edit rng, [0s, 30ms])
-
-  // Frequent silences leave no time for a keepalive.
-  gap = pick(edit rng, [3s, 20s, 1h])
-  plan.call.silences =
-    List.filled_by(40, n => Silence { from: gap * (n + 1), until: gap * (n + 1) + 1s })
-  time = 5s + rng.below(100_000) * 1ms
-  places: List<RouterId?> = [none, RouterId(0), RouterId(1), RouterId(2)]
-  move = Move {
-    role: mover,
-    at: time,
-    endpoint: at("10.9.0.1:5000"),
-    behind: pick(edit rng, places),
-  }
-
-  plan.call.changes = [:move(move)]
-  plan.call.lasts = time + 3s
-  plan
 }
 
 test "however long a path has been used, the best relay can pass on a new offer" (seed: Int) {
@@ -906,7 +677,7 @@ fn sendings(events: [(Duration, Event)]) -> List<Sending> {
 
     :ended(hop, fate) = event else continue
     packet = hop.datagram.packet
-    if packet.sender != samples.ann and packet.sender != samples.bob { continue }
+    if packet.sender != ann and packet.sender != bob { continue }
     if fate is :handled(by, _, _) and by == packet.relay { continue }
     index = all.find_last_where(sent => sent == Sending { packet, at: hop.origin.at })
     all[index else panic("it was never sent")].fate = fate
@@ -940,7 +711,7 @@ test "a path is called broken just when a peer's last packet on it wasn't accept
       is_on_path and sent.fate is some(fate) and fate != :dropped(:lost)
     })
 
-    is_healthy = [samples.ann, samples.bob].all(
+    is_healthy = [ann, bob].all(
       peer => counted.last_where(sent => sent.packet.sender == peer)?.fate
         is some(:handled(_, _, _))
     )
