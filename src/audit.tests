@@ -1,11 +1,13 @@
-// Judges a call by the packets on the wire, without looking at the peers' state or using their
-// code.
+// Judges a call by the packets on the wire. An Audit doesn't look at the peers' state or use their
+// code, and `audited` then compares what the peers recorded with it.
 import addr { Endpoint }
 import ./candidates { NodeId, Offer, Path }
-import ./checklist { Failed }
+import ./checklist { Checklist, Failed }
 import ./messages { Body }
+import ./peer { Peer, Round }
+import ./scenario { Scenario }
 import ./schedule { Timing }
-import ./simulation { Event, Hop }
+import ./simulation { Event, Hop, run }
 
 // A path as the network sees it. A direct one is the caller's address and then the callee's.
 type Route = direct(Endpoint, Endpoint) | relay(NodeId)
@@ -37,6 +39,73 @@ pub type Audit {
 }
 
 pub fn Audit.new(timing: Timing) -> Audit { Audit { timing } }
+
+// Runs the call under audit, and returns the peers as its end left them.
+pub fn audited(plan: Scenario) -> [Peer; 2] {
+  var audit = Audit(plan.peers[0].timing)
+  peers = run(plan, (now, event) => audit.observe(now, event))
+  rounds = peers.map(peer => peer.past_rounds + [peer.round])
+  expect_same_offers(rounds[0], rounds[1])
+  for peer in 0..2 { expect_real_failures(audit, peer, rounds[peer]) }
+  for index, round in rounds[0] {
+    :checking(checking) = round.stage else continue
+    ended = rounds[0].get(index + 1)?.began else plan.call.lasts
+    expect_no_haste(audit, round.number, checking.checklist)
+    expect_no_delay(audit, round.number, checking.checklist, ended)
+  }
+
+  peers
+}
+
+// Wherever both peers got as far as checking, they were ranking the same offers' paths.
+fn expect_same_offers(callers: [Round], callees: [Round]) {
+  for ours in callers {
+    for theirs in callees {
+      if ours.number != theirs.number { continue }
+      if (ours.stage, theirs.stage) is (:checking(a), :checking(b)) { expect a.offers == b.offers }
+    }
+  }
+}
+
+// Each failure that the report may name really happened, and at that time.
+fn expect_real_failures(audit: Audit, peer: Int, rounds: [Round]) {
+  for round in rounds {
+    :checking(checking) = round.stage else continue
+    for trial in checking.checklist.trials {
+      failed = trial.failed else continue
+      expect audit.shows_failure(peer, round.number, trial.path, failed)
+    }
+  }
+}
+
+// The caller passed over no path that hadn't failed, unless its patience had run out and it
+// couldn't use that path yet.
+fn expect_no_haste(audit: Audit, round: Int, checklist: Checklist) {
+  chosen = checklist.chosen else return
+  for trial in checklist.trials[..chosen] {
+    if trial.failed is some(failed) {
+      expect failed.at <= checklist.chosen_at
+    } else {
+      expect audit.patience_end(round) is some(end) and end <= checklist.chosen_at
+      if audit.checked_at(round, trial.path) is some(time) { expect time >= checklist.chosen_at }
+    }
+  }
+}
+
+// Once its patience had run out, the caller chose as soon as it could use any path.
+fn expect_no_delay(audit: Audit, round: Int, checklist: Checklist, ended: Duration) {
+  end = audit.patience_end(round) else return
+  pairs_failed = checklist.trials
+    .filter(trial => trial.path is :direct(_))
+    .map(trial => trial.failed?.at else ended)
+  for trial in checklist.trials {
+    var usable = max(end, audit.checked_at(round, trial.path) else continue)
+    if trial.path is :relay(_) { usable = max(usable, pairs_failed.max() else usable) }
+    if usable < (trial.failed?.at else ended) {
+      expect checklist.chosen is not none and checklist.chosen_at <= usable
+    }
+  }
+}
 
 fn route_of(path: Path) -> Route {
   match path {
@@ -162,12 +231,12 @@ fn Audit.heard_both(self, round: Int, one: News, other: News) -> Duration? {
 }
 
 // When the caller's patience ran out in that round, or would have.
-pub fn Audit.patience_end(self, round: Int) -> Duration? {
+fn Audit.patience_end(self, round: Int) -> Duration? {
   (try @heard_both(round, :offer, :acknowledgment)) + (try @timing.patience)
 }
 
 // When the caller knew that both peers' checks of the path had been answered.
-pub fn Audit.checked_at(self, round: Int, path: Path) -> Duration? {
+fn Audit.checked_at(self, round: Int, path: Path) -> Duration? {
   @heard_both(round, :own_success(route_of(path)), :partners_success(route_of(path)))
 }
 
@@ -194,7 +263,7 @@ fn Audit.has_failed(self, now: Duration, attempt: Attempt) -> Bool {
 }
 
 // Whether the wire bears out a peer's own record of a failure.
-pub fn Audit.shows_failure(self, peer: Int, round: Int, path: Path, failed: Failed) -> Bool {
+fn Audit.shows_failure(self, peer: Int, round: Int, path: Path, failed: Failed) -> Bool {
   attempt = Attempt { peer, round, route: route_of(path) }
   end = if failed.reason is :timed_out { @timeouts.get(attempt) } else { @refusals.get(attempt) }
 

@@ -1,8 +1,7 @@
 import random
 import time
-import ./audit { Audit }
+import ./audit { audited }
 import ./candidates { Path }
-import ./checklist { Checklist }
 import ./generators {
   add_changes, add_inner_routers, add_neighbors, add_patience, call_on_bad_line,
   call_with_late_move, changing_call, halting_call, harsh_call, pick, random_town,
@@ -10,79 +9,12 @@ import ./generators {
 }
 import ./journal { Journal }
 import ./network { Device, Layout, Link, RouterId }
+import ./peer { Round }
 import ./report { Report }
 import ./router { Behavior, Filtering, Mapping }
-import ./samples { ann, ann_local, ann_public, between, bob, bob_local, bob_public, sam }
+import ./runs { events_before, first_connection, report_of }
+import ./samples { ann, ann_local, ann_public, between, bob, bob_local, bob_public, changed, sam }
 import ./scenario { Outage }
-
-fn audited(plan: Scenario) -> [Peer; 2] {
-  var audit = Audit(plan.peers[0].timing)
-  peers = run(plan, (now, event) => audit.observe(now, event))
-
-  // Wherever both peers got as far as checking, they were ranking the same offers' paths.
-  for ours in peers[0].past_rounds + [peers[0].round] {
-    for theirs in peers[1].past_rounds + [peers[1].round] {
-      if ours.number != theirs.number { continue }
-      if (ours.stage, theirs.stage) is (:checking(a), :checking(b)) { expect a.offers == b.offers }
-    }
-  }
-
-  // Each failure that the report may name really happened, and at that time.
-  for index, peer in peers {
-    for round in peer.past_rounds + [peer.round] {
-      :checking(checking) = round.stage else continue
-      for trial in checking.checklist.trials {
-        failed = trial.failed else continue
-        expect audit.shows_failure(index, round.number, trial.path, failed)
-      }
-    }
-  }
-
-  rounds = peers[0].past_rounds + [peers[0].round]
-  for index, round in rounds {
-    :checking(checking) = round.stage else continue
-    ended = rounds.get(index + 1)?.began else plan.call.lasts
-    expect_no_haste(audit, round.number, checking.checklist)
-    expect_no_delay(audit, round.number, checking.checklist, ended)
-  }
-
-  peers
-}
-
-// The caller passed over no path that hadn't failed, unless its patience had run out and it
-// couldn't use that path yet.
-fn expect_no_haste(audit: Audit, round: Int, checklist: Checklist) {
-  chosen = checklist.chosen else return
-  for trial in checklist.trials[..chosen] {
-    if trial.failed is some(failed) {
-      expect failed.at <= checklist.chosen_at
-    } else {
-      expect audit.patience_end(round) is some(end) and end <= checklist.chosen_at
-      if audit.checked_at(round, trial.path) is some(time) { expect time >= checklist.chosen_at }
-    }
-  }
-}
-
-// Once its patience had run out, the caller chose as soon as it could use any path.
-fn expect_no_delay(audit: Audit, round: Int, checklist: Checklist, ended: Duration) {
-  end = audit.patience_end(round) else return
-  pairs_failed = checklist.trials
-    .filter(trial => trial.path is :direct(_))
-    .map(trial => trial.failed?.at else ended)
-  for trial in checklist.trials {
-    var usable = max(end, audit.checked_at(round, trial.path) else continue)
-    if trial.path is :relay(_) { usable = max(usable, pairs_failed.max() else usable) }
-    if usable < (trial.failed?.at else ended) {
-      expect checklist.chosen is not none and checklist.chosen_at <= usable
-    }
-  }
-}
-
-fn report_of(plan: Scenario) -> Text {
-  var journal = Journal {}
-  peers = run(plan, (now, event) => journal.record(now, event))
-  Report { scenario: plan, peers, journal }.text()
-}
 
 // The path that both peers are using when the call ends.
 fn final_path(plan: Scenario) -> Path? {
@@ -246,7 +178,7 @@ test "with no jitter, packets arrive in the order that they were sent" (seed: In
   expect next > 0
 }
 
-fn audit_harsh_networks(seed: Int) {
+test "the rules hold on any network, however slow, lossy or forgetful" (seed: Int) {
   var rng = random.new(seed)
   for _ in 0..5 {
     plan = harsh_call(edit rng)
@@ -255,12 +187,20 @@ fn audit_harsh_networks(seed: Int) {
   }
 }
 
-test "the rules hold on any network, however slow, lossy or forgetful" (seed: Int) {
-  audit_harsh_networks(seed)
+const last_try_file: Str = embed "../test/cases/chosen-on-last-try.json"
+
+// The chosen path timed out less than a retry after the choice, so its last try was sent before it.
+fn was_chosen_during_last_try(round: Round) -> Bool {
+  :checking(checking) = round.stage else return false
+  checklist = checking.checklist
+  failed = checklist.trials[checklist.chosen else return false].failed else return false
+  failed.reason == :timed_out and failed.at < checklist.chosen_at + checklist.timing.retry
 }
 
-test "a path that's chosen during its only try isn't given up early" {
-  audit_harsh_networks(4578692475)
+test "a path that's chosen during its last or only try isn't given up early" {
+  file = changed(last_try_file, each("", `"timing/tries": 1, "network/seed": 1`))
+  peers = audited(scenario.parse(file))
+  expect peers.any(peer => peer.past_rounds.any(round => was_chosen_during_last_try(round)))
 }
 
 test "data flows again after any silence, on a network that loses nothing" (seed: Int) {
@@ -294,23 +234,6 @@ test "data flows again after any silence, on a network that loses nothing" (seed
       }
     }
   }
-}
-
-data Connected { round: Int }
-
-// The first round in which both peers use a path. The call is audited, and stopped there.
-fn first_connection(plan: Scenario) -> Int? {
-  var audit = Audit(plan.peers[0].timing), rounds = [0, 0]
-  _ = run(plan, (now, event) => {
-    audit.observe(now, event)
-    :connected(role, round) = event else return
-    rounds[Int(role)] = round
-    if rounds[0] == rounds[1] { fail Connected { round } }
-  }) catch connected {
-    return connected.round
-  }
-
-  none
 }
 
 test "with a mutual neighbor and no loss, one round is enough, however long it takes" (seed: Int) {
@@ -604,12 +527,6 @@ test "the rules hold with any patience, and the choice is neither early nor late
     add_patience(edit rng, edit plan)
     _ = audited(plan)
   }
-}
-
-fn events_before(plan: Scenario, end: Duration) -> List<(Duration, Event)> {
-  var events = List<(Duration, Event)>()
-  _ = run(plan, (now, event) => if now < end { events.push((now, event)) })
-  events
 }
 
 test "patience changes nothing until the report says that a path was passed over" (seed: Int) {
