@@ -1,7 +1,7 @@
 // Builds the scenarios that the tests of whole calls run, mostly from random numbers.
 import random
 import ./candidates { NodeId, Role }
-import ./network { Device, Link, NodeSite, RouterId, RouterSite }
+import ./network { Device, Layout, Link, NodeSite, RouterId, RouterSite }
 import ./router { Behavior, Filtering, Mapping }
 import ./samples { at, sam, two_homes_file }
 import ./scenario { Move, Outage, Scenario, Silence }
@@ -145,6 +145,19 @@ pub fn add_changes(edit rng: random.Rng, edit plan: Scenario, span: Duration) {
       )
     }
   }
+}
+
+// Where everything is at that time, by the scenario alone.
+pub fn layout_at(plan: Scenario, now: Duration) -> Layout {
+  var layout = copy plan.layout
+  for change in plan.call.changes.sorted_by(change => change.at()) {
+    :move(move) = change else continue
+    if move.at > now { break }
+    layout.nodes[Int(move.role)].endpoint = move.endpoint
+    layout.nodes[Int(move.role)].behind = move.behind
+  }
+
+  layout
 }
 
 // Whole calls.

@@ -1,5 +1,6 @@
 // Ways to run a whole call, which several files of tests share.
-import ./audit { Audit }
+import ./audit { Audit, audited }
+import ./candidates { Path }
 import ./journal { Journal }
 import ./report { Report }
 import ./scenario { Scenario }
@@ -32,4 +33,11 @@ pub fn first_connection(plan: Scenario) -> Int? {
   }
 
   none
+}
+
+// The path that both peers are using when the call ends.
+pub fn final_path(plan: Scenario) -> Path? {
+  peers = audited(plan)
+  expect peers[0].path_in_use() == peers[1].path_in_use()
+  peers[0].path_in_use()
 }
