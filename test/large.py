@@ -1,11 +1,16 @@
 #!/usr/bin/env python3
-# Runs long calls and crowded networks through the built program, $PROGRAM.
+# Runs long calls and crowded networks through the built program, $PROGRAM. Each function whose name
+# begins with test_ is run.
 import json
 import os
 import subprocess
 
+# Behind this many more routers, a peer is seen at 30 IP addresses, so there are 31 * 31 direct pairs.
+DEEP = 29
+
 
 def report(neighbor_count, mapping, call, inner_routers=0, opening_lasts="30s", **rest):
+    """Runs a call between two homes, and returns its report. `rest` is more of the scenario."""
     names = [f"n{i}" for i in range(neighbor_count)]
     router = {"opening_lasts": opening_lasts, "mapping": mapping}
     scenario = {
@@ -38,76 +43,115 @@ def report(neighbor_count, mapping, call, inner_routers=0, opening_lasts="30s", 
     ).stdout
 
 
-day = report(1, "shared", {"lasts": "24h", "data_every": "20ms"})
-assert "Data from ann: 4319898 delivered, 0 lost" in day, day
+def expect_text(output, text):
+    assert text in output, f"expected {text!r} in a report that ends:\n{output[-1000:]}"
 
-lossy_day = report(1, "shared", {"lasts": "24h"}, network={"loss_percent": 50})
-assert lossy_day.count("Recovered at") > 100
 
-crowd = report(10_000, "shared", {"lasts": "1m"})
-assert "  4. Chosen: ann 203.0.113.1:40000 (observed)" in crowd, crowd
+def expect_no_text(output, text):
+    assert text not in output, f"didn't expect {text!r} in a report that ends:\n{output[-1000:]}"
 
-# Each neighbor sees a different port, and only one of those is offered.
-for count in [30, 1000, 10_000]:
-    many_ports = report(count, "per_endpoint", {"lasts": "10m"})
-    assert "  5. Chosen: relay through n0" in many_ports, many_ports[-1000:]
-    assert "ann had it checked both ways, and used it from 2.1s." in many_ports, many_ports
 
-# Each peer is seen at 30 IP addresses, so there are 31 * 31 direct pairs to fail first.
-many_pairs = report(1, "per_endpoint", {"lasts": "10m"}, inner_routers=29)
-assert "  962. Chosen: relay through n0" in many_pairs, many_pairs[-1000:]
+def expect_count(output, text, expected):
+    count = output.count(text)
+    assert count == expected, f"expected {text!r} {expected} times, and not {count}"
 
-ages = report(1, "shared", {"lasts": "36000y", "data_every": "30000y"}, timing={"keepalive": "36000y"})
-assert "Data from ann: 0 delivered, 1 lost" in ages, ages
 
-# Ann moves every 10s for a day, and Bob's router and the neighbor restart in between. Bob only
-# notices a restart at his keepalive, so the call goes on for another minute.
-moves = [
-    {"name": "ann", "at": f"{t}s", "address": f"10.0.1.{t // 10 % 200}:1", "behind": "ann-home"}
-    for t in range(10, 86_400, 10)
-]
-outages = [
-    {"name": name, "from": f"{t}s", "until": f"{t + 1}s"}
-    for name in ["bob-home", "n0"]
-    for t in range(5, 86_390, 10)
-]
-restless = report(1, "shared", {"lasts": "1441m", "moves": moves[::-1], "outages": outages})
-assert restless.count("Data had crossed both ways") == len(moves) + len(outages), restless[-1000:]
+def test_a_day_of_data_loses_nothing():
+    output = report(1, "shared", {"lasts": "24h", "data_every": "20ms"})
+    expect_text(output, "Data from ann: 4319898 delivered, 0 lost")
 
-# She moves too fast to make an offer, so Bob skips all of those rounds but the last, and the first,
-# which he begins when his own checks fail.
-moves = [{"name": "ann", "at": f"{t}ms", "address": "1.1.1.1:1"} for t in range(5000, 105_000)]
-hurried = report(1, "shared", {"lasts": "2m", "moves": moves})
-assert hurried.count("bob never joined it.") == len(moves) - 2, hurried[-1000:]
-assert hurried.count("Data had crossed both ways") == len(moves), hurried[-1000:]
 
-# Only the last of 31 * 31 direct pairs works, and no patience is left for the others. If none
-# works, the relay still waits for them all.
-at_once = {"patience": "0s"}
-impatient = report(1, "shared", {"lasts": "10m"}, inner_routers=29, timing=at_once)
-assert "  961. Chosen: ann 203.0.113.1:40000 (observed)" in impatient, impatient[-1000:]
-assert "ann passed it over" in impatient and "timed out" not in impatient, impatient[-1000:]
-assert report(1, "per_endpoint", {"lasts": "10m"}, inner_routers=29, timing=at_once) == many_pairs
+def test_a_lossy_day_keeps_recovering():
+    output = report(1, "shared", {"lasts": "24h"}, network={"loss_percent": 50})
+    assert output.count("Recovered at") > 100
 
-# Ann moves every 10s for a day, and her patience starts afresh each time.
-moves = [
-    {"name": "ann", "at": f"{t}s", "address": "10.0.0.1:1", "behind": "ann-home"}
-    for t in range(10, 86_400, 10)
-]
-roaming = report(1, "shared", {"lasts": "24h", "moves": moves}, timing={"patience": "800ms"})
-assert roaming.count("ann passed it over") == 2 * (len(moves) + 1), roaming[-1000:]
 
-# After a day on the last of 31 * 31 direct pairs, Ann's offer still finds Bob through the relay.
-moves = [{"name": "ann", "at": "24h", "address": "1.1.1.1:1"}]
-call = {"lasts": "1450m", "data_every": "1s", "moves": moves}
-late = report(1, "shared", call, inner_routers=29)
-assert "bob left the path at " in late and "lost the path" not in late, late[-1000:]
+def test_times_of_many_thousand_years_work():
+    call = {"lasts": "36000y", "data_every": "30000y"}
+    output = report(1, "shared", call, timing={"keepalive": "36000y"})
+    expect_text(output, "Data from ann: 0 delivered, 1 lost")
 
-# Every packet of data makes a new opening, until each router has been through all of its ports twice.
-# Only the first two openings ever worked, though later ones have the same ports. The outage puts the
-# routers out of step, or those would meet again.
-outages = [{"name": "bob-home", "from": "10s", "until": "20s"}]
-call = {"lasts": "20h", "data_every": "500ms", "outages": outages}
-forgetful = report(1, "shared", call, opening_lasts="300ms", timing={"keepalive": "24h"})
-assert forgetful.count("expired after") == 2, forgetful[-1000:]
-assert "Last path, broken when the call ended" in forgetful, forgetful[-1000:]
+
+def test_a_crowd_of_neighbors_adds_no_pairs():
+    output = report(10_000, "shared", {"lasts": "1m"})
+    expect_text(output, "  4. Chosen: ann 203.0.113.1:40000 (observed)")
+
+
+def test_one_port_is_offered_though_each_neighbor_sees_another():
+    for count in [30, 1000, 10_000]:
+        output = report(count, "per_endpoint", {"lasts": "10m"})
+        expect_text(output, "  5. Chosen: relay through n0")
+        expect_text(output, "ann had it checked both ways, and used it from 2.1s.")
+
+
+def test_the_relay_waits_for_every_pair_even_with_no_patience():
+    call = {"lasts": "10m"}
+    output = report(1, "per_endpoint", call, inner_routers=DEEP)
+    expect_text(output, "  962. Chosen: relay through n0")
+    assert report(1, "per_endpoint", call, inner_routers=DEEP, timing={"patience": "0s"}) == output
+
+
+def test_with_no_patience_the_last_pair_is_chosen_before_any_times_out():
+    output = report(1, "shared", {"lasts": "10m"}, inner_routers=DEEP, timing={"patience": "0s"})
+    expect_text(output, "  961. Chosen: ann 203.0.113.1:40000 (observed)")
+    expect_text(output, "ann passed it over")
+    expect_no_text(output, "timed out")
+
+
+def test_patience_starts_afresh_at_each_of_a_days_moves():
+    moves = [
+        {"name": "ann", "at": f"{t}s", "address": "10.0.0.1:1", "behind": "ann-home"}
+        for t in range(10, 86_400, 10)
+    ]
+    output = report(1, "shared", {"lasts": "24h", "moves": moves}, timing={"patience": "800ms"})
+    expect_count(output, "ann passed it over", 2 * (len(moves) + 1))
+
+
+def test_data_crosses_after_each_of_a_days_moves_and_outages():
+    # Ann moves every 10s, and Bob's router and the neighbor restart in between. Bob only notices a
+    # restart at his keepalive, so the call goes on for another minute.
+    moves = [
+        {"name": "ann", "at": f"{t}s", "address": f"10.0.1.{t // 10 % 200}:1", "behind": "ann-home"}
+        for t in range(10, 86_400, 10)
+    ]
+    outages = [
+        {"name": name, "from": f"{t}s", "until": f"{t + 1}s"}
+        for name in ["bob-home", "n0"]
+        for t in range(5, 86_390, 10)
+    ]
+    output = report(1, "shared", {"lasts": "1441m", "moves": moves[::-1], "outages": outages})
+    expect_count(output, "Data had crossed both ways", len(moves) + len(outages))
+
+
+def test_a_partner_skips_the_rounds_of_a_peer_that_moves_too_fast():
+    # Ann never has time to make an offer, so Bob skips all of those rounds but the last, and the
+    # first, which he begins when his own checks fail.
+    moves = [{"name": "ann", "at": f"{t}ms", "address": "1.1.1.1:1"} for t in range(5000, 105_000)]
+    output = report(1, "shared", {"lasts": "2m", "moves": moves})
+    expect_count(output, "bob never joined it.", len(moves) - 2)
+    expect_count(output, "Data had crossed both ways", len(moves))
+
+
+def test_a_new_offer_gets_through_after_a_day_on_the_last_pair():
+    moves = [{"name": "ann", "at": "24h", "address": "1.1.1.1:1"}]
+    call = {"lasts": "1450m", "data_every": "1s", "moves": moves}
+    output = report(1, "shared", call, inner_routers=DEEP)
+    expect_text(output, "bob left the path at ")
+    expect_no_text(output, "lost the path")
+
+
+def test_an_opening_that_reuses_a_port_is_not_blamed():
+    # Every packet of data makes a new opening, until each router has been through all of its ports
+    # twice. Only the first two openings ever worked, though later ones have the same ports. The
+    # outage puts the routers out of step, or those would meet again.
+    outages = [{"name": "bob-home", "from": "10s", "until": "20s"}]
+    call = {"lasts": "20h", "data_every": "500ms", "outages": outages}
+    output = report(1, "shared", call, opening_lasts="300ms", timing={"keepalive": "24h"})
+    expect_count(output, "expired after", 2)
+    expect_text(output, "Last path, broken when the call ended")
+
+
+for name, test in list(globals().items()):
+    if name.startswith("test_"):
+        print(name, flush=True)
+        test()
