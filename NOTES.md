@@ -59,8 +59,8 @@ None.
   routers would reveal them for ever.
 - A path times out one `retry` after its last try, even if it's chosen in the meantime. A pair fails
   sooner if its check or answer shows another address, or the partner says that it won't use the pair.
-- A failure is final for its round, and so is a choice. A working path isn't traded for a better one,
-  and a pair that's revealed after the choice isn't tried.
+- A failure is final for its round. A working path isn't traded for a better one, and a pair that's
+  revealed after a peer has made its choice isn't tried in that round.
 - A round in which every path fails is followed at once by another, until the call ends.
 
 ### Patience
@@ -97,8 +97,10 @@ None.
   choice. As for a timeout, it only goes back to the last answer that got through, even a late one.
 - A check or an answer is on the path that it names, even if a router changed its address. A check
   that's answered counts as accepted.
-- A path has worked through an opening if an accepted packet passed it, going out or in, even before the
-  path was chosen. The packet may be accepted after the expiry. An opening that reuses a port is a new one.
+- An expiry is named under a path only if one of the path's packets met it. The path has worked through
+  that opening if a packet of that path and round passed it, going out or in, and was accepted by the peer
+  or relay that it was sent to. That may be before the path was chosen, or after the expiry. An opening
+  that reuses a port is a new one.
 - A router that goes down also forgets the openings that had already expired, so the report can't
   name those afterwards.
 - After an expiry, a relay counts as working again once it has carried a packet to each peer.

@@ -49,6 +49,13 @@ test "each example prints its report" with scenarios {
   )
 }
 
+const readme: Str = embed "../README.md"
+
+test "README.md shows the first example and its report as they are" {
+  expect readme.contains("```json\n" + file("two-homes.json") + "```")
+  expect readme.contains("```text\n" + file("two-homes.txt") + "```")
+}
+
 test "peers meet by IPv6, by two discovered ports, or despite one private address" with scenarios {
   expect_case(each("ipv6", "both-discovered", "same-address"))
 }
