@@ -221,8 +221,10 @@ These are proved of each node, whatever packets it gets and whenever they come:
   early. From then on it chooses as soon as it knows of a path that it may use.
 - A peer's checks are at least one `pace` apart, even across a move.
 - When its timer fires, a peer checks its chosen path if that's due and the pace allows, and begins a new
-  round if the tries have run out. The question of step 6 follows just the checks that it should.
-- An offer that's made from the neighbors' answers has each IP address in them, once.
+  round if the tries have run out.
+- A keepalive of a direct path, or its check after a silence, is followed by one question to the best relay
+  on the list, if there is one. No other check is.
+- An offer that's made from the neighbors' answers has one observed address for each IP address in them.
 - A neighbor reports the address that it saw, and relays packets unchanged.
 
 The proofs take the time and each packet's source as the simulation gives them, and say nothing of a call
@@ -232,14 +234,15 @@ proved that both peers give each end the same kind, on which its rank depends. A
 what a peer may do, and one that never chose a path would meet most of them.
 
 So these are only tested, mostly on generated networks:
-- The peers do connect, and they recover from expiries, outages and moves. All 81 pairings of router kinds
-  are compared with a table, worked out by hand, of which can meet directly.
-- The path to fall back on stays open, and the best relay can pass on a new offer.
+- The peers do connect, and the callee follows the caller's choice. All 81 pairings of router kinds are
+  compared with a table, worked out by hand, of which can meet directly.
+- On networks that lose nothing, the peers recover from expiries, outages and moves, the path to fall back
+  on stays open, and the best relay can pass on a new offer.
 - Timers fire on time, a peer is told when its data resumes, and the checks that settle a path aren't taken
   for keepalives.
 - An offer is made from every answer that came in time, and has the first neighbor's port.
 - The rules hold in the whole simulation, as an audit of the packets on the wire shows (src/audit.tests).
-- The routers and the network behave as described. All that's proved of them is how outages work: a router
-  loses its openings and makes none while it's down, a neighbor gets no packet, and no outage shortens
-  another.
+- The routers and the network behave as described, and nothing gets through a router that's down. Only
+  this much is proved: a router that's taken down loses its openings and makes none while it's down, a
+  neighbor that's down is handed no packet, and an outage shortens no other.
 - A scenario is read correctly, the report is true, and a seed repeats a run.
