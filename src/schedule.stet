@@ -14,12 +14,12 @@ pub data Timing {
 
 // A trial begins idle, and only these five functions move it. A dash means that it stays as it is.
 //
-//                | idle         | awaiting                       | resting  | resumed
-//   on_sent      | awaiting     | awaiting                       | awaiting | awaiting
-//   on_answer    | -            | idle                           | -        | -
-//   on_choice    | idle, sooner | sooner, unless it's a last try | -        | -
-//   on_settled   | resting      | -                              | resting  | -
-//   on_resume    | resumed      | -                              | resumed  | resumed
+//                | idle          | awaiting                         | resting  | resumed
+//   on_sent      | awaiting      | awaiting                         | awaiting | awaiting
+//   on_answer    | -             | idle                             | -        | -
+//   on_choice    | idle, due now | retry now, unless no try is left | -        | -
+//   on_settled   | resting       | -                                | resting  | -
+//   on_resume    | resumed       | -                                | resumed  | resumed
 pub type Schedule =
   // No check is under way. A path that works is still checked once in each retry, which keeps its
   // openings alive while better paths are tried.

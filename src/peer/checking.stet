@@ -39,7 +39,7 @@ fn Checking.check(
   }
 }
 
-// Peer.receive makes these claims too. They're here so that the prover can take this stage alone.
+// These claims are here to help the prover, which doesn't find Peer.receive's without them.
 fn Checking.receive(edit self, now: Duration, source: Endpoint, packet: Packet) -> Reaction {
   claim @offers == old @offers
 
